@@ -1,0 +1,101 @@
+// Averages, and the handicaps that come from them.
+import ./league { BowlerId, GameCount, TeamId, Week }
+import ./scoring { Score }
+
+// ## Settings
+
+pub type Percent = Int where 0 <= it <= 100
+
+// These hold from their week until the next week that has its own.
+pub data Settings { from_week: Week, base: Score, percent: Percent }
+
+pub fn settings_for(all: [Settings], week: Week) -> Settings? {
+  claim (result is none) == all.all(each => each.from_week > week)
+  claim if result is some(found) {
+    all.has(found)
+      and found.from_week <= week
+      and all.all(each => each.from_week <= found.from_week or each.from_week > week)
+  }
+
+  all.filter(each => each.from_week <= week).max_by(each => each.from_week)
+}
+
+// The points that are added to each of a bowler's games. A newcomer, with no average, gets none.
+pub fn Settings.handicap(self, average: Score?) -> Score {
+  claim if average is some(known) and known < @base {
+    100 * result <= (@base - known) * @percent < 100 * (result + 1)
+  } else {
+    result == 0
+  }
+
+  known = average else return 0
+  max(@base - known, 0) * @percent / 100
+}
+
+// A handicap helps the weaker bowler, but never so much that it pays to have the lower average.
+pub proof fn handicap_only_narrows_the_gap(settings: Settings, weaker: Score, stronger: Score) {
+  require weaker <= stronger
+  claim settings.handicap(weaker) >= settings.handicap(stronger)
+  claim weaker + settings.handicap(weaker) <= stronger + settings.handicap(stronger)
+}
+
+// ## Averages
+
+// One bowler's confirmed games on one night.
+pub data Series { week: Week, team_id: TeamId, bowler_id: BowlerId, games: GameCount, pins: Int }
+  where 0 <= pins <= 300 * games
+
+// The league's confirmed games, in any order.
+pub type History { pub readonly series: List<Series>, by_bowler: Map<BowlerId, List<Series>> }
+  claim every one in @series { @by_bowler.has(one.bowler_id) }
+  claim every id, own in @by_bowler { identical(own, @series.filter(one => one.bowler_id == id)) }
+
+pub fn History.new(series: [Series]) -> History {
+  claim identical(result.series, series)
+
+  History { series, by_bowler: series.group_by(one => one.bowler_id) }
+}
+
+// The average that a bowler brings to a night, which is none if they have no earlier game.
+pub fn History.average_before(self, bowler_id: BowlerId, week: Int) -> Score? {
+  claim result == average_of(earlier(@series, bowler_id, week))
+
+  own = try @by_bowler.get(bowler_id)
+  counted = own.filter(one => one.week < week)
+  if counted.is_empty() { return none }
+  counted.sum(one => one.pins) / counted.sum(one => one.games)
+}
+
+pub spec fn earlier(series: [Series], bowler_id: BowlerId, week: Int) -> [Series] {
+  series.filter(one => one.bowler_id == bowler_id).filter(one => one.week < week)
+}
+
+pub spec fn average_of(series: [Series]) -> Int? {
+  games = series.sum(one => one.games)
+  if games == 0 { none } else { series.sum(one => one.pins) / games }
+}
+
+pub proof fn order_of_entry_is_ignored(a: History, b: History, bowler_id: BowlerId, week: Week) {
+  require is_permutation(a.series, b.series)
+  claim a.average_before(bowler_id, week) == b.average_before(bowler_id, week)
+}
+
+// Neither the night's own games, nor later ones, nor anybody else's can move an average.
+pub proof fn other_games_are_ignored(
+  before: History,
+  after: History,
+  added: [Series],
+  bowler_id: BowlerId,
+  week: Week,
+) {
+  require identical(after.series, before.series + added)
+  require every one in added { one.week >= week or one.bowler_id != bowler_id }
+  claim after.average_before(bowler_id, week) == before.average_before(bowler_id, week)
+
+  filter_join(before.series, added, one => one.bowler_id == bowler_id)
+  own = before.series.filter(one => one.bowler_id == bowler_id)
+  own_added = added.filter(one => one.bowler_id == bowler_id)
+  filter_join(own, own_added, one => one.week < week)
+  filter_none(own_added, one => one.week < week)
+  prove identical(earlier(after.series, bowler_id, week), earlier(before.series, bowler_id, week))
+}

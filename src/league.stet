@@ -1,0 +1,10 @@
+// The ids and numbers that the rest of the program shares.
+
+pub type TeamId = distinct Int
+pub type BowlerId = distinct Int
+
+// The league bowls one night a week, so a night is known by its week's number.
+pub type Week = Int where 1 <= it <= 520
+
+// How many games a bowler has on one night, or the number of one of them.
+pub type GameCount = Int where 1 <= it <= 10
