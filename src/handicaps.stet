@@ -46,14 +46,33 @@ pub data Series { week: Week, team_id: TeamId, bowler_id: BowlerId, games: GameC
   where 0 <= pins <= 300 * games
 
 // The league's confirmed games, in any order.
-pub type History { pub readonly series: List<Series>, by_bowler: Map<BowlerId, List<Series>> }
-  claim every one in @series { @by_bowler.has(one.bowler_id) }
+pub type History {
+  pub readonly series: List<Series>,
+  by_bowler: Map<BowlerId, List<Series>>,
+  by_team: Map<TeamId, List<Series>>,
+}
+  claim every one in @series { @by_bowler.has(one.bowler_id) and @by_team.has(one.team_id) }
   claim every id, own in @by_bowler { identical(own, @series.filter(one => one.bowler_id == id)) }
+  claim every id, own in @by_team { identical(own, @series.filter(one => one.team_id == id)) }
 
 pub fn History.new(series: [Series]) -> History {
   claim identical(result.series, series)
 
-  History { series, by_bowler: series.group_by(one => one.bowler_id) }
+  History {
+    series,
+    by_bowler: series.group_by(one => one.bowler_id),
+    by_team: series.group_by(one => one.team_id),
+  }
+}
+
+pub fn History.bowled_for(self, team_id: TeamId, week: Week) -> List<Series> {
+  claim identical(
+    result,
+    @series.filter(one => one.team_id == team_id).filter(one => one.week == week),
+  )
+
+  own = @by_team.get(team_id) else return []
+  own.filter(one => one.week == week)
 }
 
 // The average that a bowler brings to a night, which is none if they have no earlier game.

@@ -1,0 +1,72 @@
+// The result of a match. It's worked out afresh from the confirmed games whenever it's asked for,
+// so a late entry or a correction can't leave a stale one behind.
+import ./handicaps { History, Series, Settings }
+import ./league { BowlerId, GameCount, TeamId, Week }
+import ./scoring { Score }
+
+// One bowler's night. `handicap` is for each game, and `total` has it added for all of them.
+pub data Line {
+  bowler_id: BowlerId,
+  games: GameCount,
+  pins: Int,
+  average: Score?,
+  handicap: Score,
+  total: Int,
+}
+
+pub data Side { team_id: TeamId, total: Int, lines: List<Line> }
+pub type Winner = home | away | tie
+pub data MatchResult { winner: Winner, home: Side, away: Side }
+
+// Who meets whom, and under which settings.
+pub data Pairing { week: Week, home_id: TeamId, away_id: TeamId, settings: Settings }
+
+fn line_of(history: History, settings: Settings, series: Series) -> Line {
+  claim result.bowler_id == series.bowler_id
+  claim result.games == series.games and result.pins == series.pins
+  claim result.average
+    == handicaps.average_of(handicaps.earlier(history.series, series.bowler_id, series.week))
+  claim result.handicap == settings.handicap(result.average)
+  claim result.total == series.pins + series.games * result.handicap
+
+  Series { bowler_id, games, pins, .. } = series
+  average = history.average_before(bowler_id, series.week)
+  handicap = settings.handicap(average)
+  Line { bowler_id, games, pins, average, handicap, total: pins + games * handicap }
+}
+
+fn side_of(history: History, pairing: Pairing, team_id: TeamId) -> Side {
+  claim result.team_id == team_id
+  claim result.lines
+    == history.bowled_for(team_id, pairing.week).map(one => line_of(history, pairing.settings, one))
+  claim result.total == result.lines.sum(line => line.total)
+
+  bowled = history.bowled_for(team_id, pairing.week)
+  lines = bowled.map(series => line_of(history, pairing.settings, series))
+  Side { team_id, total: lines.sum(line => line.total), lines }
+}
+
+pub fn result_of(history: History, pairing: Pairing) -> MatchResult {
+  claim result.home == side_of(history, pairing, pairing.home_id)
+  claim result.away == side_of(history, pairing, pairing.away_id)
+  claim (result.winner is :home) == (result.home.total > result.away.total)
+  claim (result.winner is :away) == (result.away.total > result.home.total)
+
+  home = side_of(history, pairing, pairing.home_id)
+  away = side_of(history, pairing, pairing.away_id)
+  winner: Winner = if home.total > away.total {
+    :home
+  } else if away.total > home.total {
+    :away
+  } else {
+    :tie
+  }
+
+  MatchResult { winner, home, away }
+}
+
+pub proof fn home_has_no_advantage(history: History, pairing: Pairing, swapped: Pairing) {
+  require swapped == Pairing { ..pairing, home_id: pairing.away_id, away_id: pairing.home_id }
+  claim (result_of(history, pairing).winner is :home)
+    == (result_of(history, swapped).winner is :away)
+}

@@ -1,0 +1,41 @@
+const owls = TeamId(1)
+const foxes = TeamId(2)
+
+// Each team has one bowler, who bowls two games a night.
+fn bowled(team_id: TeamId, week: Week, pins: Int) -> Series {
+  Series { week, team_id, bowler_id: BowlerId(Int(team_id)), games: 2, pins }
+}
+
+fn in_week(week: Week) -> Pairing {
+  settings = Settings { from_week: 1, base: 200, percent: 90 }
+  Pairing { week, home_id: owls, away_id: foxes, settings }
+}
+
+fn two_weeks(owls_second: Int) -> History {
+  History([
+    bowled(owls, 1, 200),
+    bowled(foxes, 1, 380),
+    bowled(owls, 2, owls_second),
+    bowled(foxes, 2, 380),
+  ])
+}
+
+test "newcomers bowl with no handicap" {
+  first = result_of(two_weeks(220), in_week(1))
+  expect (first.winner, first.home.total, first.away.total) == (:away, 200, 380)
+}
+
+test "a handicap is added to each game, and can win the match" {
+  second = result_of(two_weeks(220), in_week(2))
+  expect (second.winner, second.home.total, second.away.total) == (:home, 400, 398)
+  expect second.home.lines == [
+    Line { bowler_id: BowlerId(1), games: 2, pins: 220, average: 100, handicap: 90, total: 400 },
+  ]
+}
+
+expect result_of(two_weeks(218), in_week(2)).winner == :tie
+
+test "a team that bowled nothing scores nothing" {
+  forfeit = result_of(History([bowled(foxes, 1, 1)]), in_week(1))
+  expect (forfeit.winner, forfeit.home.total) == (:away, 0)
+}
