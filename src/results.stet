@@ -14,7 +14,13 @@ pub data Line {
   total: Int,
 }
 
-pub data Side { team_id: TeamId, total: Int, lines: List<Line> }
+pub type Side {
+  pub readonly team_id: TeamId,
+  pub readonly total: Int,
+  pub readonly lines: List<Line>,
+}
+  claim @total == @lines.sum(line => line.total)
+
 pub type Winner = home | away | tie
 pub data MatchResult { winner: Winner, home: Side, away: Side }
 
@@ -39,7 +45,6 @@ fn side_of(history: History, pairing: Pairing, team_id: TeamId) -> Side {
   claim result.team_id == team_id
   claim result.lines
     == history.bowled_for(team_id, pairing.week).map(one => line_of(history, pairing.settings, one))
-  claim result.total == result.lines.sum(line => line.total)
 
   bowled = history.bowled_for(team_id, pairing.week)
   lines = bowled.map(series => line_of(history, pairing.settings, series))
