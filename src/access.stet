@@ -2,25 +2,36 @@
 // a table, a statement takes it from a function here, which asks for the caller who may do so.
 
 import keys
-import sql
+import sql { Row }
 import server/auth
-import server/http { Staff }
+import server/http { SignedIn, Staff }
 import server/tables
+import ./league { BowlerId, TeamId }
 
 // ## Callers
 
 // In order of rank, since the library knows a role by its number.
 pub type Role = bowler | secretary
 
+pub type Member = SignedIn<Text>
 pub type Secretary = Staff<Text>
 
-// The secretary's token is a setting.
+data TokenOwner is Row { id: Int }
+
+// The secretary's token is a setting. A bowler's is stored, as its hash.
 pub fn sign_in(request: http.SignInRequest, secretary_token: keys.Key) -> auth.SignIn<Text> {
   proof = auth.verify_key("SECRETARY_TOKEN", request.bearer(), secretary_token) catch e {
     return auth.key_unavailable(e)
   }
 
-  auth.by_proof_lookup(proof, _ => :found("secretary", Int(Role.secretary)))
+  if proof is not none {
+    return auth.by_proof_lookup(proof, _ => :found("secretary", Int(Role.secretary)))
+  }
+
+  auth.by_hash(request.bearer(), hash => {
+    owner = Bowlers.whole().find_by_token<TokenOwner>("token_hash", hash) else return :unknown
+    :found("{owner.id}", Int(Role.bowler))
+  })
 }
 
 // ## Tables
@@ -28,4 +39,19 @@ pub fn sign_in(request: http.SignInRequest, secretary_token: keys.Key) -> auth.S
 pub type Teams {}
 Teams is tables.Shared { name = "team" }
 
+pub fn teams() -> sql.Rows<Teams> { Teams.rows().read_only() }
 pub fn teams_for(_: Secretary) -> sql.Writable<Teams, sql.Everyone> { Teams.rows() }
+
+// A bowler never changes teams, so nobody can come to captain the opponents of their own games.
+pub type Bowlers {}
+
+Bowlers is tables.Shared {
+  name = "bowler"
+  fixed = ["team_id"]
+}
+
+pub data Bowler is Row { id: BowlerId, team_id: TeamId, name: Text }
+
+// This leaves out the token's hash.
+pub fn bowlers() -> sql.Rows<Bowler> { "select id, team_id, name from {Bowlers.rows()}" }
+pub fn bowlers_for(_: Secretary) -> sql.Writable<Bowlers, sql.Everyone> { Bowlers.rows() }

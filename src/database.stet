@@ -14,5 +14,19 @@ pub Migrations is db.Schema {
       "create_team",
       "create table team (id bigserial primary key, name text not null unique)",
     ),
+    db.step(
+      "create_bowler",
+      """
+        create table bowler (
+          id bigserial primary key,
+          team_id bigint not null references team,
+          name text not null,
+          token_hash bytea unique,
+          unique (team_id, id));
+        alter table team
+          add captain_id bigint unique,
+          add foreign key (id, captain_id) references bowler (team_id, id)
+        """,
+    ),
   ]
 }

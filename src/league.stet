@@ -1,7 +1,14 @@
 // The ids and numbers that the rest of the program shares.
+import json { Json }
+import sql { Row }
 
 pub type TeamId = distinct Int
+pub TeamId is Json
+pub TeamId is Row
+
 pub type BowlerId = distinct Int
+pub BowlerId is Json
+pub BowlerId is Row
 
 // The league bowls one night a week, so a night is known by its week's number.
 pub type Week = Int where 1 <= it <= 520

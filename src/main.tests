@@ -2,7 +2,7 @@
 import json
 import keys { FakeKeys }
 import server/db { Schema }
-import server/scenarios { TestClient, anonymous, as_user }
+import server/scenarios { Reply, TestClient, anonymous, as_user }
 import server/test_db
 
 with scenarios
@@ -23,6 +23,26 @@ fn secretary() -> TestClient { with_token("secretary", secretary_token) }
 
 fn named(name: Str) -> Text { json.object().put("name", name).finish() }
 
+data Person { id: Int, client: TestClient }
+data TestTeam { id: Int, captain: Person, mate: Person }
+
+fn add_bowler(team_id: Int, name: Str) -> Person {
+  id = secretary().post("/teams/{team_id}/bowlers", named(name)).int_at("id")
+  token = secretary().post("/bowlers/{id}/token", "").text_at("token")
+  Person { id, client: with_token(name, token) }
+}
+
+fn name_captain(team_id: Int, bowler: Person) -> Reply {
+  secretary().put("/teams/{team_id}/captain", json.object().put("bowler_id", bowler.id).finish())
+}
+
+fn add_team(name: Str) -> TestTeam {
+  id = secretary().post("/teams", named(name)).int_at("id")
+  (captain, mate) = (add_bowler(id, "{name} captain"), add_bowler(id, "{name} mate"))
+  expect name_captain(id, captain).status() == 204
+  TestTeam { id, captain, mate }
+}
+
 // ## Teams
 
 test "the secretary adds teams, each with a name of its own" {
@@ -32,5 +52,28 @@ test "the secretary adds teams, each with a name of its own" {
     expect secretary().post("/teams", named("Owls")).status() == 201
     expect secretary().post("/teams", named("Owls")).text_at("code") == "name_taken"
     expect secretary().post("/teams", named(" ")).status() == 400
+  })
+}
+
+test "a team's captain is one of its own bowlers" {
+  with_server(() => {
+    (owls, foxes) = (add_team("Owls"), add_team("Foxes"))
+    expect name_captain(owls.id, foxes.mate).text_at("code") == "not_on_team"
+    expect name_captain(99, foxes.mate).status() == 404
+    expect secretary().post("/teams/99/bowlers", named("Ann")).status() == 404
+
+    listed = foxes.mate.client.get("/teams")
+    expect listed.int_at("teams.0.captain_id") == owls.captain.id
+    expect listed.text_at("teams.0.bowlers.1.name") == "Owls mate"
+  })
+}
+
+test "only the secretary hands out tokens, and a new token ends the last one" {
+  with_server(() => {
+    owls = add_team("Owls")
+    expect owls.captain.client.post("/bowlers/{owls.mate.id}/token", "").status() == 403
+    expect owls.mate.client.get("/teams").status() == 200
+    expect secretary().post("/bowlers/{owls.mate.id}/token", "").status() == 201
+    expect owls.mate.client.get("/teams").status() == 401
   })
 }

@@ -1,13 +1,52 @@
-// The secretary enters the teams.
+// The secretary enters the teams and their bowlers, names the captains, and hands out tokens.
 import error
 import json { Json }
 import sql { Row }
+import server/auth
 import server/db { Tx }
 import server/http { Created }
+import server/row
 import server/verbs { Verbs }
-import ./access { Secretary }
+import ./access { Bowler, Member, Secretary }
+import ./league { BowlerId, TeamId }
 
-pub fn add_routes(edit router: http.Router<Text>) { router.change("POST /teams", add_team) }
+pub fn add_routes(edit router: http.Router<Text>) {
+  router.query("GET /teams", list_teams)
+  router.change("POST /teams", add_team)
+  router.change("POST /teams/:id/bowlers", add_bowler)
+  router.change("PUT /teams/:id/captain", name_captain)
+
+  // A token is never stored, so a retry can't be sent the same one. It gets a new one.
+  router.change("POST /bowlers/:id/token", replace_token, key: :ignored)
+}
+
+pub data Team is Row { id: TeamId, name: Text, captain_id: BowlerId? }
+
+// A team and its bowlers, in the order in which they were entered.
+pub data Roster { team: Team, bowlers: List<Bowler> }
+
+pub fn rosters(edit tx: Tx) -> List<Roster> {
+  bowlers = tx.all<Bowler>("select * from {access.bowlers()} bowler order by id")
+  by_team = bowlers.group_by(bowler => bowler.team_id)
+  teams = tx.all<Team>("select * from {access.teams()} order by id")
+  teams.map(team => Roster { team, bowlers: by_team.get(team.id) else [] })
+}
+
+data BowlerView { id: BowlerId, name: Text }
+data TeamView { id: TeamId, name: Text, captain_id: BowlerId?, bowlers: List<BowlerView> }
+TeamView is Json { writes_null = true }
+data TeamList is Json { teams: List<TeamView> }
+
+fn list_teams(_: Member, edit tx: Tx) -> TeamList {
+  TeamList {
+    teams: rosters(edit tx).map(roster => TeamView {
+      id: roster.team.id,
+      name: roster.team.name,
+      captain_id: roster.team.captain_id,
+      bowlers: roster.bowlers.map(bowler => BowlerView { id: bowler.id, name: bowler.name }),
+    }),
+  }
+}
 
 type Name = Text where 1 <= it.char_count() <= 100 and not it.is_blank()
 
@@ -20,4 +59,38 @@ fn add_team(secretary: Secretary, edit tx: Tx, new: Named) -> Created<Added> {
     on conflict (name) do nothing returning id
     """)
   Created(added else fail error.conflict("another team has that name", code: "name_taken"))
+}
+
+fn add_bowler(secretary: Secretary, edit tx: Tx, id: Int, new: Named) -> Created<Added> {
+  team = error.found(tx.find<Team>(access.teams(), id))
+  Created(row.required(tx.execute_one<Added>("""
+    insert into {access.bowlers_for(secretary)} (team_id, name) values ({team.id}, {new.name})
+    returning id
+    """)))
+}
+
+data NewCaptain is Json { bowler_id: BowlerId }
+
+fn name_captain(secretary: Secretary, edit tx: Tx, id: Int, new: NewCaptain) {
+  team = error.found(tx.find<Team>(access.teams(), id))
+  check_on_team(edit tx, team.id, [new.bowler_id])
+  tx.must_change(
+    "update {access.teams_for(secretary)} set captain_id = {new.bowler_id} where id = {team.id}"
+  )
+}
+
+pub fn check_on_team(edit tx: Tx, team_id: TeamId, bowler_ids: [BowlerId]) {
+  own = tx.all<BowlerId>("select id from {access.bowlers()} bowler where team_id = {team_id}")
+  if bowler_ids.first_where(id => not own.has(id)) is some(stranger) {
+    fail error.bad_request("bowler {Int(stranger)} isn't on that team", code: "not_on_team")
+  }
+}
+
+// The bowler's last token stops working.
+fn replace_token(secretary: Secretary, edit tx: Tx, id: Int) -> http.Response {
+  token = auth.new_token()
+  tx.must_change(
+    "update {access.bowlers_for(secretary)} set token_hash = {token.hash} where id = {id}"
+  )
+  http.json_with_token(201, "token", token)
 }
