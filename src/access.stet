@@ -55,3 +55,18 @@ pub data Bowler is Row { id: BowlerId, team_id: TeamId, name: Text }
 // This leaves out the token's hash.
 pub fn bowlers() -> sql.Rows<Bowler> { "select id, team_id, name from {Bowlers.rows()}" }
 pub fn bowlers_for(_: Secretary) -> sql.Writable<Bowlers, sql.Everyone> { Bowlers.rows() }
+
+pub type SettingsRows {}
+SettingsRows is tables.Shared { name = "settings" }
+
+pub fn settings() -> sql.Rows<SettingsRows> { SettingsRows.rows().read_only() }
+
+pub fn settings_for(_: Secretary) -> sql.Writable<SettingsRows, sql.Everyone> {
+  SettingsRows.rows()
+}
+
+pub type Matches {}
+Matches is tables.Shared { name = "match" }
+
+pub fn matches() -> sql.Rows<Matches> { Matches.rows().read_only() }
+pub fn matches_for(_: Secretary) -> sql.Writable<Matches, sql.Everyone> { Matches.rows() }

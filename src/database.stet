@@ -1,5 +1,6 @@
 // The tables, and the rules that the database keeps whichever route writes to them.
 import server/db
+import server/db_rules
 import server/idempotency_sql
 
 pub type Migrations {}
@@ -28,5 +29,47 @@ pub Migrations is db.Schema {
           add foreign key (id, captain_id) references bowler (team_id, id)
         """,
     ),
+    db.step(
+      "create_settings",
+      """
+        create table settings (
+          from_week bigint primary key check (from_week >= 1),
+          base bigint not null check (base between 0 and 300),
+          percent bigint not null check (percent between 0 and 100))
+        """,
+    ),
+    db.step(
+      "create_match",
+      """
+        create table match (
+          id bigserial primary key,
+          week bigint not null,
+          home_id bigint not null references team,
+          away_id bigint not null references team,
+          bowlers_per_team bigint not null,
+          games_per_bowler bigint not null,
+          check (home_id <> away_id));
+        create index match_by_week on match (week, id)
+        """,
+    ),
+    db_rules.on_insert(
+      "one_match_a_week",
+      "match",
+      """
+        not exists (
+          select 1 from match other
+          where other.week = new.week and other.id <> new.id
+            and (other.home_id in (new.home_id, new.away_id)
+              or other.away_id in (new.home_id, new.away_id)))
+        """,
+      message: "one of those teams already has a match that week",
+    ),
+    db_rules.on_insert(
+      "match_has_settings",
+      "match",
+      "exists (select 1 from settings where from_week <= new.week)",
+      message: "that week has no handicap settings yet",
+    ),
+    db_rules.on_update("match_is_final", "match", "false"),
   ]
 }

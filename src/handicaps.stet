@@ -1,4 +1,6 @@
 // Averages, and the handicaps that come from them.
+import json { Json }
+import sql { Row }
 import ./league { BowlerId, GameCount, TeamId, Week }
 import ./scoring { Score }
 
@@ -8,6 +10,8 @@ pub type Percent = Int where 0 <= it <= 100
 
 // These hold from their week until the next week that has its own.
 pub data Settings { from_week: Week, base: Score, percent: Percent }
+pub Settings is Json
+pub Settings is Row
 
 pub fn settings_for(all: [Settings], week: Week) -> Settings? {
   claim (result is none) == all.all(each => each.from_week > week)

@@ -10,6 +10,10 @@ pub type BowlerId = distinct Int
 pub BowlerId is Json
 pub BowlerId is Row
 
+pub type MatchId = distinct Int
+pub MatchId is Json
+pub MatchId is Row
+
 // The league bowls one night a week, so a night is known by its week's number.
 pub type Week = Int where 1 <= it <= 520
 

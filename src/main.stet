@@ -10,10 +10,12 @@ import server/db { Db, Tx }
 import server/http
 import ./access { Role }
 import ./database
+import ./schedule
 import ./teams
 
 fn add_routes(edit router: http.Router<Text>) {
   teams.add_routes(edit router)
+  schedule.add_routes(edit router)
   router.health("/healthz", () => true)
 }
 

@@ -1,6 +1,7 @@
 // These tests run the real server beside an empty database, on a simulated network and clock.
 import json
 import keys { FakeKeys }
+import tasks
 import server/db { Schema }
 import server/scenarios { Reply, TestClient, anonymous, as_user }
 import server/test_db
@@ -43,6 +44,17 @@ fn add_team(name: Str) -> TestTeam {
   TestTeam { id, captain, mate }
 }
 
+fn put_settings(from_week: Int, base: Int, percent: Int) -> Reply {
+  body = json.object().put("base", base).put("percent", percent).finish()
+  secretary().put("/settings/{from_week}", body)
+}
+
+// Each match is for two bowlers a side, with two games each.
+fn add_match(week: Int, home: TestTeam, away: TestTeam) -> Reply {
+  body = json.object().put("week", week).put("home_id", home.id).put("away_id", away.id)
+  secretary().post("/matches", body.put("bowlers_per_team", 2).put("games_per_bowler", 2).finish())
+}
+
 // ## Teams
 
 test "the secretary adds teams, each with a name of its own" {
@@ -75,5 +87,36 @@ test "only the secretary hands out tokens, and a new token ends the last one" {
     expect owls.mate.client.get("/teams").status() == 200
     expect secretary().post("/bowlers/{owls.mate.id}/token", "").status() == 201
     expect owls.mate.client.get("/teams").status() == 401
+  })
+}
+
+// ## The schedule
+
+test "a match needs settings for its week" {
+  with_server(() => {
+    (owls, foxes) = (add_team("Owls"), add_team("Foxes"))
+    expect put_settings(2, 200, 101).status() == 400 and put_settings(2, 301, 90).status() == 400
+    expect put_settings(2, 200, 90).status() == 204 and put_settings(2, 210, 80).status() == 204
+    expect owls.mate.client.get("/settings").json_at("settings")
+      == `[{"from_week":2,"base":210,"percent":80}]`
+    expect add_match(1, owls, foxes).status() == 409
+    expect add_match(3, owls, foxes).status() == 201
+  })
+}
+
+test "a team has one match a week, even if two are added at once" {
+  with_server(() => {
+    (owls, foxes, bears) = (add_team("Owls"), add_team("Foxes"), add_team("Bears"))
+    _ = put_settings(1, 200, 90)
+    expect add_match(1, owls, owls).status() == 400
+    expect add_match(1, owls, TestTeam { ..foxes, id: 99 }).text_at("code") == "no_such_team"
+
+    pairs = [(owls, foxes), (bears, owls)]
+    statuses = tasks.map_index(2, i => add_match(1, pairs[i].0, pairs[i].1).status())
+    expect statuses.sorted() == [201, 409]
+
+    id = bears.mate.client.get("/matches").int_at("items.0.id")
+    expect secretary().delete("/matches/{id}").status() == 204
+    expect add_match(1, foxes, owls).status() == 201
   })
 }

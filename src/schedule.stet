@@ -1,0 +1,96 @@
+// The secretary supplies the handicap settings, and schedules each week's matches.
+import error
+import json { Json }
+import sql { Row }
+import server/db { Page, Tx }
+import server/http { Created }
+import server/owned
+import server/row
+import server/verbs { Verbs }
+import ./access { Member, Secretary }
+import ./handicaps { Percent, Settings }
+import ./league { GameCount, MatchId, TeamId, Week }
+import ./scoring { Score }
+import ./teams { Team }
+
+pub fn add_routes(edit router: http.Router<Text>) {
+  router.query("GET /settings", list_settings)
+  router.change("PUT /settings/:from_week", put_settings)
+  router.read("GET /matches", list_matches)
+  router.change("POST /matches", add_match)
+  router.change("DELETE /matches/:id", cancel_match)
+}
+
+// ## Settings
+
+pub fn all_settings(edit tx: Tx) -> List<Settings> {
+  tx.all<Settings>("select * from {access.settings()} order by from_week")
+}
+
+data SettingsList is Json { settings: List<Settings> }
+
+fn list_settings(_: Member, edit tx: Tx) -> SettingsList {
+  SettingsList { settings: all_settings(edit tx) }
+}
+
+data NewSettings is Json { base: Score, percent: Percent }
+
+fn put_settings(secretary: Secretary, edit tx: Tx, from_week: Week, new: NewSettings) {
+  tx.execute("""
+    insert into {access.settings_for(secretary)} (from_week, base, percent)
+    values ({from_week}, {new.base}, {new.percent})
+    on conflict (from_week) do update set base = excluded.base, percent = excluded.percent
+    """)
+}
+
+// ## Matches
+
+pub type LineupSize = Int where 1 <= it <= 10
+
+// The limits are the same for both teams, so that neither can win by entering more games.
+pub data Match {
+  id: MatchId,
+  week: Week,
+  home_id: TeamId,
+  away_id: TeamId,
+  bowlers_per_team: LineupSize,
+  games_per_bowler: GameCount,
+}
+
+pub Match is Json
+pub Match is Row
+
+type Paging = owned.Wanted<200>
+
+fn list_matches(_: Member, paging: Paging) -> Page<Match> {
+  db.page<Match>(access.matches(), "week, id", paging.page())
+}
+
+data NewMatch is Json {
+  week: Week,
+  home_id: TeamId,
+  away_id: TeamId,
+  bowlers_per_team: LineupSize,
+  games_per_bowler: GameCount,
+}
+
+// The database refuses a team's second match of a week, and a week that has no settings.
+fn add_match(secretary: Secretary, edit tx: Tx, new: NewMatch) -> Created<Match> {
+  if new.home_id == new.away_id { fail error.bad_request("a team can't play itself") }
+  for id in [new.home_id, new.away_id] {
+    if tx.find<Team>(access.teams(), id) is none {
+      fail error.bad_request("there's no team {Int(id)}", code: "no_such_team")
+    }
+  }
+
+  Created(row.required(tx.execute_one<Match>("""
+    insert into {access.matches_for(secretary)}
+      (week, home_id, away_id, bowlers_per_team, games_per_bowler)
+    values ({new.week}, {new.home_id}, {new.away_id}, {new.bowlers_per_team}, {new.games_per_bowler})
+    returning *
+    """)))
+}
+
+fn cancel_match(secretary: Secretary, edit tx: Tx, id: Int) {
+  tx.must_change("delete from {access.matches_for(secretary)} where id = {id}")
+}
