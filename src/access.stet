@@ -1,11 +1,14 @@
 // Who is calling, and which rows they may reach. Everyone in the league may read its rows. To write
 // a table, a statement takes it from a function here, which asks for the caller who may do so.
 
+import error
 import keys
 import sql { Row }
 import server/auth
+import server/db { Tx }
 import server/http { SignedIn, Staff }
 import server/tables
+import server/verbs
 import ./league { BowlerId, TeamId }
 
 // ## Callers
@@ -32,6 +35,19 @@ pub fn sign_in(request: http.SignInRequest, secretary_token: keys.Key) -> auth.S
     owner = Bowlers.whole().find_by_token<TokenOwner>("token_hash", hash) else return :unknown
     :found("{owner.id}", Int(Role.bowler))
   })
+}
+
+// Whoever is a team's captain in this transaction, so a former one loses the right at once.
+pub check Captain { pub bowler_id: BowlerId, pub team_id: TeamId }
+
+pub Captain is verbs.Caller<Text> {
+  checks = ["captain"]
+  fn admit(take by: Member, _given: (), edit tx: Tx) -> Captain {
+    id = by.id.to_int() else fail error.forbidden("only a captain may do that")
+    team_id = tx.one<TeamId>("select id from {Teams.rows()} where captain_id = {id}")
+      else fail error.forbidden("only a captain may do that")
+    Captain { bowler_id: BowlerId(id), team_id }
+  }
 }
 
 // ## Tables
@@ -70,3 +86,32 @@ Matches is tables.Shared { name = "match" }
 
 pub fn matches() -> sql.Rows<Matches> { Matches.rows().read_only() }
 pub fn matches_for(_: Secretary) -> sql.Writable<Matches, sql.Everyone> { Matches.rows() }
+
+pub type Sheets {}
+
+Sheets is tables.Shared {
+  name = "sheet"
+  fixed = ["match_id", "team_id", "submitted_by"]
+}
+
+pub fn sheets() -> sql.Rows<Sheets> { Sheets.rows().read_only() }
+
+pub fn own_sheets(captain: Captain) -> sql.Writable<Sheets, sql.Everyone> {
+  Sheets.rows().restrict_to("team_id = {captain.team_id}")
+}
+
+pub type Games {}
+
+Games is tables.Shared {
+  name = "game"
+  fixed = ["sheet_id", "bowler_id", "number", "score"]
+}
+
+pub fn games() -> sql.Rows<Games> { Games.rows().read_only() }
+pub fn games_for(_: Captain) -> sql.Writable<Games, sql.Everyone> { Games.rows() }
+
+pub type Frames {}
+Frames is tables.Shared { name = "frame" }
+
+pub fn frames() -> sql.Rows<Frames> { Frames.rows().read_only() }
+pub fn frames_for(_: Captain) -> sql.Writable<Frames, sql.Everyone> { Frames.rows() }

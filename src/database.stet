@@ -71,5 +71,43 @@ pub Migrations is db.Schema {
       message: "that week has no handicap settings yet",
     ),
     db_rules.on_update("match_is_final", "match", "false"),
+    db.step(
+      "create_sheet",
+      """
+        create table sheet (
+          id bigserial primary key,
+          match_id bigint not null references match on delete cascade,
+          team_id bigint not null,
+          submitted_by bigint not null,
+          status text not null default 'pending',
+          foreign key (team_id, submitted_by) references bowler (team_id, id));
+        create index sheet_by_match on sheet (match_id, team_id);
+        create unique index one_live_sheet on sheet (match_id, team_id)
+          where status in ('pending', 'confirmed');
+        create table game (
+          id bigserial primary key,
+          sheet_id bigint not null references sheet on delete cascade,
+          bowler_id bigint not null references bowler,
+          number bigint not null check (number >= 1),
+          score bigint not null check (score between 0 and 300));
+        create index game_by_sheet on game (sheet_id);
+        create table frame (
+          game_id bigint not null references game on delete cascade,
+          number bigint not null check (number between 1 and 10),
+          balls bigint[] not null,
+          primary key (game_id, number))
+        """,
+    ),
+    db_rules.on_insert(
+      "lineup_fits",
+      "game",
+      """
+        (select count(*) from game where sheet_id = new.sheet_id and number = new.number)
+          <= (select match.bowlers_per_team from sheet join match on match.id = sheet.match_id
+              where sheet.id = new.sheet_id)
+        """,
+      message: "a game has more bowlers than this match allows",
+    ),
+    db_rules.on_update("frame_is_final", "frame", "false"),
   ]
 }

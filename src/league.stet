@@ -14,6 +14,14 @@ pub type MatchId = distinct Int
 pub MatchId is Json
 pub MatchId is Row
 
+pub type SheetId = distinct Int
+pub SheetId is Json
+pub SheetId is Row
+
+pub type GameId = distinct Int
+pub GameId is Json
+pub GameId is Row
+
 // The league bowls one night a week, so a night is known by its week's number.
 pub type Week = Int where 1 <= it <= 520
 

@@ -11,11 +11,13 @@ import server/http
 import ./access { Role }
 import ./database
 import ./schedule
+import ./sheets
 import ./teams
 
 fn add_routes(edit router: http.Router<Text>) {
   teams.add_routes(edit router)
   schedule.add_routes(edit router)
+  sheets.add_routes(edit router)
   router.health("/healthz", () => true)
 }
 

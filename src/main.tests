@@ -55,6 +55,27 @@ fn add_match(week: Int, home: TestTeam, away: TestTeam) -> Reply {
   secretary().post("/matches", body.put("bowlers_per_team", 2).put("games_per_bowler", 2).finish())
 }
 
+// The frames of four games, whose scores are in their names.
+const game_90: Str = `[[9,0],[9,0],[9,0],[9,0],[9,0],[9,0],[9,0],[9,0],[9,0],[9,0]]`
+const game_150: Str = `[[5,5],[5,5],[5,5],[5,5],[5,5],[5,5],[5,5],[5,5],[5,5],[5,5,5]]`
+const game_167: Str = `[[10],[7,3],[9,0],[10],[0,8],[8,2],[0,6],[10],[10],[10,8,1]]`
+const game_300: Str = `[[10],[10],[10],[10],[10],[10],[10],[10],[10],[10,10,10]]`
+
+fn game(bowler: Person, number: Int, frames: Str) -> Text {
+  "\{\"bowler_id\":{bowler.id},\"number\":{number},\"frames\":{frames}}"
+}
+
+fn submit(by: Person, match_id: Int, entries: List<Text>) -> Reply {
+  by.client.post("/matches/{match_id}/sheets", "\{\"games\":[{entries.join(",")}]}")
+}
+
+// Two teams, who meet in week 1, with handicaps at 90 percent of 200.
+fn first_match() -> (TestTeam, TestTeam, Int) {
+  (owls, foxes) = (add_team("Owls"), add_team("Foxes"))
+  expect put_settings(1, 200, 90).status() == 204
+  (owls, foxes, add_match(1, owls, foxes).int_at("id"))
+}
+
 // ## Teams
 
 test "the secretary adds teams, each with a name of its own" {
@@ -118,5 +139,67 @@ test "a team has one match a week, even if two are added at once" {
     id = bears.mate.client.get("/matches").int_at("items.0.id")
     expect secretary().delete("/matches/{id}").status() == 204
     expect add_match(1, foxes, owls).status() == 201
+  })
+}
+
+// ## Submitting
+
+test "a captain submits games frame by frame, and anyone in the league can read them" {
+  with_server(() => {
+    (owls, foxes, match_id) = first_match()
+    sent =
+      submit(owls.captain, match_id, [game(owls.mate, 2, game_300), game(owls.mate, 1, game_167)])
+    expect sent.status() == 201 and sent.text_at("status") == "pending"
+
+    shown = foxes.mate.client.get("/sheets/{sent.int_at("id")}")
+    expect shown.json_at("games.0.frames") == game_167
+    expect (shown.int_at("games.0.score"), shown.int_at("games.1.score")) == (167, 300)
+  })
+}
+
+test "only a team's present captain submits its games" {
+  with_server(() => {
+    (owls, _, match_id) = first_match()
+    entries = [game(owls.mate, 1, game_90)]
+    for person in [owls.mate, add_team("Bears").captain, Person { id: 0, client: secretary() }] {
+      expect submit(person, match_id, entries).status() == 403
+    }
+
+    _ = name_captain(owls.id, owls.mate)
+    expect submit(owls.captain, match_id, entries).status() == 403
+    expect submit(owls.mate, match_id, entries).status() == 201
+  })
+}
+
+test "a sheet with a mistake is refused whole, and the last one stands" {
+  with_server(() => {
+    (owls, foxes, match_id) = first_match()
+    good = game(owls.captain, 1, game_90)
+    id = submit(owls.captain, match_id, [good]).int_at("id")
+
+    for (bad, code) in [
+      (game(owls.mate, 1, "[[10]]"), "impossible_game"),
+      (game(owls.mate, 1, game_167.replace("[8,2]", "[8,3]")), "impossible_game"),
+      (game(owls.mate, 3, game_90), "no_such_game"),
+      (game(owls.captain, 1, game_150), "repeated_game"),
+      (game(foxes.mate, 1, game_90), "not_on_team"),
+    ] {
+      expect submit(owls.captain, match_id, [good, bad]).text_at("code") == code
+    }
+
+    expect submit(owls.captain, match_id, [game(owls.mate, 1, "[[11]]")]).status() == 400
+    crowd = [good, game(owls.mate, 1, game_90), game(add_bowler(owls.id, "Sub"), 1, game_90)]
+    expect submit(owls.captain, match_id, crowd).status() == 409
+    expect owls.mate.client.get("/sheets/{id}").text_at("status") == "pending"
+  })
+}
+
+test "a new sheet replaces a pending one, up to a quota" {
+  with_server(() => {
+    (owls, _, match_id) = first_match()
+    ids = List.filled_by(100, _ => submit(owls.captain, match_id, []).int_at("id"))
+    expect submit(owls.captain, match_id, []).text_at("code") == "over_quota"
+    expect owls.mate.client.get("/sheets/{ids[98]}").text_at("status") == "replaced"
+    expect owls.mate.client.get("/sheets/{ids[99]}").text_at("status") == "pending"
   })
 }

@@ -60,6 +60,8 @@ pub data Match {
 pub Match is Json
 pub Match is Row
 
+pub fn Match.has_team(self, team_id: TeamId) -> Bool { team_id == @home_id or team_id == @away_id }
+
 type Paging = owned.Wanted<200>
 
 fn list_matches(_: Member, paging: Paging) -> Page<Match> {

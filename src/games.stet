@@ -1,0 +1,74 @@
+// Saves games and their frames, and reads them back. A game's frames and score never change once
+// they're saved.
+import error
+import sql { Row }
+import server/db { Tx }
+import server/row
+import ./access { Captain }
+import ./league { BowlerId, GameCount, GameId, SheetId }
+import ./schedule { Match }
+import ./scoring { Frame, Game, Score }
+
+// A place on a sheet: one bowler's first game of the night, or their second, and so on.
+pub data Slot { bowler_id: BowlerId, number: GameCount }
+
+pub fn Slot.check_in(self, fixture: Match) {
+  if @number > fixture.games_per_bowler {
+    fail error.bad_request("this match has no game {@number}", code: "no_such_game")
+  }
+}
+
+pub fn Slot.read_game(self, frames: [Frame]) -> Game {
+  Game(frames) catch mistake {
+    bowler = Int(@bowler_id)
+    fail match mistake {
+      :not_ten_frames => error.bad_request(
+        "bowler {bowler}'s game {@number} doesn't have ten frames",
+        code: "impossible_game",
+      )
+      :impossible_frame(frame) => error.bad_request(
+        "frame {frame} of bowler {bowler}'s game {@number} can't be bowled",
+        code: "impossible_game",
+      )
+    }
+  }
+}
+
+data FrameRow is Row { game_id: GameId, number: Int, balls: Frame }
+
+pub fn save(edit tx: Tx, captain: Captain, sheet_id: SheetId, slot: Slot, game: Game) -> GameId {
+  game_id = row.required(tx.execute_one<GameId>("""
+    insert into {access.games_for(captain)} (sheet_id, bowler_id, number, score)
+    values ({sheet_id}, {slot.bowler_id}, {slot.number}, {game.score()})
+    returning id
+    """))
+
+  var frames = List<FrameRow>()
+  for at, balls in game.frames { frames.push(FrameRow { game_id, number: at + 1, balls }) }
+  _ = tx.insert_all(access.frames_for(captain), frames)
+  game_id
+}
+
+pub data GameView { bowler_id: BowlerId, number: GameCount, score: Score, frames: List<Frame> }
+data GameRow is Row { id: GameId, bowler_id: BowlerId, number: GameCount, score: Score }
+
+pub fn on_sheet(edit tx: Tx, sheet_id: SheetId) -> List<GameView> {
+  rows = tx.all<GameRow>("""
+    select * from {access.games()} where sheet_id = {sheet_id} order by bowler_id, number
+    """)
+  with_frames(edit tx, rows)
+}
+
+fn with_frames(edit tx: Tx, rows: [GameRow]) -> List<GameView> {
+  ids = rows.map(game => Int(game.id))
+  frames = tx.all<FrameRow>("""
+    select * from {access.frames()} where game_id = any({ids}) order by game_id, number
+    """)
+
+  rows.map(game => GameView {
+    bowler_id: game.bowler_id,
+    number: game.number,
+    score: game.score,
+    frames: frames.filter(frame => frame.game_id == game.id).map(frame => frame.balls),
+  })
+}

@@ -1,0 +1,93 @@
+// A captain submits the team's games for a match, together, as a sheet.
+import error
+import format
+import json { Json }
+import sql { Row }
+import server/db { Tx }
+import server/http { Created }
+import server/row
+import server/verbs { Verbs }
+import ./access { Captain, Member }
+import ./games { GameView, Slot }
+import ./league { BowlerId, GameCount, MatchId, SheetId, TeamId }
+import ./schedule { Match }
+import ./scoring { Frame }
+import ./teams
+
+pub fn add_routes(edit router: http.Router<Text>) {
+  router.change("POST /matches/:id/sheets", submit)
+  router.query("GET /sheets/:id", show)
+}
+
+pub type Status = pending | replaced
+pub Status is Row
+
+pub data Sheet {
+  id: SheetId,
+  match_id: MatchId,
+  team_id: TeamId,
+  status: Status,
+  submitted_by: BowlerId,
+}
+
+pub Sheet is Row
+
+data SheetView { sheet: format.Flat<Sheet>, games: List<GameView> }
+SheetView is Json { writes_null = true }
+
+fn show(_: Member, edit tx: Tx, id: Int) -> SheetView {
+  view(edit tx, error.found(tx.find<Sheet>(access.sheets(), id)))
+}
+
+fn view(edit tx: Tx, sheet: Sheet) -> SheetView {
+  SheetView { sheet: format.Flat(sheet), games: games.on_sheet(edit tx, sheet.id) }
+}
+
+// ## Submitting
+
+const max_sheets_per_match = 100
+
+data NewGame { bowler_id: BowlerId, number: GameCount, frames: List<Frame> }
+data NewSheet is Json { games: List<NewGame> }
+
+fn NewGame.slot(self) -> Slot { Slot { bowler_id: @bowler_id, number: @number } }
+
+// A sheet is never edited. A second one replaces the first under a new id, so that the id always
+// stands for the games that the opposing captain read.
+fn submit(captain: Captain, edit tx: Tx, id: Int, new: NewSheet) -> Created<SheetView> {
+  fixture = error.found(tx.find<Match>(access.matches(), id))
+  if not fixture.has_team(captain.team_id) { fail error.forbidden("your team isn't in this match") }
+  check_lineup(edit tx, fixture, captain.team_id, new.games.map(game => game.slot()))
+  checked = new.games.map(game => (game.slot(), game.slot().read_game(game.frames)))
+
+  sheet = start_sheet(edit tx, captain, fixture.id)
+  for (slot, game) in checked { _ = games.save(edit tx, captain, sheet.id, slot, game) }
+  Created(view(edit tx, sheet))
+}
+
+// The database checks how many bowlers each game has.
+fn check_lineup(edit tx: Tx, fixture: Match, team_id: TeamId, slots: [Slot]) {
+  for slot in slots { slot.check_in(fixture) }
+  if Set.of(slots).size != slots.size {
+    fail error.bad_request("a bowler has the same game twice", code: "repeated_game")
+  }
+
+  teams.check_on_team(edit tx, team_id, slots.map(slot => slot.bowler_id))
+}
+
+fn start_sheet(edit tx: Tx, captain: Captain, match_id: MatchId) -> Sheet {
+  own = access.own_sheets(captain)
+  earlier = tx.all<Status>("select status from {own} where match_id = {match_id}")
+  if earlier.size >= max_sheets_per_match {
+    fail error.conflict("your team has sent too many sheets for this match", code: "over_quota")
+  }
+
+  tx.execute(
+    "update {own} set status = 'replaced' where match_id = {match_id} and status = 'pending'"
+  )
+  row.required(tx.execute_one<Sheet>("""
+    insert into {own} (match_id, team_id, submitted_by)
+    values ({match_id}, {captain.team_id}, {captain.bowler_id})
+    returning *
+    """))
+}
