@@ -100,6 +100,15 @@ pub fn own_sheets(captain: Captain) -> sql.Writable<Sheets, sql.Everyone> {
   Sheets.rows().restrict_to("team_id = {captain.team_id}")
 }
 
+// The sheets of the other team in each of the captain's matches.
+pub fn opposing_sheets(captain: Captain) -> sql.Writable<Sheets, sql.Everyone> {
+  Sheets.rows().where("""
+    team_id <> {captain.team_id} and exists (
+      select 1 from {Matches.rows()}
+      where match.id = sheet.match_id and {captain.team_id} in (match.home_id, match.away_id))
+    """)
+}
+
 pub type Games {}
 
 Games is tables.Shared {

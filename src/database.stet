@@ -109,5 +109,33 @@ pub Migrations is db.Schema {
       message: "a game has more bowlers than this match allows",
     ),
     db_rules.on_update("frame_is_final", "frame", "false"),
+    db.step(
+      "answer_sheet",
+      """
+        alter table sheet
+          add answered_by bigint references bowler,
+          add check (status in ('pending', 'replaced', 'confirmed', 'disputed')),
+          add check ((answered_by is not null) = (status in ('confirmed', 'disputed'))),
+          add constraint never_own_sheet check (answered_by <> submitted_by)
+        """,
+    ),
+    db_rules.on_insert("sheet_begins_pending", "sheet", "new.status = 'pending'"),
+    db_rules.on_update("sheet_is_answered_once", "sheet", "old.status = 'pending'"),
+    db_rules.on_update(
+      "opposing_captain_answers",
+      "sheet",
+      """
+        new.answered_by is null or exists (
+          select 1 from match join team on team.id in (match.home_id, match.away_id)
+          where match.id = new.match_id and team.id <> new.team_id
+            and team.captain_id = new.answered_by)
+        """,
+    ),
+    db_rules.on_delete(
+      "confirmed_sheet_stays",
+      "sheet",
+      "old.status <> 'confirmed'",
+      message: "that match has confirmed games",
+    ),
   ]
 }

@@ -1,6 +1,7 @@
 // These tests run the real server beside an empty database, on a simulated network and clock.
 import json
 import keys { FakeKeys }
+import sql
 import tasks
 import server/db { Schema }
 import server/scenarios { Reply, TestClient, anonymous, as_user }
@@ -67,6 +68,17 @@ fn game(bowler: Person, number: Int, frames: Str) -> Text {
 
 fn submit(by: Person, match_id: Int, entries: List<Text>) -> Reply {
   by.client.post("/matches/{match_id}/sheets", "\{\"games\":[{entries.join(",")}]}")
+}
+
+fn confirm(by: Person, sheet_id: Int) -> Reply { by.client.post("/sheets/{sheet_id}/confirm", "") }
+
+// Sends a statement straight to the database, as a faulty route might.
+fn database_accepts(statement: sql.Statement) -> Bool {
+  with db.Pool = db.new_pool(), db.Db = test_db.of_scene() {
+    db.transaction(tx => tx.must_change(statement)) catch _ { return false }
+  }
+
+  true
 }
 
 // Two teams, who meet in week 1, with handicaps at 90 percent of 200.
@@ -201,5 +213,79 @@ test "a new sheet replaces a pending one, up to a quota" {
     expect submit(owls.captain, match_id, []).text_at("code") == "over_quota"
     expect owls.mate.client.get("/sheets/{ids[98]}").text_at("status") == "replaced"
     expect owls.mate.client.get("/sheets/{ids[99]}").text_at("status") == "pending"
+  })
+}
+
+// ## Confirming
+
+test "only the opposing captain confirms a sheet" {
+  with_server(() => {
+    (owls, foxes, match_id) = first_match()
+    id = submit(owls.captain, match_id, [game(owls.mate, 1, game_90)]).int_at("id")
+    others = [foxes.mate, add_team("Bears").captain, Person { id: 0, client: secretary() }]
+    for person in others[..] + [owls.captain, owls.mate] {
+      expect confirm(person, id).status() == 403
+      expect person.client.post("/sheets/{id}/dispute", "").status() == 403
+    }
+
+    // Nor can its team's next captain, and its author can't become the opposing one.
+    expect name_captain(owls.id, owls.mate).status() == 204
+    expect confirm(owls.mate, id).status() == 403
+    expect name_captain(foxes.id, owls.captain).status() == 400
+
+    expect confirm(foxes.captain, id).int_at("answered_by") == foxes.captain.id
+    expect submit(owls.mate, match_id, []).text_at("code") == "confirmed"
+    expect foxes.captain.client.post("/sheets/{id}/dispute", "").status() == 409
+  })
+}
+
+test "the database itself refuses a confirmation by anyone but the opposing captain" {
+  with_server(() => {
+    (owls, foxes, match_id) = first_match()
+    _ = submit(owls.captain, match_id, [])
+    for person in [owls.captain, owls.mate, foxes.mate, add_team("Bears").captain, foxes.captain] {
+      expect database_accepts("update sheet set status = 'confirmed', answered_by = {person.id}")
+        == (person.id == foxes.captain.id)
+    }
+
+    expect not database_accepts("update sheet set status = 'pending', answered_by = null")
+  })
+}
+
+test "a disputed sheet can't be confirmed, and its captain sends another" {
+  with_server(() => {
+    (owls, foxes, match_id) = first_match()
+    id = submit(owls.captain, match_id, [game(owls.mate, 1, game_300)]).int_at("id")
+    expect foxes.captain.client.post("/sheets/{id}/dispute", "").text_at("status") == "disputed"
+    expect confirm(foxes.captain, id).text_at("code") == "not_pending"
+    again = submit(owls.captain, match_id, [game(owls.mate, 1, game_90)]).int_at("id")
+    expect confirm(foxes.captain, again).status() == 200
+  })
+}
+
+test "games that are swapped during a confirmation aren't confirmed unseen" {
+  with_server(() => {
+    (owls, foxes, match_id) = first_match()
+    seen = submit(owls.captain, match_id, [game(owls.mate, 1, game_90)]).int_at("id")
+    statuses = simulate(only: [], () => tasks.map_index(2, i => {
+      if i == 0 { return confirm(foxes.captain, seen).status() }
+      submit(owls.captain, match_id, [game(owls.mate, 1, game_300)]).status()
+    }))
+
+    expect statuses == [200, 409] or statuses == [409, 201]
+    confirmed = test_db.rows("select id from sheet where status = 'confirmed'")
+    expect confirmed == if statuses[0] == 200 { [[some("{seen}")]] } else { [] }
+  })
+}
+
+test "a match can be canceled until it has confirmed games" {
+  with_server(() => {
+    (owls, foxes, mistaken) = first_match()
+    _ = submit(owls.captain, mistaken, [game(owls.mate, 1, game_90)])
+    expect secretary().delete("/matches/{mistaken}").status() == 204
+
+    match_id = add_match(1, foxes, owls).int_at("id")
+    _ = confirm(foxes.captain, submit(owls.captain, match_id, []).int_at("id"))
+    expect secretary().delete("/matches/{match_id}").status() == 409
   })
 }

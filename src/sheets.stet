@@ -1,4 +1,5 @@
-// A captain submits the team's games for a match, together, as a sheet.
+// A captain submits the team's games for a match, together, as a sheet. They count once the
+// opposing captain has confirmed it.
 import error
 import format
 import json { Json }
@@ -17,9 +18,11 @@ import ./teams
 pub fn add_routes(edit router: http.Router<Text>) {
   router.change("POST /matches/:id/sheets", submit)
   router.query("GET /sheets/:id", show)
+  router.change("POST /sheets/:id/confirm", confirm)
+  router.change("POST /sheets/:id/dispute", dispute)
 }
 
-pub type Status = pending | replaced
+pub type Status = pending | replaced | confirmed | disputed
 pub Status is Row
 
 pub data Sheet {
@@ -28,6 +31,7 @@ pub data Sheet {
   team_id: TeamId,
   status: Status,
   submitted_by: BowlerId,
+  answered_by: BowlerId?,
 }
 
 pub Sheet is Row
@@ -78,6 +82,10 @@ fn check_lineup(edit tx: Tx, fixture: Match, team_id: TeamId, slots: [Slot]) {
 fn start_sheet(edit tx: Tx, captain: Captain, match_id: MatchId) -> Sheet {
   own = access.own_sheets(captain)
   earlier = tx.all<Status>("select status from {own} where match_id = {match_id}")
+  if earlier.has(:confirmed) {
+    fail error.conflict("your games are confirmed, so ask for a correction", code: "confirmed")
+  }
+
   if earlier.size >= max_sheets_per_match {
     fail error.conflict("your team has sent too many sheets for this match", code: "over_quota")
   }
@@ -90,4 +98,31 @@ fn start_sheet(edit tx: Tx, captain: Captain, match_id: MatchId) -> Sheet {
     values ({match_id}, {captain.team_id}, {captain.bowler_id})
     returning *
     """))
+}
+
+// ## Confirming
+
+fn confirm(captain: Captain, edit tx: Tx, id: Int) -> SheetView {
+  answer(edit tx, captain, id, :confirmed)
+}
+
+// The games don't count, and their captain may submit another sheet.
+fn dispute(captain: Captain, edit tx: Tx, id: Int) -> SheetView {
+  answer(edit tx, captain, id, :disputed)
+}
+
+fn answer(edit tx: Tx, captain: Captain, id: Int, status: Status) -> SheetView {
+  sheet = error.found(tx.find<Sheet>(access.sheets(), id))
+  opposing = access.opposing_sheets(captain)
+  if tx.find<Sheet>(opposing, id) is none {
+    fail error.forbidden("only the opposing captain may answer a sheet", code: "not_opponent")
+  }
+
+  if sheet.status is not :pending {
+    fail error.conflict("that sheet is no longer pending", code: "not_pending")
+  }
+
+  answered = Sheet { ..sheet, status, answered_by: captain.bowler_id }
+  tx.save(opposing, sheet, answered)
+  view(edit tx, answered)
 }
