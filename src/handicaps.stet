@@ -49,6 +49,8 @@ pub proof fn handicap_only_narrows_the_gap(settings: Settings, weaker: Score, st
 pub data Series { week: Week, team_id: TeamId, bowler_id: BowlerId, games: GameCount, pins: Int }
   where 0 <= pins <= 300 * games
 
+pub Series is Row
+
 // The league's confirmed games, in any order.
 pub type History {
   pub readonly series: List<Series>,

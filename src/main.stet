@@ -10,6 +10,7 @@ import server/db { Db, Tx }
 import server/http
 import ./access { Role }
 import ./database
+import ./reports
 import ./schedule
 import ./sheets
 import ./teams
@@ -18,6 +19,7 @@ fn add_routes(edit router: http.Router<Text>) {
   teams.add_routes(edit router)
   schedule.add_routes(edit router)
   sheets.add_routes(edit router)
+  reports.add_routes(edit router)
   router.health("/healthz", () => true)
 }
 

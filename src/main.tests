@@ -72,6 +72,23 @@ fn submit(by: Person, match_id: Int, entries: List<Text>) -> Reply {
 
 fn confirm(by: Person, sheet_id: Int) -> Reply { by.client.post("/sheets/{sheet_id}/confirm", "") }
 
+// The team's captain bowls one game, and the opposing captain confirms it. Returns the sheet's id.
+fn bowl(match_id: Int, team: TestTeam, opponents: TestTeam, frames: Str) -> Int {
+  id = submit(team.captain, match_id, [game(team.captain, 1, frames)]).int_at("id")
+  expect confirm(opponents.captain, id).status() == 200
+  id
+}
+
+// The winner, and the home and away totals.
+fn outcome(match_id: Int) -> (Text, Int, Int) {
+  shown = secretary().get("/matches/{match_id}")
+  (
+    shown.text_at("result.winner"),
+    shown.int_at("result.home.total"),
+    shown.int_at("result.away.total"),
+  )
+}
+
 // Sends a statement straight to the database, as a faulty route might.
 fn database_accepts(statement: sql.Statement) -> Bool {
   with db.Pool = db.new_pool(), db.Db = test_db.of_scene() {
@@ -287,5 +304,48 @@ test "a match can be canceled until it has confirmed games" {
     match_id = add_match(1, foxes, owls).int_at("id")
     _ = confirm(foxes.captain, submit(owls.captain, match_id, []).int_at("id"))
     expect secretary().delete("/matches/{match_id}").status() == 409
+  })
+}
+
+// ## Results and handicaps
+
+test "a match has a result once both sheets are confirmed" {
+  with_server(() => {
+    (owls, foxes, match_id) = first_match()
+    _ = bowl(match_id, owls, foxes, game_90)
+    _ = submit(foxes.captain, match_id, [game(foxes.mate, 1, game_150)])
+
+    shown = owls.captain.client.get("/matches/{match_id}")
+    expect shown.json_at("result") == "null" and shown.text_at("sheets.1.status") == "pending"
+    _ = confirm(owls.captain, shown.int_at("sheets.1.id"))
+    expect outcome(match_id) == ("away", 90, 150)
+  })
+}
+
+test "an earlier night that's entered late counts from the moment it's confirmed" {
+  with_server(() => {
+    (owls, foxes, first) = first_match()
+    second = add_match(2, owls, foxes).int_at("id")
+    _ = (bowl(second, owls, foxes, game_90), bowl(second, foxes, owls, game_150))
+    expect outcome(second) == ("away", 90, 150)
+
+    late = submit(owls.captain, first, [game(owls.captain, 1, game_90)]).int_at("id")
+    expect outcome(second) == ("away", 90, 150)
+    _ = confirm(foxes.captain, late)
+    expect outcome(second) == ("home", 90 + 99, 150)
+  })
+}
+
+test "a night's handicaps follow the settings of its own week" {
+  with_server(() => {
+    (owls, foxes, first) = first_match()
+    _ = bowl(first, owls, foxes, game_150)
+    _ = put_settings(3, 220, 50)
+
+    for (week, average, handicap) in [(1, "null", 0), (2, "150", 45), (3, "150", 35)] {
+      listed = foxes.mate.client.get("/handicaps?week={week}")
+      expect listed.json_at("bowlers.0.average") == average
+      expect listed.int_at("bowlers.0.handicap") == handicap
+    }
   })
 }

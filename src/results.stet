@@ -1,5 +1,6 @@
 // The result of a match. It's worked out afresh from the confirmed games whenever it's asked for,
 // so a late entry or a correction can't leave a stale one behind.
+import json { Json }
 import ./handicaps { History, Series, Settings }
 import ./league { BowlerId, GameCount, TeamId, Week }
 import ./scoring { Score }
@@ -14,12 +15,16 @@ pub data Line {
   total: Int,
 }
 
+pub Line is Json { writes_null = true }
+
 pub type Side {
   pub readonly team_id: TeamId,
   pub readonly total: Int,
   pub readonly lines: List<Line>,
 }
   claim @total == @lines.sum(line => line.total)
+
+pub Side is Json
 
 pub type Winner = home | away | tie
 pub data MatchResult { winner: Winner, home: Side, away: Side }

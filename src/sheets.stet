@@ -34,10 +34,10 @@ pub data Sheet {
   answered_by: BowlerId?,
 }
 
+pub Sheet is Json { writes_null = true }
 pub Sheet is Row
 
-data SheetView { sheet: format.Flat<Sheet>, games: List<GameView> }
-SheetView is Json { writes_null = true }
+data SheetView is Json { sheet: format.Flat<Sheet>, games: List<GameView> }
 
 fn show(_: Member, edit tx: Tx, id: Int) -> SheetView {
   view(edit tx, error.found(tx.find<Sheet>(access.sheets(), id)))
