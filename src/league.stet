@@ -23,7 +23,8 @@ pub GameId is Json
 pub GameId is Row
 
 // The league bowls one night a week, so a night is known by its week's number.
-pub type Week = Int where 1 <= it <= 520
+pub const max_week = 520
+pub type Week = Int where 1 <= it <= max_week
 
 // How many games a bowler has on one night, or the number of one of them.
 pub type GameCount = Int where 1 <= it <= 10

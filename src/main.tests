@@ -349,3 +349,30 @@ test "a night's handicaps follow the settings of its own week" {
     }
   })
 }
+
+// ## Standings
+
+test "anyone in the league sees the standings as of any week" {
+  with_server(() => {
+    (owls, foxes, first) = first_match()
+    (second, third) =
+      (add_match(2, foxes, owls).int_at("id"), add_match(3, owls, foxes).int_at("id"))
+    _ = (bowl(first, owls, foxes, game_90), bowl(first, foxes, owls, game_150))
+    _ = (bowl(second, owls, foxes, game_167), bowl(second, foxes, owls, game_150))
+    _ = bowl(third, owls, foxes, game_300)
+
+    early = owls.mate.client.get("/standings?week=1")
+    expect early.text_at("teams.0.name") == "Foxes" and early.int_at("teams.0.points") == 2
+    expect early.int_at("teams.1.losses") == 1 and early.int_at("teams.1.bowlers.0.average") == 90
+
+    // Week 3 is undecided, so its game moves an average and nothing else.
+    latest = owls.mate.client.get("/standings")
+    expect (latest.int_at("teams.0.total"), latest.int_at("teams.1.total")) == (356, 345)
+    expect latest.json_at("teams.0.bowlers.0")
+      == `{"bowler_id":1,"name":"Owls captain","games":2,"pins":257,"handicap_points":99,"total":356,"average":185}`
+    expect latest.int_at("teams.0.bowlers.1.games") == 0
+
+    expect owls.mate.client.get("/standings?week=0").status() == 400
+    expect anonymous().get("/standings").status() == 401
+  })
+}
