@@ -7,6 +7,7 @@ import sql { Row }
 import server/auth
 import server/db { Tx }
 import server/http { SignedIn, Staff }
+import server/row_ids
 import server/tables
 import server/verbs
 import ./league { BowlerId, TeamId }
@@ -124,3 +125,18 @@ Frames is tables.Shared { name = "frame" }
 
 pub fn frames() -> sql.Rows<Frames> { Frames.rows().read_only() }
 pub fn frames_for(_: Captain) -> sql.Writable<Frames, sql.Everyone> { Frames.rows() }
+
+pub type Corrections {}
+Corrections is tables.Shared { name = "correction" }
+
+pub Corrections is row_ids.Table {
+  Key = Int
+  fn column() -> row_ids.Column { Corrections.whole().ids_in("id") }
+}
+
+pub fn corrections() -> sql.Rows<Corrections> { Corrections.rows().read_only() }
+
+// A captain can only leave a correction pending.
+pub fn own_corrections(captain: Captain) -> sql.Writable<Corrections, sql.Everyone> {
+  Corrections.rows().restrict_to("proposed_by = {captain.bowler_id} and status = 'pending'")
+}

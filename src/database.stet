@@ -89,8 +89,10 @@ pub Migrations is db.Schema {
           sheet_id bigint not null references sheet on delete cascade,
           bowler_id bigint not null references bowler,
           number bigint not null check (number >= 1),
-          score bigint not null check (score between 0 and 300));
+          score bigint not null check (score between 0 and 300),
+          is_current boolean not null);
         create index game_by_sheet on game (sheet_id);
+        create unique index one_current_game on game (sheet_id, bowler_id, number) where is_current;
         create table frame (
           game_id bigint not null references game on delete cascade,
           number bigint not null check (number between 1 and 10),
@@ -98,13 +100,14 @@ pub Migrations is db.Schema {
           primary key (game_id, number))
         """,
     ),
-    db_rules.on_insert(
+    db_rules.always(
       "lineup_fits",
-      "game",
+      "sheet",
       """
-        (select count(*) from game where sheet_id = new.sheet_id and number = new.number)
-          <= (select match.bowlers_per_team from sheet join match on match.id = sheet.match_id
-              where sheet.id = new.sheet_id)
+        not exists (
+          select 1 from game where game.sheet_id = sheet.id and game.is_current
+          group by game.number
+          having count(*) > (select bowlers_per_team from match where match.id = sheet.match_id))
         """,
       message: "a game has more bowlers than this match allows",
     ),
@@ -136,6 +139,25 @@ pub Migrations is db.Schema {
       "sheet",
       "old.status <> 'confirmed'",
       message: "that match has confirmed games",
+    ),
+    db.step(
+      "create_correction",
+      """
+        create table correction (
+          id bigserial primary key,
+          sheet_id bigint not null references sheet,
+          proposed_by bigint not null references bowler,
+          reason text not null,
+          bowler_id bigint not null references bowler,
+          number bigint not null,
+          old_game_id bigint references game,
+          new_game_id bigint unique references game,
+          status text not null default 'pending'
+            check (status in ('pending', 'approved', 'rejected')),
+          check (old_game_id is not null or new_game_id is not null));
+        create index correction_by_sheet on correction (sheet_id);
+        create index correction_by_old_game on correction (old_game_id)
+        """,
     ),
   ]
 }

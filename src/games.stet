@@ -1,5 +1,5 @@
 // Saves games and their frames, and reads them back. A game's frames and score never change once
-// they're saved.
+// they're saved. A correction has a game of its own, which isn't current until it's approved.
 import error
 import sql { Row }
 import server/db { Tx }
@@ -36,10 +36,17 @@ pub fn Slot.read_game(self, frames: [Frame]) -> Game {
 
 data FrameRow is Row { game_id: GameId, number: Int, balls: Frame }
 
-pub fn save(edit tx: Tx, captain: Captain, sheet_id: SheetId, slot: Slot, game: Game) -> GameId {
+pub fn save(
+  edit tx: Tx,
+  captain: Captain,
+  sheet_id: SheetId,
+  slot: Slot,
+  game: Game,
+  is_current: Bool,
+) -> GameId {
   game_id = row.required(tx.execute_one<GameId>("""
-    insert into {access.games_for(captain)} (sheet_id, bowler_id, number, score)
-    values ({sheet_id}, {slot.bowler_id}, {slot.number}, {game.score()})
+    insert into {access.games_for(captain)} (sheet_id, bowler_id, number, score, is_current)
+    values ({sheet_id}, {slot.bowler_id}, {slot.number}, {game.score()}, {is_current})
     returning id
     """))
 
@@ -54,9 +61,23 @@ data GameRow is Row { id: GameId, bowler_id: BowlerId, number: GameCount, score:
 
 pub fn on_sheet(edit tx: Tx, sheet_id: SheetId) -> List<GameView> {
   rows = tx.all<GameRow>("""
-    select * from {access.games()} where sheet_id = {sheet_id} order by bowler_id, number
+    select * from {access.games()} where sheet_id = {sheet_id} and is_current
+    order by bowler_id, number
     """)
   with_frames(edit tx, rows)
+}
+
+pub fn current_in(edit tx: Tx, sheet_id: SheetId, slot: Slot) -> GameId? {
+  tx.one<GameId>("""
+    select id from {access.games()}
+    where sheet_id = {sheet_id} and bowler_id = {slot.bowler_id} and number = {slot.number}
+      and is_current
+    """)
+}
+
+pub fn find(edit tx: Tx, id: GameId?) -> GameView? {
+  game = try tx.find<GameRow>(access.games(), try id)
+  with_frames(edit tx, [game]).first()
 }
 
 fn with_frames(edit tx: Tx, rows: [GameRow]) -> List<GameView> {

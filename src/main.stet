@@ -9,6 +9,7 @@ import server/config
 import server/db { Db, Tx }
 import server/http
 import ./access { Role }
+import ./corrections
 import ./database
 import ./reports
 import ./schedule
@@ -20,6 +21,7 @@ fn add_routes(edit router: http.Router<Text>) {
   schedule.add_routes(edit router)
   sheets.add_routes(edit router)
   reports.add_routes(edit router)
+  corrections.add_routes(edit router)
   router.health("/healthz", () => true)
 }
 

@@ -79,6 +79,12 @@ fn bowl(match_id: Int, team: TestTeam, opponents: TestTeam, frames: Str) -> Int 
   id
 }
 
+// `frames` is "null" to strike the game off.
+fn propose(by: Person, sheet_id: Int, bowler: Person, number: Int, frames: Str) -> Reply {
+  body = game(bowler, number, frames).replace("}", `,"reason":"misread"}`)
+  by.client.post("/sheets/{sheet_id}/corrections", body)
+}
+
 // The winner, and the home and away totals.
 fn outcome(match_id: Int) -> (Text, Int, Int) {
   shown = secretary().get("/matches/{match_id}")
@@ -374,5 +380,57 @@ test "anyone in the league sees the standings as of any week" {
 
     expect owls.mate.client.get("/standings?week=0").status() == 400
     expect anonymous().get("/standings").status() == 401
+  })
+}
+
+// ## Corrections
+
+test "either captain may ask for a correction, which changes nothing yet" {
+  with_server(() => {
+    (owls, foxes, match_id) = first_match()
+    (sheet_id, _) = (bowl(match_id, owls, foxes, game_90), bowl(match_id, foxes, owls, game_150))
+    for person in [owls.mate, add_team("Bears").captain, Person { id: 0, client: secretary() }] {
+      expect propose(person, sheet_id, owls.captain, 1, game_300).status() == 403
+    }
+
+    expect propose(foxes.captain, sheet_id, owls.captain, 1, "null").status() == 201
+    id = propose(owls.captain, sheet_id, owls.captain, 1, game_300).int_at("id")
+    shown = secretary().get("/corrections/{id}")
+    expect (shown.int_at("before.score"), shown.int_at("after.score")) == (90, 300)
+    expect secretary().get("/corrections?status=pending").int_at("items.size") == 2
+    expect secretary().get("/corrections?status=approved").int_at("items.size") == 0
+
+    expect outcome(match_id) == ("away", 90, 150)
+    expect secretary().get("/sheets/{sheet_id}").int_at("games.size") == 1
+  })
+}
+
+test "a correction is checked as a submission is" {
+  with_server(() => {
+    (owls, foxes, match_id) = first_match()
+    id = submit(owls.captain, match_id, [game(owls.mate, 1, game_90)]).int_at("id")
+    expect propose(owls.captain, id, owls.mate, 1, game_150).text_at("code") == "not_confirmed"
+    _ = confirm(foxes.captain, id)
+
+    expect propose(owls.captain, id, owls.mate, 1, "[[10]]").text_at("code") == "impossible_game"
+    expect propose(owls.captain, id, owls.mate, 3, game_90).text_at("code") == "no_such_game"
+    expect propose(owls.captain, id, owls.mate, 2, "null").text_at("code") == "no_such_game"
+    expect propose(owls.captain, id, foxes.mate, 1, game_90).text_at("code") == "not_on_team"
+
+    body = json.object().put("bowler_id", owls.mate.id).put("number", 1).put("reason", "x").finish()
+    expect owls.captain.client.post("/sheets/{id}/corrections", body).text_at("field") == "frames"
+  })
+}
+
+test "one captain can't use up the other's quota of corrections" {
+  with_server(() => {
+    (owls, foxes, match_id) = first_match()
+    id = bowl(match_id, owls, foxes, game_90)
+    for _ in 0..200 {
+      expect propose(foxes.captain, id, owls.captain, 1, "null").status() == 201
+    }
+
+    expect propose(foxes.captain, id, owls.captain, 1, "null").text_at("code") == "over_quota"
+    expect propose(owls.captain, id, owls.captain, 1, game_150).status() == 201
   })
 }

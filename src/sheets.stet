@@ -65,12 +65,15 @@ fn submit(captain: Captain, edit tx: Tx, id: Int, new: NewSheet) -> Created<Shee
   checked = new.games.map(game => (game.slot(), game.slot().read_game(game.frames)))
 
   sheet = start_sheet(edit tx, captain, fixture.id)
-  for (slot, game) in checked { _ = games.save(edit tx, captain, sheet.id, slot, game) }
+  for (slot, game) in checked {
+    _ = games.save(edit tx, captain, sheet.id, slot, game, is_current: true)
+  }
+
   Created(view(edit tx, sheet))
 }
 
 // The database checks how many bowlers each game has.
-fn check_lineup(edit tx: Tx, fixture: Match, team_id: TeamId, slots: [Slot]) {
+pub fn check_lineup(edit tx: Tx, fixture: Match, team_id: TeamId, slots: [Slot]) {
   for slot in slots { slot.check_in(fixture) }
   if Set.of(slots).size != slots.size {
     fail error.bad_request("a bowler has the same game twice", code: "repeated_game")

@@ -1,0 +1,129 @@
+// Either captain of a match asks for a correction to one game on a confirmed sheet. It changes
+// nothing until the secretary approves it.
+import error
+import json { Json }
+import sql { Row }
+import server/db { Page, Tx }
+import server/http { Created }
+import server/owned
+import server/row
+import server/row_ids { Id }
+import server/verbs { Verbs }
+import ./access { Captain, Corrections, Member }
+import ./games { GameView, Slot }
+import ./league { BowlerId, GameCount, GameId, SheetId }
+import ./schedule { Match }
+import ./scoring { Frame }
+import ./sheets { Sheet }
+
+pub fn add_routes(edit router: http.Router<Text>) {
+  router.change("POST /sheets/:id/corrections", propose)
+  router.read("GET /corrections", list)
+  router.query("GET /corrections/:id", show)
+}
+
+type Status = pending | approved | rejected
+Status is Row
+
+// With no old game, it adds one that was left out. With no new game, it strikes the old one off.
+data Correction is Row {
+  id: Id<Corrections>,
+  sheet_id: SheetId,
+  status: Status,
+  reason: Text,
+  proposed_by: BowlerId,
+  bowler_id: BowlerId,
+  number: GameCount,
+  old_game_id: GameId?,
+  new_game_id: GameId?,
+}
+
+data CorrectionView {
+  id: Id<Corrections>,
+  sheet_id: SheetId,
+  status: Status,
+  reason: Text,
+  proposed_by: BowlerId,
+  before: GameView?,
+  after: GameView?,
+}
+
+CorrectionView is Json { writes_null = true }
+
+fn view(edit tx: Tx, correction: Correction) -> CorrectionView {
+  Correction { id, sheet_id, status, reason, proposed_by, .. } = correction
+  before = games.find(edit tx, correction.old_game_id)
+  after = games.find(edit tx, correction.new_game_id)
+  CorrectionView { id, sheet_id, status, reason, proposed_by, before, after }
+}
+
+fn show(_: Member, edit tx: Tx, id: Int) -> CorrectionView {
+  view(edit tx, error.found(tx.find<Correction>(access.corrections(), id)))
+}
+
+data Summary is Json, Row { id: Int, sheet_id: SheetId, status: Status, reason: Text }
+data Filter is http.Query { status: Status? = none }
+type Paging = owned.Wanted<200>
+
+fn list(_: Member, filter: Filter, paging: Paging) -> Page<Summary> {
+  var rows = access.corrections()
+  if filter.status is some(status) { rows = rows.where("status = {status}") }
+  db.page<Summary>(rows, "id", paging.page())
+}
+
+// ## Asking for one
+
+// This is for each captain, so that neither can use up the other's.
+const max_corrections_per_sheet = 200
+
+type Reason = Text where 1 <= it.char_count() <= 500
+
+// `frames` has to be sent, as null to strike the game off, so that leaving it out can't do that.
+data NewCorrection is Json {
+  bowler_id: BowlerId,
+  number: GameCount,
+  frames: List<Frame>??,
+  reason: Reason,
+}
+
+fn propose(captain: Captain, edit tx: Tx, id: Int, new: NewCorrection) -> Created<CorrectionView> {
+  frames = error.check_field("frames", new.frames, "is needed")
+  sheet = error.found(tx.find<Sheet>(access.sheets(), id))
+  fixture = row.required(tx.find<Match>(access.matches(), sheet.match_id))
+  if not fixture.has_team(captain.team_id) { fail error.forbidden("your team isn't in this match") }
+  if sheet.status is not :confirmed {
+    fail error.conflict("only a confirmed sheet can be corrected", code: "not_confirmed")
+  }
+
+  slot = Slot { bowler_id: new.bowler_id, number: new.number }
+  sheets.check_lineup(edit tx, fixture, sheet.team_id, [slot])
+  check_quota(edit tx, captain, sheet.id)
+
+  old_game_id = games.current_in(edit tx, sheet.id, slot)
+  var new_game_id: GameId? = none
+  if frames is some(sent) {
+    game = slot.read_game(sent)
+    new_game_id = games.save(edit tx, captain, sheet.id, slot, game, is_current: false)
+  } else if old_game_id is none {
+    fail error.bad_request("that game isn't on the sheet", code: "no_such_game")
+  }
+
+  correction = row.required(tx.execute_one<Correction>("""
+    insert into {access.own_corrections(captain)}
+      (sheet_id, proposed_by, reason, bowler_id, number, old_game_id, new_game_id)
+    values ({sheet.id}, {captain.bowler_id}, {new.reason}, {slot.bowler_id}, {slot.number},
+      {old_game_id}, {new_game_id})
+    returning *
+    """))
+  Created(view(edit tx, correction))
+}
+
+fn check_quota(edit tx: Tx, captain: Captain, sheet_id: SheetId) {
+  sent = row.required(tx.one<Int>("""
+    select count(*) from {access.corrections()}
+    where sheet_id = {sheet_id} and proposed_by = {captain.bowler_id}
+    """))
+  if sent >= max_corrections_per_sheet {
+    fail error.conflict("you've asked for too many corrections to this sheet", code: "over_quota")
+  }
+}
