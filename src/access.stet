@@ -120,6 +120,8 @@ Games is tables.Shared {
 pub fn games() -> sql.Rows<Games> { Games.rows().read_only() }
 pub fn games_for(_: Captain) -> sql.Writable<Games, sql.Everyone> { Games.rows() }
 
+pub fn games_to_correct(_: Secretary) -> sql.Writable<Games, sql.Everyone> { Games.rows() }
+
 pub type Frames {}
 Frames is tables.Shared { name = "frame" }
 
@@ -139,4 +141,8 @@ pub fn corrections() -> sql.Rows<Corrections> { Corrections.rows().read_only() }
 // A captain can only leave a correction pending.
 pub fn own_corrections(captain: Captain) -> sql.Writable<Corrections, sql.Everyone> {
   Corrections.rows().restrict_to("proposed_by = {captain.bowler_id} and status = 'pending'")
+}
+
+pub fn corrections_to_decide(_: Secretary) -> sql.Writable<Corrections, sql.Everyone> {
+  Corrections.rows()
 }

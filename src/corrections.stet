@@ -9,7 +9,7 @@ import server/owned
 import server/row
 import server/row_ids { Id }
 import server/verbs { Verbs }
-import ./access { Captain, Corrections, Member }
+import ./access { Captain, Corrections, Member, Secretary }
 import ./games { GameView, Slot }
 import ./league { BowlerId, GameCount, GameId, SheetId }
 import ./schedule { Match }
@@ -20,6 +20,8 @@ pub fn add_routes(edit router: http.Router<Text>) {
   router.change("POST /sheets/:id/corrections", propose)
   router.read("GET /corrections", list)
   router.query("GET /corrections/:id", show)
+  router.change("POST /corrections/:id/approve", approve)
+  router.change("POST /corrections/:id/reject", reject)
 }
 
 type Status = pending | approved | rejected
@@ -126,4 +128,44 @@ fn check_quota(edit tx: Tx, captain: Captain, sheet_id: SheetId) {
   if sent >= max_corrections_per_sheet {
     fail error.conflict("you've asked for too many corrections to this sheet", code: "over_quota")
   }
+}
+
+// ## Deciding
+
+// Swapping the game is all there is to do. Averages, handicaps and results are never stored, so
+// each later one is recalculated from the new game when it's next asked for.
+fn approve(secretary: Secretary, edit tx: Tx, id: Int) -> CorrectionView {
+  correction = decide(secretary, edit tx, id, :approved)
+  slot = Slot { bowler_id: correction.bowler_id, number: correction.number }
+  if games.current_in(edit tx, correction.sheet_id, slot) != correction.old_game_id {
+    fail error.conflict("that game has been corrected since this was asked for", code: "stale")
+  }
+
+  rows = access.games_to_correct(secretary)
+  if correction.old_game_id is some(game_id) {
+    tx.must_change("update {rows} set is_current = false where id = {game_id}")
+  }
+
+  if correction.new_game_id is some(game_id) {
+    tx.must_change("update {rows} set is_current = true where id = {game_id}")
+  }
+
+  view(edit tx, correction)
+}
+
+fn reject(secretary: Secretary, edit tx: Tx, id: Int) -> CorrectionView {
+  correction = decide(secretary, edit tx, id, :rejected)
+  view(edit tx, correction)
+}
+
+fn decide(secretary: Secretary, edit tx: Tx, id: Int, status: Status) -> Correction {
+  rows = access.corrections_to_decide(secretary)
+  correction = error.found(tx.find<Correction>(rows, id))
+  if correction.status is not :pending {
+    fail error.conflict("that correction has already been decided", code: "not_pending")
+  }
+
+  decided = Correction { ..correction, status }
+  tx.save(rows, correction, decided)
+  decided
 }

@@ -159,5 +159,38 @@ pub Migrations is db.Schema {
         create index correction_by_old_game on correction (old_game_id)
         """,
     ),
+    db_rules.on_insert("correction_begins_pending", "correction", "new.status = 'pending'"),
+    db_rules.on_update("correction_is_decided_once", "correction", "old.status = 'pending'"),
+
+    // A confirmed sheet's games change only by an approved correction.
+    db_rules.on_insert(
+      "game_comes_with_its_sheet",
+      "game",
+      "not new.is_current or (select status from sheet where id = new.sheet_id) = 'pending'",
+    ),
+    db_rules.on_update(
+      "game_changes_by_approval",
+      "game",
+      """
+        (new.sheet_id, new.bowler_id, new.number, new.score)
+          = (old.sheet_id, old.bowler_id, old.number, old.score)
+        and case
+          when exists (select 1 from correction where old_game_id = new.id and status = 'approved')
+            then not new.is_current
+          else new.is_current
+            and exists (select 1 from correction where new_game_id = new.id and status = 'approved')
+        end
+        """,
+    ),
+    db_rules.on_delete(
+      "game_goes_with_its_sheet",
+      "game",
+      "not exists (select 1 from sheet where id = old.sheet_id)",
+    ),
+    db_rules.on_delete(
+      "frame_goes_with_its_game",
+      "frame",
+      "not exists (select 1 from game where id = old.game_id)",
+    ),
   ]
 }

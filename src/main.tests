@@ -85,6 +85,8 @@ fn propose(by: Person, sheet_id: Int, bowler: Person, number: Int, frames: Str) 
   by.client.post("/sheets/{sheet_id}/corrections", body)
 }
 
+fn approve(id: Int) -> Reply { secretary().post("/corrections/{id}/approve", "") }
+
 // The winner, and the home and away totals.
 fn outcome(match_id: Int) -> (Text, Int, Int) {
   shown = secretary().get("/matches/{match_id}")
@@ -432,5 +434,98 @@ test "one captain can't use up the other's quota of corrections" {
 
     expect propose(foxes.captain, id, owls.captain, 1, "null").text_at("code") == "over_quota"
     expect propose(owls.captain, id, owls.captain, 1, game_150).status() == 201
+  })
+}
+
+test "an approved correction reaches every later week" {
+  with_server(() => {
+    (owls, foxes, first) = first_match()
+    ids = [first, add_match(2, owls, foxes).int_at("id"), add_match(3, owls, foxes).int_at("id")]
+    sheet_ids = ids.map(id => bowl(id, owls, foxes, game_150))
+    for id in ids { _ = bowl(id, foxes, owls, game_167) }
+    expect ids.map(outcome) == [("away", 150, 167), ("away", 195, 196), ("away", 195, 196)]
+
+    id = propose(foxes.captain, sheet_ids[0], owls.captain, 1, game_90).int_at("id")
+    expect foxes.captain.client.post("/corrections/{id}/approve", "").status() == 403
+    expect approve(id).text_at("status") == "approved"
+    expect ids.map(outcome) == [("away", 90, 167), ("home", 249, 196), ("home", 222, 196)]
+    expect secretary().get("/standings").text_at("teams.0.name") == "Owls"
+    expect secretary().get("/sheets/{sheet_ids[0]}").json_at("games.0.frames") == game_90
+    expect approve(id).text_at("code") == "not_pending"
+  })
+}
+
+test "a rejected correction changes nothing, and can't be approved later" {
+  with_server(() => {
+    (owls, foxes, match_id) = first_match()
+    (sheet_id, _) = (bowl(match_id, owls, foxes, game_90), bowl(match_id, foxes, owls, game_150))
+    id = propose(owls.captain, sheet_id, owls.captain, 1, game_300).int_at("id")
+    expect foxes.captain.client.post("/corrections/{id}/reject", "").status() == 403
+    expect secretary().post("/corrections/{id}/reject", "").text_at("status") == "rejected"
+    expect approve(id).status() == 409 and outcome(match_id) == ("away", 90, 150)
+  })
+}
+
+test "corrections add and strike off games, within the lineup's size" {
+  with_server(() => {
+    (owls, foxes, match_id) = first_match()
+    (sheet_id, _) = (bowl(match_id, owls, foxes, game_90), bowl(match_id, foxes, owls, game_150))
+    left_out = propose(owls.captain, sheet_id, owls.mate, 1, game_167).int_at("id")
+    third = propose(owls.captain, sheet_id, add_bowler(owls.id, "Sub"), 1, game_300).int_at("id")
+    expect approve(left_out).status() == 200 and approve(third).status() == 409
+    expect outcome(match_id) == ("home", 257, 150)
+
+    _ = approve(propose(owls.captain, sheet_id, owls.captain, 1, "null").int_at("id"))
+    expect approve(third).status() == 200 and outcome(match_id) == ("home", 467, 150)
+  })
+}
+
+test "of two corrections to one game that are approved at once, one is stale" {
+  with_server(() => {
+    (owls, foxes, match_id) = first_match()
+    (sheet_id, _) = (bowl(match_id, owls, foxes, game_90), bowl(match_id, foxes, owls, game_150))
+    ids = [game_167, game_300].map(frames => {
+      propose(owls.captain, sheet_id, owls.captain, 1, frames).int_at("id")
+    })
+
+    statuses = simulate(only: [], () => tasks.map_index(2, i => approve(ids[i]).status()))
+    expect statuses.sorted() == [200, 409]
+    expect outcome(match_id).1 == if statuses[0] == 200 { 167 } else { 300 }
+  })
+}
+
+test "a lost reply doesn't leave a correction half made" {
+  with_server(() => {
+    (owls, foxes, match_id) = first_match()
+    (sheet_id, _) = (bowl(match_id, owls, foxes, game_90), bowl(match_id, foxes, owls, game_150))
+    id = propose(owls.captain, sheet_id, owls.captain, 1, game_300).int_at("id")
+    retrying = secretary().with_header("idempotency-key", "k")
+    _ = simulate(only: [:lost_reply], () => retrying.post("/corrections/{id}/approve", ""))
+
+    is_approved = secretary().get("/corrections/{id}").text_at("status") == "approved"
+    expect outcome(match_id).1 == if is_approved { 300 } else { 90 }
+    expect retrying.post("/corrections/{id}/approve", "").status() == 200
+    expect outcome(match_id) == ("home", 300, 150)
+  })
+}
+
+test "the database itself keeps a confirmed game from changing without approval" {
+  with_server(() => {
+    (owls, foxes, match_id) = first_match()
+    sheet_id = bowl(match_id, owls, foxes, game_90)
+    _ = propose(owls.captain, sheet_id, owls.mate, 1, game_300)
+
+    expect not database_accepts("update game set score = 300")
+    expect not database_accepts("update game set is_current = false where is_current")
+    expect not database_accepts("update game set is_current = true where not is_current")
+    expect not database_accepts("delete from game where is_current")
+    expect not database_accepts("update frame set balls = array[10]")
+    expect not database_accepts("delete from frame")
+    for is_current in [true, false] {
+      expect is_current != database_accepts("""
+        insert into game (sheet_id, bowler_id, number, score, is_current)
+        values ({sheet_id}, {owls.mate.id}, 2, 300, {is_current})
+        """)
+    }
   })
 }
