@@ -1,6 +1,7 @@
 // These tests run the real server beside an empty database, on a simulated network and clock.
 import json
 import keys { FakeKeys }
+import random { Rng }
 import sql
 import tasks
 import server/db { Schema }
@@ -526,6 +527,134 @@ test "the database itself keeps a confirmed game from changing without approval"
         insert into game (sheet_id, bowler_id, number, score, is_current)
         values ({sheet_id}, {owls.mate.id}, 2, 300, {is_current})
         """)
+    }
+  })
+}
+
+// ## A season against a plain model
+// The model is written from the spec, and calls none of the server's code. It keeps only the games
+// as they should be, and knows nothing of corrections or of the order of entry.
+
+data ModelGame { week: Int, team: Int, bowler: Int, number: Int, score: Int }
+data ModelSheet { week: Int, team: Int, opponent: Int, match_id: Int, id: Int = 0 }
+type Model { sheets: List<ModelSheet> = [], games: List<ModelGame> = [] }  // Confirmed ones only.
+
+fn Model.with_handicap(self, bowled: ModelGame) -> Int {
+  earlier = @games.filter(each => each.bowler == bowled.bowler and each.week < bowled.week)
+  if earlier.is_empty() { return bowled.score }
+  average = earlier.sum(each => each.score) / earlier.size
+  (base, percent) = if bowled.week < 3 { (200, 90) } else { (170, 75) }
+  bowled.score + if average < base { (base - average) * percent / 100 } else { 0 }
+}
+
+fn Model.total(self, counts: fn(ModelGame) -> Bool) -> Int {
+  @games.filter(counts).sum(each => @with_handicap(each))
+}
+
+fn Model.expect_standings(self, through: Int) {
+  shown = json.parse(secretary().get("/standings?week={through}").body)
+  for team in shown.at("teams").items() {
+    id = team.at("team_id").int()
+    var points = 0, weeks = List<Int>()
+    for sheet in @sheets.filter(each => each.team == id and each.week <= through) {
+      if not @sheets.any(each => each.week == sheet.week and each.opponent == id) { continue }
+      ours = @total(each => each.week == sheet.week and each.team == id)
+      theirs = @total(each => each.week == sheet.week and each.team == sheet.opponent)
+      points += if ours > theirs { 2 } else if ours == theirs { 1 } else { 0 }
+      weeks.push(sheet.week)
+    }
+
+    expect team.at("points").int() == points
+    expect team.at("total").int() == @total(each => each.team == id and weeks.has(each.week))
+    for bowler in team.at("bowlers").items() {
+      bowler_id = bowler.at("bowler_id").int()
+      expect bowler.at("total").int()
+        == @total(each => each.bowler == bowler_id and weeks.has(each.week))
+    }
+  }
+}
+
+// Returns a game's frames and its score. One in eight is none, as when a bowler sits it out.
+fn random_game(edit rng: Rng) -> (Text, Int)? {
+  pins = rng.below(10)
+  match rng.below(8) {
+    0 => none
+    1 => (game_300, 300)
+    2 => (game_167, 167)
+    3 => (game_150, 150)
+    else => (game_90.replace("9", "{pins}"), 10 * pins)
+  }
+}
+
+// Returns the sheets that four teams owe for four weeks.
+fn schedule_season(clubs: [TestTeam]) -> List<ModelSheet> {
+  _ = (put_settings(1, 200, 90), put_settings(3, 170, 75))
+  var owed = List<ModelSheet>()
+  for at, (home, away) in [(0, 1), (2, 3), (0, 2), (1, 3), (3, 0), (2, 1), (1, 0), (3, 2)] {
+    week = at / 2 + 1
+    match_id = add_match(week, clubs[home], clubs[away]).int_at("id")
+    owed.push(ModelSheet { week, team: clubs[home].id, opponent: clubs[away].id, match_id })
+    owed.push(ModelSheet { week, team: clubs[away].id, opponent: clubs[home].id, match_id })
+  }
+
+  owed
+}
+
+fn club(clubs: [TestTeam], id: Int) -> TestTeam {
+  clubs.first_where(each => each.id == id) else panic("no such team")
+}
+
+// One sheet in five is left pending.
+fn Model.enter_sheet(edit self, edit rng: Rng, clubs: [TestTeam], sheet: ModelSheet) {
+  team = club(clubs, sheet.team)
+  var entries = List<Text>(), bowled = List<ModelGame>()
+  for bowler in [team.captain, team.mate] {
+    for number in 1..=2 {
+      (frames, score) = random_game(edit rng) else continue
+      entries.push(game(bowler, number, frames))
+      bowled.push(ModelGame { week: sheet.week, team: team.id, bowler: bowler.id, number, score })
+    }
+  }
+
+  id = submit(team.captain, sheet.match_id, entries).int_at("id")
+  if rng.below(5) == 0 { return }
+  expect confirm(club(clubs, sheet.opponent).captain, id).status() == 200
+  @sheets.push(ModelSheet { ..sheet, id })
+  @games.append(bowled)
+}
+
+// One correction in four is left pending.
+fn Model.correct_a_game(edit self, edit rng: Rng, clubs: [TestTeam]) {
+  sheet = copy (rng.choice(@sheets) else return)
+  (team, number) = (club(clubs, sheet.team), 1 + rng.below(2))
+  bowler = if rng.below(2) == 0 { team.captain } else { team.mate }
+  at = @games.find_where(
+    each => (each.week, each.bowler, each.number) == (sheet.week, bowler.id, number)
+  )
+  corrected = random_game(edit rng)
+  if at is none and corrected is none { return }
+
+  frames = corrected.map(each => each.0) else "null"
+  id = propose(team.captain, sheet.id, bowler, number, frames).int_at("id")
+  if rng.below(4) == 0 { return }
+  expect approve(id).status() == 200
+  if at is some(wrong) { _ = @games.remove(wrong) }
+  if corrected is some((_, score)) {
+    @games.push(ModelGame { week: sheet.week, team: team.id, bowler: bowler.id, number, score })
+  }
+}
+
+test "a season that's entered in any order and corrected is as if it had been right all along" {
+  set_time_limit(5m)
+  var rng = random.new(each(0..12))
+  with_server(() => {
+    clubs = ["Owls", "Foxes", "Bears", "Hares"].map(name => add_team(name))
+    var model = Model {}, owed = schedule_season(clubs)
+    rng.shuffle(edit owed)
+    for sheet in owed {
+      model.enter_sheet(edit rng, clubs, sheet)
+      model.correct_a_game(edit rng, clubs)
+      for week in 1..=4 { model.expect_standings(week) }
     }
   })
 }
