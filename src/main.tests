@@ -4,6 +4,7 @@ import keys { FakeKeys }
 import random { Rng }
 import sql
 import tasks
+import server/access_test { Customer }
 import server/db { Schema }
 import server/scenarios { Reply, TestClient, anonymous, as_user }
 import server/test_db
@@ -527,6 +528,56 @@ test "the database itself keeps a confirmed game from changing without approval"
         insert into game (sheet_id, bowler_id, number, score, is_current)
         values ({sheet_id}, {owls.mate.id}, 2, 300, {is_current})
         """)
+    }
+  })
+}
+
+// ## Who may call what
+
+// Two teams that have used each route, and left something for each to act on.
+fn set_up_league(name: Str) -> Customer {
+  (ours, theirs) = (add_team(name), add_team("{name} rivals"))
+  _ = put_settings(1, 200, 90)
+  ids = [1, 2, 3, 4].map(week => add_match(week, ours, theirs).int_at("id"))
+  (sheet_id, _) = (bowl(ids[0], ours, theirs, game_90), bowl(ids[0], theirs, ours, game_150))
+  _ = propose(ours.captain, sheet_id, ours.captain, 1, game_167)
+  _ = submit(ours.captain, ids[1], [game(ours.mate, 1, game_90)])
+  for id in ids[1..3] {
+    _ = submit(theirs.captain, id, [game(theirs.mate, 1, game_90)])
+  }
+
+  _ = ours.mate.client.get("/handicaps?week=2")
+
+  Customer {
+    people: [ours.captain.client, theirs.captain.client, ours.mate.client],
+    staff: [secretary()],
+    staff_only: [
+      "POST /teams",
+      "/teams/:id/*",
+      "/bowlers/*",
+      "PUT /settings/:from_week",
+      "POST /matches",
+      "DELETE /matches/:id",
+      "/corrections/:id/approve",
+      "/corrections/:id/reject",
+    ],
+    refused: [(ours.mate.client, "POST PUT PATCH DELETE /*")],
+  }
+}
+
+// This finds each route by itself, including any that are added later. The whole league may read
+// everything, so what's tested is strangers and roles.
+test "each route refuses strangers, and those whose role is too low" {
+  set_time_limit(5m)
+  access_test.run(with_server, set_up_league, [:shared("/*")])
+}
+
+test "nothing can be read without a token" {
+  with_server(() => {
+    _ = set_up_league("Owls")
+    lists = ["/teams", "/settings", "/matches", "/corrections", "/handicaps?week=1", "/standings"]
+    for path in lists[..] + ["/matches/1", "/sheets/1", "/corrections/1"] {
+      expect (anonymous().get(path).status(), secretary().get(path).status()) == (401, 200)
     }
   })
 }
