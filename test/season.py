@@ -1,0 +1,112 @@
+#!/usr/bin/env python3
+"""Runs two copies of the built server on one database, with the largest sheets that it allows."""
+import json
+import os
+import secrets
+import subprocess
+import time
+import urllib.error
+import urllib.request
+from concurrent.futures import ThreadPoolExecutor
+
+PORTS = [int(os.environ["PORT"]), int(os.environ["PORT"]) + 1]
+SECRETARY = secrets.token_hex(16)
+WEEKS = [1, 2, 3, 4, 520]
+BOWLERS = GAMES = 10
+GAME_90 = [[9, 0]] * 10
+GAME_150 = [[5, 5]] * 9 + [[5, 5, 5]]
+GAME_300 = [[10]] * 9 + [[10, 10, 10]]
+
+
+def call(token, method, path, body=None, port=PORTS[0]):
+    request = urllib.request.Request(
+        f"http://127.0.0.1:{port}{path}",
+        data=None if body is None else json.dumps(body, indent=4).encode(),
+        headers={"Authorization": f"Bearer {token}", "Content-Type": "application/json"},
+        method=method,
+    )
+    try:
+        with urllib.request.urlopen(request, timeout=60) as reply:
+            return json.loads(reply.read() or "null")
+    except urllib.error.HTTPError as refusal:
+        raise AssertionError(f"{method} {path}: {refusal.code} {refusal.read()}") from None
+
+
+def wait_until_up(port):
+    for _ in range(300):
+        try:
+            return call(SECRETARY, "GET", "/teams", port=port)
+        except OSError:
+            time.sleep(0.1)
+    raise AssertionError("the server didn't start")
+
+
+def add_team(name):
+    team = call(SECRETARY, "POST", "/teams", {"name": name})["id"]
+    path = f"/teams/{team}/bowlers"
+    bowlers = [call(SECRETARY, "POST", path, {"name": f"{name} {n}"})["id"] for n in range(BOWLERS)]
+    call(SECRETARY, "PUT", f"/teams/{team}/captain", {"bowler_id": bowlers[0]})
+    token = call(SECRETARY, "POST", f"/bowlers/{bowlers[0]}/token")["token"]
+    return {"id": team, "bowlers": bowlers, "token": token}
+
+
+def bowl(match, team, opponents, frames, port):
+    games = [
+        {"bowler_id": bowler, "number": number + 1, "frames": frames}
+        for bowler in team["bowlers"]
+        for number in range(GAMES)
+    ]
+    sheet = call(team["token"], "POST", f"/matches/{match}/sheets", {"games": games}, port)["id"]
+    call(opponents["token"], "POST", f"/sheets/{sheet}/confirm", port=port)
+    return sheet
+
+
+def totals():
+    teams = call(SECRETARY, "GET", "/standings", port=PORTS[1])["teams"]
+    for team in teams:
+        assert team["total"] == sum(bowler["total"] for bowler in team["bowlers"]), team
+    return {team["name"]: team["total"] for team in teams}
+
+
+def play_season():
+    call(SECRETARY, "PUT", "/settings/1", {"base": 200, "percent": 90})
+    owls, foxes = add_team("Owls"), add_team("Foxes")
+    owed = []
+    for week in reversed(WEEKS):
+        match = call(SECRETARY, "POST", "/matches", {
+            "week": week, "home_id": owls["id"], "away_id": foxes["id"],
+            "bowlers_per_team": BOWLERS, "games_per_bowler": GAMES,
+        })["id"]
+        owed += [(match, foxes, owls, GAME_150, PORTS[0]), (match, owls, foxes, GAME_90, PORTS[1])]
+
+    # Every sheet is sent at once, as at the end of a night.
+    with ThreadPoolExecutor(len(owed)) as pool:
+        sheets = list(pool.map(lambda sheet: bowl(*sheet), owed))
+
+    # After the first week, an average of 90 has a handicap of 99, and one of 150 has 45.
+    before = totals()
+    assert before == {"Owls": 100 * (5 * 90 + 4 * 99), "Foxes": 100 * (5 * 150 + 4 * 45)}, before
+
+    # One first-week 300 makes that bowler's later averages 111, 100, 97 and 95.
+    correction = call(owls["token"], "POST", f"/sheets/{sheets[-1]}/corrections", {
+        "bowler_id": owls["bowlers"][0], "number": 1, "frames": GAME_300, "reason": "misread",
+    })["id"]
+    call(SECRETARY, "POST", f"/corrections/{correction}/approve")
+    lost = GAMES * sum(99 - handicap for handicap in [80, 90, 92, 94])
+    assert totals() == {**before, "Owls": before["Owls"] + 210 - lost}
+
+
+servers = [
+    subprocess.Popen(
+        [os.environ["PROGRAM"]], env={**os.environ, "PORT": str(port), "SECRETARY_TOKEN": SECRETARY}
+    )
+    for port in PORTS
+]
+try:
+    for port in PORTS:
+        wait_until_up(port)
+    play_season()
+finally:
+    for server in servers:
+        server.terminate()
+        server.wait()
