@@ -14,3 +14,15 @@
 5. After a correction, every average, handicap, result and standing is what it would have been if the game had been right all along.
 6. The higher team total, handicaps included, wins, and a team's total is what its bowlers contributed.
 7. Nobody outside the league sees or changes anything.
+
+## Other rules
+- Weeks run from 1 to 520. A base is 0 to 300, and a percentage is a whole number from 0 to 100.
+- A match can't be scheduled in a week that has no settings. Settings for a week that has been played recalculate its results.
+- A match says how many bowlers a team may have in each game, and how many games there are, up to 10 of each. A substitute may take over for later games.
+- A game that isn't bowled scores nothing, and earns no handicap. An empty sheet is a forfeit, with a total of 0, so two forfeits are a tie.
+- A confirmed sheet counts toward averages at once, even while the other team's is pending. It counts toward the standings only when the match is decided.
+- In the standings, a bowler's average includes the week that was asked for. Today's teams and bowlers are all listed, with zeros if they hadn't bowled by then.
+- A bowler stays on one team. A captain who's replaced loses a captain's rights at once. The secretary isn't a bowler.
+- A correction can't be approved if its game has been corrected since it was asked for, or if it would put too many bowlers in a game. So to credit a game to another bowler, strike it off first.
+- A team may send 100 sheets for a match, and a captain may ask for 200 corrections to a sheet.
+- Everyone in the league can read every sheet and correction, including pending ones.
