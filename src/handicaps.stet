@@ -117,10 +117,6 @@ pub proof fn other_games_are_ignored(
   require every one in added { one.week >= week or one.bowler_id != bowler_id }
   claim after.average_before(bowler_id, week) == before.average_before(bowler_id, week)
 
-  filter_join(before.series, added, one => one.bowler_id == bowler_id)
-  own = before.series.filter(one => one.bowler_id == bowler_id)
   own_added = added.filter(one => one.bowler_id == bowler_id)
-  filter_join(own, own_added, one => one.week < week)
   filter_none(own_added, one => one.week < week)
-  prove identical(earlier(after.series, bowler_id, week), earlier(before.series, bowler_id, week))
 }

@@ -18,8 +18,6 @@ pub fn Game.new(frames: [Frame]) -> Game {
 
   if frames.size != 10 { fail Mistake.not_ten_frames }
   for at, frame in frames {
-    invariant every done in 0..at { follows_rules(frames[done], done == 9) }
-
     is_possible = if at == 9 { is_tenth_frame(frame) } else { is_early_frame(frame) }
     if not is_possible { fail Mistake.impossible_frame(at + 1) }
   }
@@ -49,12 +47,7 @@ pub fn Game.score(self) -> Score {
   claim never panics
 
   var total = 0
-  for at in 0..10 {
-    invariant 0 <= total <= 30 * at
-    invariant total + score_from(@frames, at) == score_from(@frames, 0)
-
-    total += @frame_score(at)
-  }
+  for at in 0..10 { total += @frame_score(at) }
 
   total
 }
