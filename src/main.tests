@@ -74,6 +74,8 @@ fn submit(by: Person, match_id: Int, entries: List<Text>) -> Reply {
 
 fn confirm(by: Person, sheet_id: Int) -> Reply { by.client.post("/sheets/{sheet_id}/confirm", "") }
 
+fn dispute(by: Person, sheet_id: Int) -> Reply { by.client.post("/sheets/{sheet_id}/dispute", "") }
+
 // The team's captain bowls one game, and the opposing captain confirms it. Returns the sheet's id.
 fn bowl(match_id: Int, team: TestTeam, opponents: TestTeam, frames: Str) -> Int {
   id = submit(team.captain, match_id, [game(team.captain, 1, frames)]).int_at("id")
@@ -97,6 +99,17 @@ fn outcome(match_id: Int) -> (Text, Int, Int) {
     shown.int_at("result.home.total"),
     shown.int_at("result.away.total"),
   )
+}
+
+// Each row has a team's rank, its name, its wins, ties and losses, its points and its total.
+fn table_as_of(week: Int) -> List<Text> {
+  shown = secretary().get("/standings?week={week}")
+  List.filled_by(shown.int_at("teams.size"), at => {
+    [rank, wins, ties, losses, points, total] = [
+      "rank", "wins", "ties", "losses", "points", "total",
+    ].map(field => shown.int_at("teams.{at}.{field}")) else panic("six fields were read")
+    "{rank}. {shown.text_at("teams.{at}.name")} {wins}-{ties}-{losses}, {points} points, {total}"
+  })
 }
 
 // Sends a statement straight to the database, as a faulty route might.
@@ -332,6 +345,29 @@ test "a match has a result once both sheets are confirmed" {
   })
 }
 
+test "a disputed or replaced sheet decides no match, and counts toward no average or total" {
+  is_disputed = each(true, false)
+  with_server(() => {
+    (owls, foxes, match_id) = first_match()
+    _ = bowl(match_id, foxes, owls, game_150)
+    wrong = submit(owls.captain, match_id, [game(owls.captain, 1, game_300)]).int_at("id")
+    if is_disputed {
+      expect dispute(foxes.captain, wrong).status() == 200
+    } else {
+      expect submit(owls.captain, match_id, [game(owls.captain, 1, game_167)]).status() == 201
+    }
+
+    expect secretary().get("/matches/{match_id}").json_at("result") == "null"
+    expect secretary().get("/handicaps?week=2").json_at("bowlers.0.average") == "null"
+    expect table_as_of(1) == ["1. Owls 0-0-0, 0 points, 0", "1. Foxes 0-0-0, 0 points, 0"]
+
+    _ = bowl(match_id, owls, foxes, game_90)
+    expect outcome(match_id) == ("away", 90, 150)
+    expect secretary().get("/handicaps?week=2").int_at("bowlers.0.average") == 90
+    expect table_as_of(1) == ["1. Foxes 1-0-0, 2 points, 150", "2. Owls 0-0-1, 0 points, 90"]
+  })
+}
+
 test "an earlier night that's entered late counts from the moment it's confirmed" {
   with_server(() => {
     (owls, foxes, first) = first_match()
@@ -384,6 +420,37 @@ test "anyone in the league sees the standings as of any week" {
 
     expect owls.mate.client.get("/standings?week=0").status() == 400
     expect anonymous().get("/standings").status() == 401
+  })
+}
+
+test "the table shows each team's record, and ranks by points and then by total" {
+  with_server(() => {
+    (owls, foxes) = (add_team("Owls"), add_team("Foxes"))
+    (bears, hares) = (add_team("Bears"), add_team("Hares"))
+    _ = put_settings(1, 200, 0)
+    for (week, home, home_frames, away, away_frames) in [
+      (1, owls, game_90, foxes, game_150),
+      (1, bears, game_167, hares, game_167),
+      (2, owls, game_300, bears, game_300),
+      (2, foxes, game_150, hares, game_90),
+      (3, hares, game_167, owls, game_167),
+    ] {
+      match_id = add_match(week, home, away).int_at("id")
+      _ = (bowl(match_id, home, away, home_frames), bowl(match_id, away, home, away_frames))
+    }
+
+    expect table_as_of(1) == [
+      "1. Foxes 1-0-0, 2 points, 150",
+      "2. Bears 0-1-0, 1 points, 167",
+      "2. Hares 0-1-0, 1 points, 167",
+      "4. Owls 0-0-1, 0 points, 90",
+    ]
+    expect table_as_of(3) == [
+      "1. Foxes 2-0-0, 4 points, 300",
+      "2. Owls 0-2-1, 2 points, 557",
+      "3. Bears 0-2-0, 2 points, 467",
+      "4. Hares 0-2-1, 2 points, 424",
+    ]
   })
 }
 
