@@ -8,6 +8,7 @@ import server/access_test { Customer }
 import server/db { Schema }
 import server/scenarios { Reply, TestClient, anonymous, as_user }
 import server/test_db
+import ./model { Model }
 
 with scenarios
 
@@ -650,46 +651,24 @@ test "nothing can be read without a token" {
 }
 
 // ## A season against a plain model
-// The model is written from the spec, and calls none of the server's code. It keeps only the games
-// as they should be, and knows nothing of corrections or of the order of entry.
 
-data ModelGame { week: Int, team: Int, bowler: Int, number: Int, score: Int }
-data ModelSheet { week: Int, team: Int, opponent: Int, match_id: Int, id: Int = 0 }
-type Model { sheets: List<ModelSheet> = [], games: List<ModelGame> = [] }  // Confirmed ones only.
-
-fn Model.with_handicap(self, bowled: ModelGame) -> Int {
-  earlier = @games.filter(each => each.bowler == bowled.bowler and each.week < bowled.week)
-  if earlier.is_empty() { return bowled.score }
-  average = earlier.sum(each => each.score) / earlier.size
-  (base, percent) = if bowled.week < 3 { (200, 90) } else { (170, 75) }
-  bowled.score + if average < base { (base - average) * percent / 100 } else { 0 }
-}
-
-fn Model.total(self, counts: fn(ModelGame) -> Bool) -> Int {
-  @games.filter(counts).sum(each => @with_handicap(each))
-}
-
-fn Model.expect_standings(self, through: Int) {
-  shown = json.parse(secretary().get("/standings?week={through}").body)
-  for team in shown.at("teams").items() {
-    id = team.at("team_id").int()
-    var points = 0, weeks = List<Int>()
-    for sheet in @sheets.filter(each => each.team == id and each.week <= through) {
-      if not @sheets.any(each => each.week == sheet.week and each.opponent == id) { continue }
-      ours = @total(each => each.week == sheet.week and each.team == id)
-      theirs = @total(each => each.week == sheet.week and each.team == sheet.opponent)
-      points += if ours > theirs { 2 } else if ours == theirs { 1 } else { 0 }
-      weeks.push(sheet.week)
-    }
-
-    expect team.at("points").int() == points
-    expect team.at("total").int() == @total(each => each.team == id and weeks.has(each.week))
-    for bowler in team.at("bowlers").items() {
-      bowler_id = bowler.at("bowler_id").int()
-      expect bowler.at("total").int()
-        == @total(each => each.bowler == bowler_id and weeks.has(each.week))
-    }
+// Compares every report, whole, with the model's. Week 5 is the one after the season.
+fn expect_reports(right: Model) {
+  for week in 1..=4 {
+    expect secretary().get("/standings?week={week}").body == right.standings_json(week)
   }
+
+  for week in 1..=5 {
+    expect secretary().get("/handicaps?week={week}").body == right.handicaps_json(week)
+  }
+
+  for fixture in right.matches {
+    expect secretary().get("/matches/{fixture.id}").json_at("result") == right.result_json(fixture)
+  }
+}
+
+fn expect_games(right: Model, sheet: model.Sheet) {
+  expect secretary().get("/sheets/{sheet.id}").json_at("games") == right.games_json(sheet)
 }
 
 // Returns a game's frames and its score. One in eight is none, as when a bowler sits it out.
@@ -704,75 +683,96 @@ fn random_game(edit rng: Rng) -> (Text, Int)? {
   }
 }
 
-// Returns the sheets that four teams owe for four weeks.
-fn schedule_season(clubs: [TestTeam]) -> List<ModelSheet> {
-  _ = (put_settings(1, 200, 90), put_settings(3, 170, 75))
-  var owed = List<ModelSheet>()
-  for at, (home, away) in [(0, 1), (2, 3), (0, 2), (1, 3), (3, 0), (2, 1), (1, 0), (3, 2)] {
-    week = at / 2 + 1
-    match_id = add_match(week, clubs[home], clubs[away]).int_at("id")
-    owed.push(ModelSheet { week, team: clubs[home].id, opponent: clubs[away].id, match_id })
-    owed.push(ModelSheet { week, team: clubs[away].id, opponent: clubs[home].id, match_id })
+// A season on the server, beside the model of what it should show.
+type Season { rng: Rng, clubs: List<TestTeam>, right: Model }
+
+// A sheet that a team has to send.
+data Owed { week: Int, match_id: Int, team: TestTeam, opponents: TestTeam }
+
+fn Season.add_club(edit self, name: Str) {
+  club = add_team(name)
+  @right.teams.push(model.Team { id: club.id, name })
+  for (person, role) in [(club.captain, "captain"), (club.mate, "mate")] {
+    @right.bowlers.push(model.Bowler { id: person.id, team: club.id, name: "{name} {role}" })
   }
 
+  @clubs.push(club)
+}
+
+fn Season.set_handicaps(edit self, from_week: Int, base: Int, percent: Int) {
+  expect put_settings(from_week, base, percent).status() == 204
+  @right.settings.push(model.Settings { from_week, base, percent })
+}
+
+// Returns the sheets that four teams owe for four weeks, in a random order.
+fn Season.schedule(edit self) -> List<Owed> {
+  for name in ["Owls", "Foxes", "Bears", "Hares"] { @add_club(name) }
+  @set_handicaps(1, 200, 90)
+  @set_handicaps(3, 170, 75)
+
+  var owed = List<Owed>()
+  for at, pair in [(0, 1), (2, 3), (0, 2), (1, 3), (3, 0), (2, 1), (1, 0), (3, 2)] {
+    (week, home, away) = (at / 2 + 1, @clubs[pair.0], @clubs[pair.1])
+    match_id = add_match(week, home, away).int_at("id")
+    @right.matches.push(model.Match { id: match_id, week, home: home.id, away: away.id })
+    owed.push(Owed { week, match_id, team: home, opponents: away })
+    owed.push(Owed { week, match_id, team: away, opponents: home })
+  }
+
+  @rng.shuffle(edit owed)
   owed
 }
 
-fn club(clubs: [TestTeam], id: Int) -> TestTeam {
-  clubs.first_where(each => each.id == id) else panic("no such team")
-}
-
 // One sheet in five is left pending.
-fn Model.enter_sheet(edit self, edit rng: Rng, clubs: [TestTeam], sheet: ModelSheet) {
-  team = club(clubs, sheet.team)
-  var entries = List<Text>(), bowled = List<ModelGame>()
-  for bowler in [team.captain, team.mate] {
+fn Season.enter_sheet(edit self, owed: Owed) {
+  var entries = List<Text>(), bowled = List<model.Game>()
+  for bowler in [owed.team.captain, owed.team.mate] {
     for number in 1..=2 {
-      (frames, score) = random_game(edit rng) else continue
+      (frames, score) = random_game(edit @rng) else continue
       entries.push(game(bowler, number, frames))
-      bowled.push(ModelGame { week: sheet.week, team: team.id, bowler: bowler.id, number, score })
+      bowled.push(model.Game { week: owed.week, bowler: bowler.id, number, score, frames })
     }
   }
 
-  id = submit(team.captain, sheet.match_id, entries).int_at("id")
-  if rng.below(5) == 0 { return }
-  expect confirm(club(clubs, sheet.opponent).captain, id).status() == 200
-  @sheets.push(ModelSheet { ..sheet, id })
-  @games.append(bowled)
+  id = submit(owed.team.captain, owed.match_id, entries).int_at("id")
+  if @rng.below(5) == 0 { return }
+  expect confirm(owed.opponents.captain, id).status() == 200
+  @right.sheets.push(model.Sheet { id, week: owed.week, team: owed.team.id })
+  @right.games.append(bowled)
 }
 
 // One correction in four is left pending.
-fn Model.correct_a_game(edit self, edit rng: Rng, clubs: [TestTeam]) {
-  sheet = copy (rng.choice(@sheets) else return)
-  (team, number) = (club(clubs, sheet.team), 1 + rng.below(2))
-  bowler = if rng.below(2) == 0 { team.captain } else { team.mate }
-  at = @games.find_where(
+fn Season.correct_a_game(edit self) {
+  sheet = @rng.choice(@right.sheets) else return
+  team = @clubs.first_where(each => each.id == sheet.team) else panic("no such team")
+  (bowler, number) = (if @rng.below(2) == 0 { team.captain } else { team.mate }, 1 + @rng.below(2))
+  at = @right.games.find_where(
     each => (each.week, each.bowler, each.number) == (sheet.week, bowler.id, number)
   )
-  corrected = random_game(edit rng)
+  corrected = random_game(edit @rng)
   if at is none and corrected is none { return }
 
-  frames = corrected.map(each => each.0) else "null"
-  id = propose(team.captain, sheet.id, bowler, number, frames).int_at("id")
-  if rng.below(4) == 0 { return }
+  sent = corrected.map(each => each.0) else "null"
+  id = propose(team.captain, sheet.id, bowler, number, sent).int_at("id")
+  if @rng.below(4) == 0 { return }
   expect approve(id).status() == 200
-  if at is some(wrong) { _ = @games.remove(wrong) }
-  if corrected is some((_, score)) {
-    @games.push(ModelGame { week: sheet.week, team: team.id, bowler: bowler.id, number, score })
+  if at is some(wrong) { _ = @right.games.remove(wrong) }
+  if corrected is some((frames, score)) {
+    @right.games.push(model.Game { week: sheet.week, bowler: bowler.id, number, score, frames })
   }
 }
 
 test "a season that's entered in any order and corrected is as if it had been right all along" {
   set_time_limit(5m)
-  var rng = random.new(each(0..12))
+  seed = each(0..12)
   with_server(() => {
-    clubs = ["Owls", "Foxes", "Bears", "Hares"].map(name => add_team(name))
-    var model = Model {}, owed = schedule_season(clubs)
-    rng.shuffle(edit owed)
-    for sheet in owed {
-      model.enter_sheet(edit rng, clubs, sheet)
-      model.correct_a_game(edit rng, clubs)
-      for week in 1..=4 { model.expect_standings(week) }
+    var season = Season { rng: random.new(seed), clubs: [], right: Model {} }
+    for owed in season.schedule() {
+      season.enter_sheet(owed)
+      season.correct_a_game()
+      expect_reports(season.right)
     }
+
+    for sheet in season.right.sheets { expect_games(season.right, sheet) }
   })
 }

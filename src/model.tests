@@ -1,0 +1,193 @@
+// A plain model of the league, which says what each report should hold. It's written from the spec,
+// and calls none of the server's code. It keeps only the confirmed games as they should be, and
+// knows nothing of disputes, of corrections or of the order of entry.
+import json { Json }
+
+pub data Team { id: Int, name: Text }
+pub data Bowler { id: Int, team: Int, name: Text }
+pub data Settings { from_week: Int, base: Int, percent: Int }
+pub data Match { id: Int, week: Int, home: Int, away: Int }
+pub data Sheet { id: Int, week: Int, team: Int }
+pub data Game { week: Int, bowler: Int, number: Int, score: Int, frames: Text }
+
+pub data Model {
+  teams: List<Team> = [],
+  bowlers: List<Bowler> = [],
+  settings: List<Settings> = [],
+  matches: List<Match> = [],
+  sheets: List<Sheet> = [],
+  games: List<Game> = [],
+}
+
+fn Model.bowlers_of(self, team: Int) -> List<Bowler> { @bowlers.filter(each => each.team == team) }
+
+// ## Handicaps
+
+fn Model.settings_in(self, week: Int) -> Settings {
+  for earlier in reverse 1..=week {
+    if @settings.last_where(each => each.from_week == earlier) is some(found) { return found }
+  }
+
+  panic("the season has settings from its first week")
+}
+
+fn Model.average(self, bowler: Int, week: Int) -> Int? {
+  earlier = @games.filter(each => each.bowler == bowler and each.week < week)
+  if earlier.is_empty() { none } else { earlier.sum(each => each.score) / earlier.size }
+}
+
+fn Model.handicap(self, bowler: Int, week: Int) -> Int {
+  average = @average(bowler, week) else return 0
+  Settings { base, percent, .. } = @settings_in(week)
+  if average < base { (base - average) * percent / 100 } else { 0 }
+}
+
+fn Model.with_handicaps(self, games: [Game]) -> Int {
+  games.sum(each => each.score + @handicap(each.bowler, each.week))
+}
+
+data HandicapRow { bowler_id: Int, team_id: Int, name: Text, average: Int?, handicap: Int }
+HandicapRow is Json { writes_null = true }
+data Night is Json { week: Int, settings: Settings, bowlers: List<HandicapRow> }
+
+pub fn Model.handicaps_json(self, week: Int) -> Text {
+  bowlers = @teams.flat_map(team => @bowlers_of(team.id)).map(bowler => HandicapRow {
+    bowler_id: bowler.id,
+    team_id: bowler.team,
+    name: bowler.name,
+    average: @average(bowler.id, week),
+    handicap: @handicap(bowler.id, week),
+  })
+
+  json.encode(Night { week, settings: @settings_in(week), bowlers })
+}
+
+// ## A match
+
+data Line { bowler_id: Int, games: Int, pins: Int, average: Int?, handicap: Int, total: Int }
+Line is Json { writes_null = true }
+data Side { team_id: Int, total: Int, lines: List<Line> }
+data Outcome is Json { winner: Text, home: Side, away: Side }
+
+fn Model.is_decided(self, fixture: Match) -> Bool {
+  [fixture.home, fixture.away].all(team => {
+    @sheets.any(sheet => sheet.week == fixture.week and sheet.team == team)
+  })
+}
+
+fn Model.side(self, team: Int, week: Int) -> Side {
+  var side = Side { team_id: team, total: 0, lines: [] }
+  for bowler in @bowlers_of(team) {
+    bowled = @games.filter(each => each.bowler == bowler.id and each.week == week)
+    if bowled.is_empty() { continue }
+    side.total += @with_handicaps(bowled)
+    side.lines.push(Line {
+      bowler_id: bowler.id,
+      games: bowled.size,
+      pins: bowled.sum(each => each.score),
+      average: @average(bowler.id, week),
+      handicap: @handicap(bowler.id, week),
+      total: @with_handicaps(bowled),
+    })
+  }
+
+  side
+}
+
+pub fn Model.result_json(self, fixture: Match) -> Text {
+  if not @is_decided(fixture) { return "null" }
+  (home, away) = (@side(fixture.home, fixture.week), @side(fixture.away, fixture.week))
+  lead = home.total - away.total
+  winner: Text = if lead > 0 { "home" } else if lead < 0 { "away" } else { "tie" }
+  json.encode(Outcome { winner, home, away })
+}
+
+// The games that a confirmed sheet shows.
+pub fn Model.games_json(self, sheet: Sheet) -> Text {
+  shown = @bowlers_of(sheet.team).flat_map(bowler => {
+    own = @games.filter(each => each.bowler == bowler.id and each.week == sheet.week)
+    own.sorted_by(each => each.number).map(each => {
+      "\{\"bowler_id\":{bowler.id},\"number\":{each.number},\"score\":{each.score},"
+        + "\"frames\":{each.frames}}"
+    })
+  })
+
+  "[{shown.join(",")}]"
+}
+
+// ## Standings
+
+data BowlerRow {
+  bowler_id: Int,
+  name: Text,
+  games: Int,
+  pins: Int,
+  handicap_points: Int,
+  total: Int,
+  average: Int?,
+}
+
+BowlerRow is Json { writes_null = true }
+
+data TeamRow {
+  rank: Int = 0,
+  team_id: Int,
+  name: Text,
+  points: Int = 0,
+  wins: Int = 0,
+  ties: Int = 0,
+  losses: Int = 0,
+  total: Int = 0,
+  bowlers: List<BowlerRow> = [],
+}
+
+data Table is Json { teams: List<TeamRow> }
+
+fn Model.team_row(self, team: Team, through: Int) -> TeamRow {
+  var row = TeamRow { team_id: team.id, name: team.name }, weeks = List<Int>()
+  for fixture in @matches {
+    if fixture.week > through or not @is_decided(fixture) { continue }
+    if team.id != fixture.home and team.id != fixture.away { continue }
+    ours = @side(team.id, fixture.week).total
+    theirs = @side(fixture.home + fixture.away - team.id, fixture.week).total
+    if ours > theirs {
+      row.wins += 1
+    } else if ours < theirs {
+      row.losses += 1
+    } else {
+      row.ties += 1
+    }
+
+    row.points += if ours > theirs { 2 } else if ours == theirs { 1 } else { 0 }
+    row.total += ours
+    weeks.push(fixture.week)
+  }
+
+  for bowler in @bowlers_of(team.id) {
+    counted = @games.filter(each => each.bowler == bowler.id and weeks.has(each.week))
+    row.bowlers.push(BowlerRow {
+      bowler_id: bowler.id,
+      name: bowler.name,
+      games: counted.size,
+      pins: counted.sum(each => each.score),
+      handicap_points: counted.sum(each => @handicap(bowler.id, each.week)),
+      total: @with_handicaps(counted),
+      average: @average(bowler.id, through + 1),
+    })
+  }
+
+  row
+}
+
+// A team's rank is the place of the first team that it's level with.
+pub fn Model.standings_json(self, through: Int) -> Text {
+  var rows = @teams.map(team => @team_row(team, through))
+  rows.sort_by(row => (-row.points, -row.total, row.team_id))
+  for at in 0..rows.size {
+    is_level =
+      at > 0 and (rows[at].points, rows[at].total) == (rows[at - 1].points, rows[at - 1].total)
+    rows[at].rank = if is_level { rows[at - 1].rank } else { at + 1 }
+  }
+
+  json.encode(Table { teams: rows })
+}
