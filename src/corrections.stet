@@ -136,8 +136,7 @@ fn check_quota(edit tx: Tx, captain: Captain, sheet_id: SheetId) {
 // each later one is recalculated from the new game when it's next asked for.
 fn approve(secretary: Secretary, edit tx: Tx, id: Int) -> CorrectionView {
   correction = decide(secretary, edit tx, id, :approved)
-  slot = Slot { bowler_id: correction.bowler_id, number: correction.number }
-  if games.current_in(edit tx, correction.sheet_id, slot) != correction.old_game_id {
+  if is_stale(edit tx, correction) {
     fail error.conflict("that game has been corrected since this was asked for", code: "stale")
   }
 
@@ -151,6 +150,19 @@ fn approve(secretary: Secretary, edit tx: Tx, id: Int) -> CorrectionView {
   }
 
   view(edit tx, correction)
+}
+
+// Whether its game has been corrected since it was asked for. A game that was added and then struck
+// off leaves its slot as empty as it was, but striking it off took a later correction.
+fn is_stale(edit tx: Tx, correction: Correction) -> Bool {
+  Correction { id, sheet_id, bowler_id, number, old_game_id, .. } = correction
+  if games.current_in(edit tx, sheet_id, Slot { bowler_id, number }) != old_game_id { return true }
+  row.required(tx.one<Int>("""
+    select count(*) from {access.corrections()}
+    where sheet_id = {sheet_id} and bowler_id = {bowler_id} and number = {number}
+      and status = 'approved' and id > {id}
+    """))
+    > 0
 }
 
 fn reject(secretary: Secretary, edit tx: Tx, id: Int) -> CorrectionView {

@@ -564,6 +564,25 @@ test "of two corrections to one game that are approved at once, one is stale" {
   })
 }
 
+test "a correction is stale even if its game has since been added and struck off again" {
+  with_server(() => {
+    (owls, foxes, match_id) = first_match()
+    (sheet_id, _) = (bowl(match_id, owls, foxes, game_90), bowl(match_id, foxes, owls, game_150))
+    ids = [0, 1, 2].map(_ => propose(owls.captain, sheet_id, owls.mate, 1, game_300).int_at("id"))
+    expect approve(ids[1]).status() == 200
+    struck = propose(foxes.captain, sheet_id, owls.mate, 1, "null").int_at("id")
+    expect approve(struck).status() == 200
+
+    for id in [ids[0], ids[2]] {
+      expect approve(id).status() == 409 and approve(id).text_at("code") == "stale"
+    }
+
+    expect outcome(match_id) == ("away", 90, 150)
+    again = propose(owls.captain, sheet_id, owls.mate, 1, game_167).int_at("id")
+    expect approve(again).status() == 200 and outcome(match_id) == ("home", 257, 150)
+  })
+}
+
 test "a lost reply doesn't leave a correction half made" {
   with_server(() => {
     (owls, foxes, match_id) = first_match()
