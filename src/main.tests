@@ -92,6 +92,8 @@ fn propose(by: Person, sheet_id: Int, bowler: Person, number: Int, frames: Str) 
 
 fn approve(id: Int) -> Reply { secretary().post("/corrections/{id}/approve", "") }
 
+fn reject(id: Int) -> Reply { secretary().post("/corrections/{id}/reject", "") }
+
 // The winner, and the home and away totals.
 fn outcome(match_id: Int) -> (Text, Int, Int) {
   shown = secretary().get("/matches/{match_id}")
@@ -297,7 +299,7 @@ test "a disputed sheet can't be confirmed, and its captain sends another" {
   with_server(() => {
     (owls, foxes, match_id) = first_match()
     id = submit(owls.captain, match_id, [game(owls.mate, 1, game_300)]).int_at("id")
-    expect foxes.captain.client.post("/sheets/{id}/dispute", "").text_at("status") == "disputed"
+    expect dispute(foxes.captain, id).text_at("status") == "disputed"
     expect confirm(foxes.captain, id).text_at("code") == "not_pending"
     again = submit(owls.captain, match_id, [game(owls.mate, 1, game_90)]).int_at("id")
     expect confirm(foxes.captain, again).status() == 200
@@ -531,7 +533,7 @@ test "a rejected correction changes nothing, and can't be approved later" {
     (sheet_id, _) = (bowl(match_id, owls, foxes, game_90), bowl(match_id, foxes, owls, game_150))
     id = propose(owls.captain, sheet_id, owls.captain, 1, game_300).int_at("id")
     expect foxes.captain.client.post("/corrections/{id}/reject", "").status() == 403
-    expect secretary().post("/corrections/{id}/reject", "").text_at("status") == "rejected"
+    expect reject(id).text_at("status") == "rejected"
     expect approve(id).status() == 409 and outcome(match_id) == ("away", 90, 150)
   })
 }
@@ -690,20 +692,18 @@ fn expect_games(right: Model, sheet: model.Sheet) {
   expect secretary().get("/sheets/{sheet.id}").json_at("games") == right.games_json(sheet)
 }
 
-// Returns a game's frames and its score. One in eight is none, as when a bowler sits it out.
-fn random_game(edit rng: Rng) -> (Text, Int)? {
-  pins = rng.below(10)
-  match rng.below(8) {
-    0 => none
-    1 => (game_300, 300)
-    2 => (game_167, 167)
-    3 => (game_150, 150)
-    else => (game_90.replace("9", "{pins}"), 10 * pins)
-  }
-}
+// A correction that's waiting for the secretary. With no game, it strikes one off.
+data Asked { id: Int, slot: (Int, Int, Int), game: model.Game?, is_stale: Bool = false }
 
-// A season on the server, beside the model of what it should show.
-type Season { rng: Rng, clubs: List<TestTeam>, right: Model }
+// A season on the server, beside the model of what it should show. In a close one, all games score
+// the same, so that matches are tied and teams are level.
+type Season {
+  rng: Rng,
+  is_close: Bool,
+  clubs: List<TestTeam> = [],
+  asked: List<Asked> = [],
+  right: Model = Model {},
+}
 
 // A sheet that a team has to send.
 data Owed { week: Int, match_id: Int, team: TestTeam, opponents: TestTeam }
@@ -742,56 +742,104 @@ fn Season.schedule(edit self) -> List<Owed> {
   owed
 }
 
-// One sheet in five is left pending.
-fn Season.enter_sheet(edit self, owed: Owed) {
+// One game in eight is none, as when a bowler sits it out.
+fn Season.random_game(edit self, week: Int, bowler: Person, number: Int) -> model.Game? {
+  pins = @rng.below(10)
+  (frames, score): (Text, Int) = match @rng.below(8) {
+    0 => return none
+    _ if @is_close => (game_150, 150)
+    1 => (game_300, 300)
+    2 => (game_167, 167)
+    3 => (game_150, 150)
+    else => (game_90.replace("9", "{pins}"), 10 * pins)
+  }
+
+  model.Game { week, bowler: bowler.id, number, score, frames }
+}
+
+// Returns the sheet's id and its games. One sheet in ten is a forfeit.
+fn Season.submit_sheet(edit self, owed: Owed) -> (Int, List<model.Game>) {
   var entries = List<Text>(), bowled = List<model.Game>()
+  is_forfeit = @rng.below(10) == 0
   for bowler in [owed.team.captain, owed.team.mate] {
     for number in 1..=2 {
-      (frames, score) = random_game(edit @rng) else continue
-      entries.push(game(bowler, number, frames))
-      bowled.push(model.Game { week: owed.week, bowler: bowler.id, number, score, frames })
+      if is_forfeit { break }
+      one = @random_game(owed.week, bowler, number) else continue
+      entries.push(game(bowler, number, one.frames))
+      bowled.push(one)
     }
   }
 
-  id = submit(owed.team.captain, owed.match_id, entries).int_at("id")
-  if @rng.below(5) == 0 { return }
-  expect confirm(owed.opponents.captain, id).status() == 200
-  @right.sheets.push(model.Sheet { id, week: owed.week, team: owed.team.id })
-  @right.games.append(bowled)
+  (submit(owed.team.captain, owed.match_id, entries).int_at("id"), bowled)
 }
 
-// One correction in four is left pending.
-fn Season.correct_a_game(edit self) {
+// Up to two wrong sheets come first, and are disputed or replaced. Of the last ones, one in five is
+// never confirmed.
+fn Season.enter_sheet(edit self, owed: Owed) {
+  for tries_left in reverse 0..=@rng.below(3) {
+    (id, bowled) = @submit_sheet(owed)
+    if tries_left == 0 and @rng.below(5) > 0 {
+      expect confirm(owed.opponents.captain, id).status() == 200
+      @right.sheets.push(model.Sheet { id, week: owed.week, team: owed.team.id })
+      @right.games.append(bowled)
+    } else if @rng.below(2) == 0 {
+      expect dispute(owed.opponents.captain, id).status() == 200
+    }
+  }
+}
+
+fn Season.ask_for_correction(edit self) {
   sheet = @rng.choice(@right.sheets) else return
   team = @clubs.first_where(each => each.id == sheet.team) else panic("no such team")
   (bowler, number) = (if @rng.below(2) == 0 { team.captain } else { team.mate }, 1 + @rng.below(2))
-  at = @right.games.find_where(
-    each => (each.week, each.bowler, each.number) == (sheet.week, bowler.id, number)
-  )
-  corrected = random_game(edit @rng)
-  if at is none and corrected is none { return }
+  slot = (sheet.week, bowler.id, number)
 
-  sent = corrected.map(each => each.0) else "null"
-  id = propose(team.captain, sheet.id, bowler, number, sent).int_at("id")
-  if @rng.below(4) == 0 { return }
-  expect approve(id).status() == 200
-  if at is some(wrong) { _ = @right.games.remove(wrong) }
-  if corrected is some((frames, score)) {
-    @right.games.push(model.Game { week: sheet.week, bowler: bowler.id, number, score, frames })
+  // One time in three, it's asked for twice, so that one of the two may go stale.
+  for _ in 0..1 + Int(@rng.below(3) == 0) {
+    corrected = @random_game(sheet.week, bowler, number)
+    frames = corrected.map(each => each.frames) else "null"
+    reply = propose(team.captain, sheet.id, bowler, number, frames)
+    if corrected is none and not @right.games.any(each => each.slot() == slot) {
+      expect reply.text_at("code") == "no_such_game"
+    } else {
+      @asked.push(Asked { id: reply.int_at("id"), slot, game: corrected })
+    }
+  }
+}
+
+// The secretary takes any waiting correction, and rejects one in four.
+fn Season.decide_correction(edit self) {
+  if @asked.is_empty() { return }
+  asked = @asked.remove(@rng.below(@asked.size))
+  if @rng.below(4) == 0 {
+    expect reject(asked.id).text_at("status") == "rejected"
+  } else if asked.is_stale {
+    expect approve(asked.id).text_at("code") == "stale"
+  } else {
+    expect approve(asked.id).text_at("status") == "approved"
+    @right.games.retain(each => each.slot() != asked.slot)
+    if asked.game is some(corrected) { @right.games.push(corrected) }
+    for edit other in @asked {
+      if other.slot == asked.slot { other.is_stale = true }
+    }
   }
 }
 
 test "a season that's entered in any order and corrected is as if it had been right all along" {
   set_time_limit(5m)
-  seed = each(0..12)
+  seed = each(0..16)
   with_server(() => {
-    var season = Season { rng: random.new(seed), clubs: [], right: Model {} }
+    var season = Season { rng: random.new(seed), is_close: seed >= 12 }
     for owed in season.schedule() {
       season.enter_sheet(owed)
-      season.correct_a_game()
+      season.ask_for_correction()
+      season.decide_correction()
       expect_reports(season.right)
     }
 
+    // New settings reach back to a week that has been played, and no further.
+    season.set_handicaps(1 + season.rng.below(4), season.rng.below(301), season.rng.below(101))
+    expect_reports(season.right)
     for sheet in season.right.sheets { expect_games(season.right, sheet) }
   })
 }

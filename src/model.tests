@@ -19,6 +19,8 @@ pub data Model {
   games: List<Game> = [],
 }
 
+pub fn Game.slot(self) -> (Int, Int, Int) { (@week, @bowler, @number) }
+
 fn Model.bowlers_of(self, team: Int) -> List<Bowler> { @bowlers.filter(each => each.team == team) }
 
 // ## Handicaps
