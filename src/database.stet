@@ -192,5 +192,39 @@ pub Migrations is db.Schema {
       "frame",
       "not exists (select 1 from game where id = old.game_id)",
     ),
+
+    // A saved game can be bowled, and its score is the one that its frames give. These say again
+    // what scoring.stet is proved to do, for a route or a program that goes around it.
+    db.step(
+      "frame_can_be_bowled",
+      """
+        alter table frame add constraint frame_can_be_bowled check ((
+          array_dims(balls) in ('[1:1]', '[1:2]', '[1:3]') and 0 <= all(balls) and 10 >= all(balls)
+          and case
+            when number < 10 and balls[1] = 10 then cardinality(balls) = 1
+            when number < 10 then cardinality(balls) = 2 and balls[1] + balls[2] <= 10
+            when balls[1] = 10
+              then cardinality(balls) = 3 and (balls[2] = 10 or balls[2] + balls[3] <= 10)
+            when balls[1] + balls[2] = 10 then cardinality(balls) = 3
+            else cardinality(balls) = 2 and balls[1] + balls[2] < 10
+          end) is true) not valid
+        """,
+    ),
+    db.step("check_saved_frames", "alter table frame validate constraint frame_can_be_bowled"),
+
+    // Other rules keep a score and its frames from changing, so this is checked just once.
+    // `ahead.balls` is a frame's own balls, and then those of the next two frames.
+    db_rules.on_insert(
+      "score_fits_frames",
+      "game",
+      """
+        (select count(*) = 10 and new.score = sum(ahead.balls[1] + ahead.balls[2]
+            + case when ahead.balls[1] + ahead.balls[2] >= 10 then ahead.balls[3] else 0 end)
+          from (
+            select balls || lead(balls, 1) over (order by number)
+              || lead(balls, 2) over (order by number) as balls
+            from frame where frame.game_id = new.id) ahead)
+        """,
+    ),
   ]
 }

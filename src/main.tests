@@ -614,8 +614,10 @@ test "the database itself keeps a confirmed game from changing without approval"
     expect not database_accepts("delete from frame")
     for is_current in [true, false] {
       expect is_current != database_accepts("""
-        insert into game (sheet_id, bowler_id, number, score, is_current)
-        values ({sheet_id}, {owls.mate.id}, 2, 300, {is_current})
+        with added as (
+          insert into game (sheet_id, bowler_id, number, score, is_current)
+          values ({sheet_id}, {owls.mate.id}, 2, 90, {is_current}) returning id)
+        insert into frame select id, generate_series(1, 10), array[9, 0] from added
         """)
     }
   })

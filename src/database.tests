@@ -1,0 +1,180 @@
+// These write straight to the database, as a faulty route or another program might. Each refusal is
+// expected by its rule's name, so that a statement can't pass by failing for another reason.
+import fake_net
+import json
+import sql
+import server/test_db
+import ./scoring { Frame, Game }
+
+with fake_net.Network = test_db.network(),
+  Net = fake_net.FakeNet {},
+  test_db.TestDb = test_db.new(Migrations.steps)
+
+// Sends the statements as one transaction. Returns "saved", or the name of the rule that they
+// broke.
+fn write(statements: [sql.Statement]) -> Text { write_each([statements])[0] }
+
+fn write_each(transactions: [List<sql.Statement>]) -> List<Text> {
+  test_db.connect(connection => with db.Pool = db.new_pool(), db.Db = connection {
+    transactions.map(statements => {
+      db.transaction(tx => {
+        for statement in statements { tx.execute(statement) }
+      }) catch e {
+        return match e.cause {
+          :constraint(name) | :foreign_key(name) | :duplicate(name) => "{name}"
+          else => "{e.detail()}".trim_prefix("it broke the rule ")
+        }
+      }
+
+      "saved"
+    })
+  })
+}
+
+const nines: List<Frame> = List.filled(10, [9, 0])
+
+// Adds the frames as they're given, whether or not they can be bowled.
+fn add_frames(game_id: Int, frames: Str) -> sql.Statement {
+  """
+    insert into frame
+    select {game_id}, number, translate(balls::text, '[]', '\{}')::bigint[]
+    from json_array_elements({frames}::text::json) with ordinality as sent (balls, number)
+    """
+}
+
+data TestGame {
+  id: Int,
+  sheet_id: Int = 1,
+  bowler_id: Int = 10,
+  number: Int = 1,
+  score: Int = 90,
+  frames: Text = json.encode(nines),
+  is_current: Bool = false,
+}
+
+fn TestGame.add(self) -> List<sql.Statement> {
+  game: sql.Statement = """
+    insert into game (id, sheet_id, bowler_id, number, score, is_current)
+    values ({@id}, {@sheet_id}, {@bowler_id}, {@number}, {@score}, {@is_current})
+    """
+  [game, add_frames(@id, @frames)]
+}
+
+fn add_sheet(id: Int, match_id: Int, team_id: Int, by: Int) -> List<sql.Statement> {
+  [
+    "insert into sheet (id, match_id, team_id, submitted_by) values ({id}, {match_id}, {team_id}, {by})",
+  ]
+}
+
+// Teams 1, 2 and 3 have captains 10, 20 and 30, and bowlers 11, 21 and 31. Teams 1 and 2 meet in
+// matches 1 and 2, of two games each. In the first, team 1's sheet 1 is confirmed, with game 1.
+fn set_up() {
+  expect write([
+    "insert into team (id, name) values (1, 'Owls'), (2, 'Foxes'), (3, 'Bears')",
+    "insert into bowler (id, team_id, name) select id * 10 + generate_series(0, 1), id, 'Al' from team",
+    "update team set captain_id = id * 10",
+    "insert into settings values (1, 200, 90)",
+    "insert into match values (1, 1, 1, 2, 2, 2), (2, 2, 1, 2, 2, 2)",
+  ]) == "saved"
+  expect write(add_sheet(1, 1, 1, by: 10) + TestGame { id: 1, is_current: true }.add()) == "saved"
+  expect write(["update sheet set status = 'confirmed', answered_by = 20"]) == "saved"
+}
+
+// ## Frames and scores
+
+test "a game is saved with all ten of its frames, and no more" {
+  set_up()
+  for (frames, outcome) in [
+    (nines[..0], "score_fits_frames"),
+    (nines[..9], "score_fits_frames"),
+    (nines[..] + nines[..1], "frame_number_check"),
+    (nines[..], "saved"),
+  ] {
+    game = TestGame { id: 2, score: 9 * frames.size, frames: json.encode(frames) }
+    expect write(game.add()) == outcome
+  }
+}
+
+test "a frame is a plain list of pin counts" {
+  set_up()
+  for balls in ["[]", "[9,null]", "[10,-1]", "[-1,10]", "[11,-2]", "[[9,0]]", "[9,0,0,0]"] {
+    for frames in ["[{balls}]", "[{"[9,0],".repeat(9)}{balls}]"] {
+      expect write(TestGame { id: 2, frames }.add()) == "frame_can_be_bowled"
+    }
+  }
+}
+
+// Every list of one, two or three balls.
+fn all_frames() -> List<Frame> {
+  var frames = List<Frame>()
+  for first in 0..=10 {
+    frames.push([first])
+    for second in 0..=10 {
+      frames.push([first, second])
+      for third in 0..=10 { frames.push([first, second, third]) }
+    }
+  }
+
+  frames
+}
+
+test "the database takes just the frames that the scorer does" {
+  set_time_limit(2m)
+  set_up()
+  at = each(8, 9)
+  var games = List<TestGame>(), outcomes = List<Text>()
+  for id, frame in all_frames() {
+    var frames = nines
+    frames[at] = frame
+    score: Int? = Game(frames).score() catch _ { none }
+    games.push(TestGame { id: id + 2, score: score else 90, frames: json.encode(frames) })
+    outcomes.push(if score is none { "frame_can_be_bowled" } else { "saved" })
+  }
+
+  for index, outcome in write_each(games.map(game => game.add())) {
+    expect (games[index].frames, outcome) == (games[index].frames, outcomes[index])
+  }
+}
+
+// Strikes and spares are common, so that their bonuses overlap.
+type Roll = clear | gutter | some_pins(scoring.Pins)
+
+fn balls_due(so_far: Frame, is_tenth: Bool) -> Int {
+  if is_tenth and so_far.sum() >= 10 { 3 } else if so_far == [10] { 1 } else { 2 }
+}
+
+fn bowl(rolls: [Roll]) -> List<Frame> {
+  var frames = List<Frame>(), next = 0
+  for number in 1..=10 {
+    var frame: Frame = [], standing = 10
+    while frame.size < balls_due(frame, is_tenth: number == 10) {
+      down = match rolls[next] {
+        :clear => standing
+        :gutter => 0
+        :some_pins(pins) => min(pins, standing)
+      }
+
+      frame.push(down)
+      standing = if down == standing { 10 } else { standing - down }
+      next += 1
+    }
+
+    frames.push(frame)
+  }
+
+  frames
+}
+
+test "a game is saved with the scorer's score, and with no other" (rolls: [Roll; 21]) {
+  set_up()
+  frames = bowl(rolls)
+  right = Game(frames).score()
+  for score in [right - 1, right + 1, 300 - right].filter(
+    each => 0 <= each <= 300 and each != right
+  ) {
+    expect write(TestGame { id: 2, score, frames: json.encode(frames) }.add())
+      == "score_fits_frames"
+  }
+
+  expect write(TestGame { id: 2, score: right, frames: json.encode(frames) }.add()) == "saved"
+}
