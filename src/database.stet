@@ -226,5 +226,60 @@ pub Migrations is db.Schema {
             from frame where frame.game_id = new.id) ahead)
         """,
     ),
+
+    // What the secretary approves is what the captain asked for, and is what then happens.
+    db.step(
+      "index_game_in_slot",
+      """
+        create unique index concurrently if not exists game_in_slot
+          on game (id, sheet_id, bowler_id, number)
+        """,
+    ),
+    db.step(
+      "correction_names_its_games",
+      """
+        alter table correction
+          add constraint old_game_is_as_named
+            foreign key (old_game_id, sheet_id, bowler_id, number)
+            references game (id, sheet_id, bowler_id, number),
+          add constraint new_game_is_as_named
+            foreign key (new_game_id, sheet_id, bowler_id, number)
+            references game (id, sheet_id, bowler_id, number)
+        """,
+    ),
+    db_rules.on_insert(
+      "captain_corrects_confirmed_sheet",
+      "correction",
+      """
+        exists (
+          select 1 from sheet
+          join match on match.id = sheet.match_id
+          join team on team.id in (match.home_id, match.away_id)
+          where sheet.id = new.sheet_id and sheet.status = 'confirmed'
+            and team.captain_id = new.proposed_by)
+        """,
+    ),
+    db_rules.on_update(
+      "correction_stays_as_asked",
+      "correction",
+      """
+        (new.id, new.sheet_id, new.proposed_by, new.reason, new.bowler_id, new.number,
+          new.old_game_id, new.new_game_id)
+        is not distinct from
+        (old.id, old.sheet_id, old.proposed_by, old.reason, old.bowler_id, old.number,
+          old.old_game_id, old.new_game_id)
+        """,
+    ),
+    db_rules.on_update(
+      "approval_takes_effect",
+      "correction",
+      """
+        new.status <> 'approved' or new.new_game_id is not distinct from (
+          select game.id from game
+          where game.sheet_id = new.sheet_id and game.bowler_id = new.bowler_id
+            and game.number = new.number and game.is_current)
+        """,
+    ),
+    db_rules.on_delete("correction_is_kept", "correction", "false"),
   ]
 }

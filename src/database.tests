@@ -178,3 +178,97 @@ test "a game is saved with the scorer's score, and with no other" (rolls: [Roll;
 
   expect write(TestGame { id: 2, score: right, frames: json.encode(frames) }.add()) == "saved"
 }
+
+// ## Corrections
+
+data TestCorrection {
+  id: Int = 1,
+  sheet_id: Int = 1,
+  by: Int = 10,
+  bowler_id: Int = 10,
+  number: Int = 1,
+  old_game: Int? = none,
+  new_game: Int? = none,
+}
+
+fn TestCorrection.add(self) -> List<sql.Statement> {
+  [
+    """
+      insert into correction
+        (id, sheet_id, proposed_by, reason, bowler_id, number, old_game_id, new_game_id)
+      values ({@id}, {@sheet_id}, {@by}, 'misread', {@bowler_id}, {@number}, {@old_game}, {@new_game})
+      """,
+  ]
+}
+
+fn decide(id: Int, status: Str) -> sql.Statement {
+  "update correction set status = {status} where id = {id}"
+}
+
+fn set_current(game_id: Int, is_current: Bool) -> sql.Statement {
+  "update game set is_current = {is_current} where id = {game_id}"
+}
+
+test "a correction's games are of the sheet, the bowler and the number that it names" {
+  set_up()
+  expect write(add_sheet(2, 2, 1, by: 10)) == "saved"
+  for other in [
+    TestGame { id: 2, sheet_id: 2 },
+    TestGame { id: 3, bowler_id: 11 },
+    TestGame { id: 4, number: 2 },
+  ] {
+    expect write(other.add()) == "saved"
+    expect write(TestCorrection { old_game: other.id }.add()) == "old_game_is_as_named"
+    expect write(TestCorrection { old_game: 1, new_game: other.id }.add()) == "new_game_is_as_named"
+  }
+
+  expect write(TestGame { id: 5 }.add() + TestCorrection { old_game: 1, new_game: 5 }.add())
+    == "saved"
+}
+
+test "a correction is asked for by a captain of the match, once the sheet is confirmed" {
+  set_up()
+  for by in [10, 11, 20, 21, 30] {
+    expect write(TestCorrection { id: by, by, old_game: 1 }.add())
+      == if by is 10 | 20 { "saved" } else { "captain_corrects_confirmed_sheet" }
+  }
+
+  pending = add_sheet(2, 2, 1, by: 10) + TestGame { id: 2, sheet_id: 2, is_current: true }.add()
+  expect write(pending) == "saved"
+  expect write(TestCorrection { sheet_id: 2, old_game: 2 }.add())
+    == "captain_corrects_confirmed_sheet"
+}
+
+test "a correction can't be reworded, given another game or erased" {
+  set_up()
+  games = TestGame { id: 2 }.add() + TestGame { id: 3 }.add()
+  expect write(games + TestCorrection { old_game: 1, new_game: 2 }.add()) == "saved"
+
+  expect write(["update correction set new_game_id = 3"]) == "correction_stays_as_asked"
+  expect write(["update correction set reason = 'why not'"]) == "correction_stays_as_asked"
+  expect write(["update correction set proposed_by = 20"]) == "correction_stays_as_asked"
+  expect write([
+    "update correction set status = 'approved', new_game_id = null",
+    set_current(1, false),
+  ]) == "correction_stays_as_asked"
+  expect write(["delete from correction"]) == "correction_is_kept"
+}
+
+test "a game is swapped exactly when its correction is approved" {
+  set_up()
+  expect write(TestGame { id: 2 }.add() + TestCorrection { old_game: 1, new_game: 2 }.add())
+    == "saved"
+  expect write(TestCorrection { id: 2, old_game: 1 }.add()) == "saved"
+  swap_games = [set_current(1, false), set_current(2, true)]
+
+  expect write(swap_games) == "game_changes_by_approval"
+  expect write([decide(1, "rejected")] + swap_games[..]) == "game_changes_by_approval"
+  expect write([decide(1, "approved")]) == "approval_takes_effect"
+  expect write([decide(1, "approved"), set_current(1, false)]) == "approval_takes_effect"
+  expect write([decide(1, "approved")] + swap_games[..]) == "saved"
+
+  // It can't be undone, and the other correction is now about a game that's gone.
+  expect write([decide(1, "rejected")]) == "correction_is_decided_once"
+  expect write([set_current(2, false), set_current(1, true)]) == "game_changes_by_approval"
+  expect write([decide(2, "approved")]) == "approval_takes_effect"
+}
