@@ -281,5 +281,50 @@ pub Migrations is db.Schema {
         """,
     ),
     db_rules.on_delete("correction_is_kept", "correction", "false"),
+
+    // A sheet is one team's, for one of its matches, and stays as the opposing captain read it.
+    db_rules.on_insert(
+      "captain_submits_for_own_match",
+      "sheet",
+      """
+        exists (
+          select 1 from match join team on team.id in (match.home_id, match.away_id)
+          where match.id = new.match_id and team.id = new.team_id
+            and team.captain_id = new.submitted_by)
+        """,
+    ),
+    db_rules.on_update(
+      "sheet_is_only_answered",
+      "sheet",
+      """
+        new.status <> 'pending'
+        and (new.id, new.match_id, new.team_id, new.submitted_by)
+          = (old.id, old.match_id, old.team_id, old.submitted_by)
+        """,
+    ),
+
+    // `xmin` is the transaction that last wrote a row. A savepoint has one of its own, so a sheet
+    // and its games mustn't be saved on different sides of one.
+    db_rules.on_insert(
+      "sheet_is_sent_whole",
+      "game",
+      """
+        not new.is_current or exists (
+          select 1 from sheet where sheet.id = new.sheet_id and sheet.xmin = new.xmin)
+        """,
+    ),
+    db_rules.on_insert(
+      "game_fits_its_sheet",
+      "game",
+      """
+        exists (
+          select 1 from sheet
+          join match on match.id = sheet.match_id
+          join bowler on bowler.team_id = sheet.team_id
+          where sheet.id = new.sheet_id and bowler.id = new.bowler_id
+            and new.number <= match.games_per_bowler)
+        """,
+    ),
+    db_rules.on_update("bowler_stays_on_team", "bowler", "new.team_id = old.team_id"),
   ]
 }

@@ -179,6 +179,43 @@ test "a game is saved with the scorer's score, and with no other" (rolls: [Roll;
   expect write(TestGame { id: 2, score: right, frames: json.encode(frames) }.add()) == "saved"
 }
 
+// ## Sheets
+
+test "a sheet is sent by its team's captain, for a match that the team is in" {
+  set_up()
+  expect write(add_sheet(2, 2, 3, by: 30)) == "captain_submits_for_own_match"
+  expect write(add_sheet(2, 2, 2, by: 21)) == "captain_submits_for_own_match"
+  expect write(add_sheet(2, 2, 2, by: 20)) == "saved"
+}
+
+test "a sheet's games are its own team's, and are among the match's" {
+  set_up()
+  expect write(TestGame { id: 2, bowler_id: 21 }.add()) == "game_fits_its_sheet"
+  expect write(TestGame { id: 2, number: 3 }.add()) == "game_fits_its_sheet"
+  expect write(TestGame { id: 2, bowler_id: 11, number: 2 }.add()) == "saved"
+  expect write(["update bowler set team_id = 2 where id = 11"]) == "bowler_stays_on_team"
+}
+
+test "a pending sheet can't change after the opposing captain may have read it" {
+  set_up()
+  sheet = add_sheet(2, 2, 2, by: 20)
+  game = TestGame { id: 2, sheet_id: 2, bowler_id: 20, is_current: true }
+  expect write(sheet + game.add()) == "saved"
+
+  slipped_in = TestGame { ..game, id: 3, bowler_id: 21 }.add()
+  touch: sql.Statement = "update sheet set status = 'pending' where id = 2"
+  confirm: sql.Statement = "update sheet set status = 'confirmed', answered_by = 10 where id = 2"
+  expect write(slipped_in) == "sheet_is_sent_whole"
+  expect write([touch] + slipped_in[..]) == "sheet_is_only_answered"
+  expect write(slipped_in[..] + [confirm]) == "game_comes_with_its_sheet"
+  expect write(["delete from game where id = 2"]) == "game_goes_with_its_sheet"
+  expect write([set_current(2, false)]) == "game_changes_by_approval"
+  expect write([
+    "update sheet set status = 'confirmed', answered_by = 10, match_id = 1 where id = 2",
+  ]) == "sheet_is_only_answered"
+  expect write([confirm]) == "saved"
+}
+
 // ## Corrections
 
 data TestCorrection {
