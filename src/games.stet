@@ -3,7 +3,6 @@
 import error
 import sql { Row }
 import server/db { Tx }
-import server/row
 import ./access { Captain }
 import ./league { BowlerId, GameCount, GameId, SheetId }
 import ./schedule { Match }
@@ -36,24 +35,38 @@ pub fn Slot.read_game(self, frames: [Frame]) -> Game {
 
 data FrameRow is Row { game_id: GameId, number: Int, balls: Frame }
 
+data SavedGame is Row { id: GameId, bowler_id: BowlerId, number: GameCount }
+
+// Returns the games' ids, in their order. Each needs a slot of its own. The database's rules cost
+// something for each statement, so this sends two, however many games there are.
 pub fn save(
   edit tx: Tx,
   captain: Captain,
   sheet_id: SheetId,
-  slot: Slot,
-  game: Game,
+  games: [(Slot, Game)],
   is_current: Bool,
-) -> GameId {
-  game_id = row.required(tx.execute_one<GameId>("""
+) -> List<GameId> {
+  bowler_ids = games.map(((slot, _)) => Int(slot.bowler_id))
+  numbers: List<Int> = games.map(((slot, _)) => slot.number)
+  scores: List<Int> = games.map(((_, game)) => game.score())
+  saved = tx.execute_all<SavedGame>("""
     insert into {access.games_for(captain)} (sheet_id, bowler_id, number, score, is_current)
-    values ({sheet_id}, {slot.bowler_id}, {slot.number}, {game.score()}, {is_current})
-    returning id
-    """))
+    select {sheet_id}, sent.bowler_id, sent.number, sent.score, {is_current}
+    from unnest({bowler_ids}::bigint[], {numbers}::bigint[], {scores}::bigint[])
+      as sent (bowler_id, number, score)
+    returning id, bowler_id, number
+    """)
 
-  var frames = List<FrameRow>()
-  for at, balls in game.frames { frames.push(FrameRow { game_id, number: at + 1, balls }) }
+  by_slot = Map.of(saved, one => (Slot { bowler_id: one.bowler_id, number: one.number }, one.id))
+  var ids = List<GameId>(), frames = List<FrameRow>()
+  for (slot, game) in games {
+    game_id = by_slot.get(slot) else panic("each game was just saved")
+    ids.push(game_id)
+    for at, balls in game.frames { frames.push(FrameRow { game_id, number: at + 1, balls }) }
+  }
+
   _ = tx.insert_all(access.frames_for(captain), frames)
-  game_id
+  ids
 }
 
 pub data GameView { bowler_id: BowlerId, number: GameCount, score: Score, frames: List<Frame> }

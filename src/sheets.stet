@@ -65,10 +65,7 @@ fn submit(captain: Captain, edit tx: Tx, id: Int, new: NewSheet) -> Created<Shee
   checked = new.games.map(game => (game.slot(), game.slot().read_game(game.frames)))
 
   sheet = start_sheet(edit tx, captain, fixture.id)
-  for (slot, game) in checked {
-    _ = games.save(edit tx, captain, sheet.id, slot, game, is_current: true)
-  }
-
+  _ = games.save(edit tx, captain, sheet.id, checked, is_current: true)
   Created(view(edit tx, sheet))
 }
 
