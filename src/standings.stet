@@ -19,22 +19,15 @@ pub data Ranked { rank: Int, standing: Standing }
 
 fn standing_of(decided: [MatchResult], team_id: TeamId) -> Standing {
   claim result.team_id == team_id
-  claim result.wins
-    == decided.count(one => one.home.team_id == team_id and one.winner is :home)
-      + decided.count(one => one.away.team_id == team_id and one.winner is :away)
-  claim result.losses
-    == decided.count(one => one.home.team_id == team_id and one.winner is :away)
-      + decided.count(one => one.away.team_id == team_id and one.winner is :home)
-  claim result.ties
-    == decided.count(one => one.home.team_id == team_id and one.winner is :tie)
-      + decided.count(one => one.away.team_id == team_id and one.winner is :tie)
+  claim result.wins == wins_of(decided, team_id)
+  claim result.losses == losses_of(decided, team_id)
+  claim result.ties == ties_of(decided, team_id)
   claim result.points == 2 * result.wins + result.ties
 
   // No pin is lost or counted twice on its way from a match to a bowler's contribution.
-  claim result.total
-    == decided.filter(one => one.home.team_id == team_id).sum(one => one.home.total)
-      + decided.filter(one => one.away.team_id == team_id).sum(one => one.away.total)
+  claim result.total == total_of(decided, team_id)
   claim result.total == result.contributions.sum(one => one.total)
+  claim accounts_for(result.contributions, lines_of(decided, team_id))
 
   at_home = decided.filter(one => one.home.team_id == team_id)
   away = decided.filter(one => one.away.team_id == team_id)
@@ -44,6 +37,11 @@ fn standing_of(decided: [MatchResult], team_id: TeamId) -> Standing {
 
   sides = at_home.map(one => one.home) + away.map(one => one.away)
   proof sides_add_up(sides)
+  prove identical(sides, sides_of(decided, team_id))
+  prove identical(sides.flat_map(side => side.lines), lines_of(decided, team_id)) by {
+    flat_map_same(sides, side => side.lines, sides_of(decided, team_id), side => side.lines)
+  }
+
   Standing {
     team_id,
     wins,
@@ -63,9 +61,7 @@ proof fn sides_add_up(sides: [Side]) {
 
 fn contributions_of(lines: [Line]) -> List<Contribution> {
   claim result.sum(one => one.total) == lines.sum(line => line.total)
-  claim every one in result {
-    one.total == lines.filter(line => line.bowler_id == one.bowler_id).sum(line => line.total)
-  }
+  claim accounts_for(result, lines)
 
   by_bowler = lines.group_by(line => line.bowler_id)
   proof sum_by_groups(lines, line => line.bowler_id, by_bowler, line => line.total)
@@ -84,11 +80,134 @@ fn Standing.is_ahead_of(self, other: Standing) -> Bool {
 
 // The best team is first. Teams that are level share a rank, and keep their order in `teams`.
 pub fn rank(teams: [TeamId], decided: [MatchResult]) -> List<Ranked> {
+  claim is_permutation(result.map(row => row.standing.team_id), teams)
+  claim every row in result { row.standing.is_right(decided) }
+  claim every row in result {
+    row.rank == 1 + result.count(other => outranks(other.standing, row.standing))
+  }
+
+  // No team is ranked or listed below one that it has done better than.
+  claim every i, row in result {
+    every j, other in result {
+      if outranks(row.standing, other.standing) { row.rank < other.rank and i < j }
+    }
+  }
+
   all = teams.map(id => standing_of(decided, id))
   ranked = all.map(standing => Ranked {
     rank: 1 + all.count(other => other.is_ahead_of(standing)),
     standing,
   })
 
-  ranked.sorted_by(row => row.rank)
+  spec unsorted = ranked
+  sorted = ranked.sorted_by(row => row.rank)
+  spec listed = sorted.map(row => row.standing)
+  prove identical(unsorted.map(row => row.standing), all)
+  proof permutation_map(sorted, unsorted, row => row.standing)
+  prove every row in unsorted { row.rank == 1 + ahead_of(all, row.standing) } by {
+    count_same(
+      all,
+      other => other.is_ahead_of(row.standing),
+      other => outranks(other, row.standing),
+    )
+  }
+
+  prove every row in sorted { row.rank == 1 + ahead_of(all, row.standing) }
+  prove every row in sorted {
+    ahead_of(listed, row.standing) == ahead_of(all, row.standing)
+  } by {
+    order_leaves_rank_alone(listed, all, row.standing)
+  }
+
+  prove every row in sorted {
+    every other in sorted {
+      if outranks(row.standing, other.standing) { row.rank < other.rank }
+    }
+  } by {
+    fewer_are_ahead(all, row.standing, other.standing)
+  }
+
+  sorted
+}
+
+spec fn ahead_of(all: [Standing], standing: Standing) -> Int {
+  all.count(other => outranks(other, standing))
+}
+
+proof fn order_leaves_rank_alone(a: [Standing], b: [Standing], standing: Standing) {
+  require is_permutation(a, b)
+  claim ahead_of(a, standing) == ahead_of(b, standing)
+}
+
+proof fn fewer_are_ahead(all: [Standing], better: Standing, worse: Standing) {
+  claim if outranks(better, worse) {
+    ahead_of(all, better) + Int(all.has(better)) <= ahead_of(all, worse)
+  }
+
+  if all.size > 0 { fewer_are_ahead(all[..all.size - 1], better, worse) }
+}
+
+// ## What the table should say
+// The claims here and in reports.stet compare the code with these.
+
+pub spec fn wins_of(decided: [MatchResult], team_id: TeamId) -> Int {
+  decided.count(one => one.home.team_id == team_id and one.winner is :home)
+    + decided.count(one => one.away.team_id == team_id and one.winner is :away)
+}
+
+pub spec fn losses_of(decided: [MatchResult], team_id: TeamId) -> Int {
+  decided.count(one => one.home.team_id == team_id and one.winner is :away)
+    + decided.count(one => one.away.team_id == team_id and one.winner is :home)
+}
+
+pub spec fn ties_of(decided: [MatchResult], team_id: TeamId) -> Int {
+  decided.count(one => one.home.team_id == team_id and one.winner is :tie)
+    + decided.count(one => one.away.team_id == team_id and one.winner is :tie)
+}
+
+pub spec fn total_of(decided: [MatchResult], team_id: TeamId) -> Int {
+  decided.filter(one => one.home.team_id == team_id).sum(one => one.home.total)
+    + decided.filter(one => one.away.team_id == team_id).sum(one => one.away.total)
+}
+
+spec fn sides_of(decided: [MatchResult], team_id: TeamId) -> [Side] {
+  decided.filter(one => one.home.team_id == team_id).map(one => one.home)
+    + decided.filter(one => one.away.team_id == team_id).map(one => one.away)
+}
+
+// A line for each night that one of the team's bowlers has bowled in a decided match.
+pub spec fn lines_of(decided: [MatchResult], team_id: TeamId) -> [Line] {
+  sides_of(decided, team_id).flat_map(side => side.lines)
+}
+
+pub spec fn own_lines(lines: [Line], bowler_id: BowlerId) -> [Line] {
+  lines.filter(line => line.bowler_id == bowler_id)
+}
+
+// Each bowler who has a line has just one contribution, which adds up all of their lines.
+pub spec fn accounts_for(contributions: [Contribution], lines: [Line]) -> Bool {
+  opaque
+  (every line in lines { contributions.any(one => one.bowler_id == line.bowler_id) })
+    and (every i, one in contributions {
+      every j, other in contributions { i == j or one.bowler_id != other.bowler_id }
+    })
+    and every one in contributions {
+      one.games == own_lines(lines, one.bowler_id).sum(line => line.games)
+        and one.pins == own_lines(lines, one.bowler_id).sum(line => line.pins)
+        and one.total == own_lines(lines, one.bowler_id).sum(line => line.total)
+    }
+}
+
+pub spec fn Standing.is_right(self, decided: [MatchResult]) -> Bool {
+  @wins == wins_of(decided, @team_id)
+    and @ties == ties_of(decided, @team_id)
+    and @losses == losses_of(decided, @team_id)
+    and @points == 2 * @wins + @ties
+    and @total == total_of(decided, @team_id)
+    and @total == @contributions.sum(one => one.total)
+    and accounts_for(@contributions, lines_of(decided, @team_id))
+}
+
+pub spec fn outranks(a: Standing, b: Standing) -> Bool {
+  a.points > b.points or (a.points == b.points and a.total > b.total)
 }
