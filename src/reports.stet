@@ -8,13 +8,13 @@ import server/db { Tx }
 import server/http
 import server/verbs { Verbs }
 import ./access { Bowler, Member }
-import ./handicaps { History, Series, Settings }
+import ./handicaps { History, Series, Settings, average_of, earlier }
 import ./league { BowlerId, TeamId, Week }
-import ./results { MatchResult, Pairing }
+import ./results { Line, MatchResult, Pairing }
 import ./schedule { Match }
 import ./scoring { Score }
 import ./sheets { Sheet }
-import ./standings { Contribution, Ranked }
+import ./standings { Contribution, Ranked, lines_of, own_lines }
 import ./teams { Roster }
 
 pub fn add_routes(edit router: http.Router<Text>) {
@@ -51,6 +51,10 @@ fn decided_matches() -> sql.Rows<Match> {
 }
 
 fn pairing_of(fixture: Match, all_settings: [Settings]) -> Pairing {
+  claim result.week == fixture.week
+  claim result.home_id == fixture.home_id and result.away_id == fixture.away_id
+  claim handicaps.settings_for(all_settings, fixture.week) == result.settings
+
   Match { week, home_id, away_id, .. } = fixture
   settings = handicaps.settings_for(all_settings, week)
     else panic("the database refuses a match in a week that has no settings")
@@ -90,8 +94,27 @@ fn list_handicaps(_: Member, edit tx: Tx, night: Night) -> HandicapList {
   rosters = teams.rosters(edit tx)
   history = History(confirmed_series(edit tx, rosters.map(roster => roster.team.id), night.week))
 
-  bowlers = rosters.flat_map(roster => roster.bowlers).map(bowler => {
-    average = history.average_before(bowler.id, night.week)
+  handicap_list(rosters.flat_map(roster => roster.bowlers), history, settings, night.week)
+}
+
+fn handicap_list(
+  bowlers: [Bowler],
+  history: History,
+  settings: Settings,
+  week: Week,
+) -> HandicapList {
+  claim result.week == week and result.settings == settings
+  claim result.bowlers.size == bowlers.size
+  claim every at, row in result.bowlers {
+    row.bowler_id == bowlers[at].id
+      and row.team_id == bowlers[at].team_id
+      and row.name == bowlers[at].name
+      and row.average == average_of(earlier(history.series, row.bowler_id, week))
+      and row.handicap == settings.handicap(row.average)
+  }
+
+  rows = bowlers.map(bowler => {
+    average = history.average_before(bowler.id, week)
     Handicap {
       bowler_id: bowler.id,
       team_id: bowler.team_id,
@@ -101,7 +124,7 @@ fn list_handicaps(_: Member, edit tx: Tx, night: Night) -> HandicapList {
     }
   })
 
-  HandicapList { week: night.week, settings, bowlers }
+  HandicapList { week, settings, bowlers: rows }
 }
 
 // ## Standings
@@ -161,13 +184,53 @@ fn read_season(edit tx: Tx, through: Week) -> Season {
 }
 
 fn Season.table(self) -> Table {
+  // Each team has one row, which agrees with the matches' results.
+  claim is_permutation(result.teams.map(row => row.team_id), @rosters.map(roster => roster.team.id))
+  claim every row in result.teams { row.is_right(self, @results(History(@series))) }
+
+  // The bowlers' totals add up to the team's, if it lists each one who has bowled for it once.
+  claim every row in result.teams {
+    if lists_once(row.bowlers, lines_of(@results(History(@series)), row.team_id)) {
+      row.total == row.bowlers.sum(bowler => bowler.total)
+    }
+  } by {
+    bowlers_add_up(row, self, @results(History(@series)))
+  }
+
+  claim every row in result.teams {
+    row.rank == 1 + result.teams.count(other => other.outranks(row))
+  }
+
+  claim every i, row in result.teams {
+    every j, other in result.teams {
+      if row.outranks(other) { row.rank < other.rank and i < j }
+    }
+  }
+
   history = History(@series)
-  decided = @decided.map(fixture => results.result_of(history, pairing_of(fixture, @settings)))
+  decided = @results(history)
   ranked = standings.rank(@rosters.map(roster => roster.team.id), decided)
   Table { teams: ranked.map(row => @team_row(history, row)) }
 }
 
+fn Season.results(self, history: History) -> List<MatchResult> {
+  claim result.size == @decided.size
+  claim every at, fixture in @decided {
+    result[at] == results.result_of(history, pairing_of(fixture, @settings))
+  }
+
+  @decided.map(fixture => results.result_of(history, pairing_of(fixture, @settings)))
+}
+
 fn Season.team_row(self, history: History, row: Ranked) -> TeamRow {
+  claim result.rank == row.rank and result.team_id == row.standing.team_id
+  claim result.points == row.standing.points and result.total == row.standing.total
+  claim every decided: [MatchResult] {
+    if row.standing.is_right(decided) and identical(history.series, @series) {
+      result.is_right(self, decided)
+    }
+  }
+
   standing = row.standing
   roster = @rosters.first_where(each => each.team.id == standing.team_id)
     else panic("only the season's own teams are ranked")
@@ -187,6 +250,11 @@ fn Season.team_row(self, history: History, row: Ranked) -> TeamRow {
 }
 
 fn bowler_row(bowler: Bowler, contributions: [Contribution], average: Score?) -> BowlerRow {
+  claim result.average == average
+  claim every lines: [Line] {
+    if standings.accounts_for(contributions, lines) { result.adds_up(bowler, lines) }
+  }
+
   own = contributions.first_where(each => each.bowler_id == bowler.id)
     else Contribution { bowler_id: bowler.id, games: 0, pins: 0, total: 0 }
   Contribution { bowler_id, games, pins, total } = own
@@ -199,4 +267,82 @@ fn bowler_row(bowler: Bowler, contributions: [Contribution], average: Score?) ->
     total,
     average,
   }
+}
+
+// ## What the standings should say
+
+spec fn TeamRow.is_right(self, season: Season, decided: [MatchResult]) -> Bool {
+  opaque
+  @wins == standings.wins_of(decided, @team_id)
+    and @ties == standings.ties_of(decided, @team_id)
+    and @losses == standings.losses_of(decided, @team_id)
+    and @points == 2 * @wins + @ties
+    and @total == standings.total_of(decided, @team_id)
+    and any roster in season.rosters { @lists(roster, season, lines_of(decided, @team_id)) }
+}
+
+// Each of the team's bowlers has one row, whose average includes the week that was asked for.
+spec fn TeamRow.lists(self, roster: Roster, season: Season, lines: [Line]) -> Bool {
+  @team_id == roster.team.id
+    and @name == roster.team.name
+    and @bowlers.size == roster.bowlers.size
+    and every at, row in @bowlers {
+      row.adds_up(roster.bowlers[at], lines)
+        and row.average == average_of(earlier(season.series, row.bowler_id, season.through + 1))
+    }
+}
+
+spec fn BowlerRow.adds_up(self, bowler: Bowler, lines: [Line]) -> Bool {
+  @bowler_id == bowler.id
+    and @name == bowler.name
+    and @games == own_lines(lines, bowler.id).sum(line => line.games)
+    and @pins == own_lines(lines, bowler.id).sum(line => line.pins)
+    and @total == own_lines(lines, bowler.id).sum(line => line.total)
+    and @pins + @handicap_points == @total
+}
+
+spec fn TeamRow.outranks(self, other: TeamRow) -> Bool {
+  @points > other.points or (@points == other.points and @total > other.total)
+}
+
+spec fn lists_once(rows: [BowlerRow], lines: [Line]) -> Bool {
+  every line in lines { rows.count(row => row.bowler_id == line.bowler_id) == 1 }
+}
+
+proof fn bowlers_add_up(team: TeamRow, season: Season, decided: [MatchResult]) {
+  require team.is_right(season, decided)
+  claim if lists_once(team.bowlers, lines_of(decided, team.team_id)) {
+    team.total == team.bowlers.sum(row => row.total)
+  }
+
+  lines = lines_of(decided, team.team_id)
+  standings.lines_add_up(decided, team.team_id)
+  prove every row in team.bowlers { row.total == own_total(lines, row) }
+  sum_same(team.bowlers, row => row.total, row => own_total(lines, row))
+  if lists_once(team.bowlers, lines) { each_line_counts_once(team.bowlers, lines) }
+}
+
+spec fn own_total(lines: [Line], row: BowlerRow) -> Int {
+  own_lines(lines, row.bowler_id).sum(line => line.total)
+}
+
+proof fn each_line_counts_once(rows: [BowlerRow], lines: [Line]) {
+  require lists_once(rows, lines)
+  claim rows.sum(row => own_total(lines, row)) == lines.sum(line => line.total)
+
+  if lines.size > 0 {
+    each_line_counts_once(rows, lines[..lines.size - 1])
+    last_line_counts(rows, lines)
+  }
+}
+
+proof fn last_line_counts(rows: [BowlerRow], lines: [Line]) {
+  require lines.size > 0
+
+  spec last = lines[lines.size - 1]
+  claim rows.sum(row => own_total(lines, row))
+    == rows.sum(row => own_total(lines[..lines.size - 1], row))
+      + last.total * rows.count(row => row.bowler_id == last.bowler_id)
+
+  if rows.size > 0 { last_line_counts(rows[..rows.size - 1], lines) }
 }

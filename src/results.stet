@@ -26,6 +26,10 @@ pub type Side {
 
 pub Side is Json
 
+fn Side.new(team_id: TeamId, take lines: List<Line>) -> Side {
+  Side { team_id, total: lines.sum(line => line.total), lines }
+}
+
 pub type Winner = home | away | tie
 pub data MatchResult { winner: Winner, home: Side, away: Side }
 
@@ -52,8 +56,7 @@ fn side_of(history: History, pairing: Pairing, team_id: TeamId) -> Side {
     == history.bowled_for(team_id, pairing.week).map(one => line_of(history, pairing.settings, one))
 
   bowled = history.bowled_for(team_id, pairing.week)
-  lines = bowled.map(series => line_of(history, pairing.settings, series))
-  Side { team_id, total: lines.sum(line => line.total), lines }
+  Side(team_id, bowled.map(series => line_of(history, pairing.settings, series)))
 }
 
 pub fn result_of(history: History, pairing: Pairing) -> MatchResult {

@@ -53,6 +53,12 @@ fn standing_of(decided: [MatchResult], team_id: TeamId) -> Standing {
   }
 }
 
+pub proof fn lines_add_up(decided: [MatchResult], team_id: TeamId) {
+  claim lines_of(decided, team_id).sum(line => line.total) == total_of(decided, team_id)
+
+  sides_add_up(sides_of(decided, team_id))
+}
+
 proof fn sides_add_up(sides: [Side]) {
   claim sides.flat_map(side => side.lines).sum(line => line.total) == sides.sum(side => side.total)
 
