@@ -17,6 +17,19 @@ import ./sheets
 import ./teams
 
 fn add_routes(edit router: http.Router<Text>) {
+  // Every route needs a token, apart from the health check.
+  claim before http.Router.adds(_, route, _) {
+    route.entry is :credential | :staff or route.text == "GET /healthz"
+  }
+
+  // Only the secretary writes, apart from on the captains' four routes.
+  claim before http.Router.adds(_, route, _) {
+    not route.writes
+      or route.entry is :staff
+      or route.text is "POST /matches/:id/sheets" | "POST /sheets/:id/confirm"
+        | "POST /sheets/:id/dispute" | "POST /sheets/:id/corrections"
+  }
+
   teams.add_routes(edit router)
   schedule.add_routes(edit router)
   sheets.add_routes(edit router)

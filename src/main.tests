@@ -8,6 +8,7 @@ import server/access_test { Customer }
 import server/db { Schema }
 import server/scenarios { Reply, TestClient, anonymous, as_user }
 import server/test_db
+import server/two_worlds
 import ./model { Model }
 
 with scenarios
@@ -670,6 +671,43 @@ test "nothing can be read without a token" {
     for path in lists[..] + ["/matches/1", "/sheets/1", "/corrections/1"] {
       expect (anonymous().get(path).status(), secretary().get(path).status()) == (401, 200)
     }
+  })
+}
+
+test "no reply to a stranger, or to a token that has ended, depends on the league's games" {
+  set_time_limit(5m)
+  two_worlds.run(with_server, worlds => {
+    (owls, foxes, match_id) = first_match()
+    _ = secretary().post("/bowlers/{owls.mate.id}/token", "")
+    outsiders = [anonymous(), with_token("stranger", "a guess"), owls.mate.client]
+    _ = worlds.secretly(owner: owls.captain.client, outsiders: outsiders, () => {
+      _ = bowl(match_id, foxes, owls, game_150)
+      propose(owls.captain, bowl(match_id, owls, foxes, game_90), owls.captain, 1, game_300)
+    })
+
+    for outsider in outsiders {
+      expect outsider.post("/sheets/1/dispute", "").status() == 401
+    }
+
+    worlds.also_get(["/standings?week=1", "/handicaps?week=2"])
+  })
+}
+
+test "no reply to one bowler depends on another's token" {
+  set_time_limit(5m)
+  two_worlds.run(with_server, worlds => {
+    (owls, foxes, match_id) = first_match()
+    (sheet_id, _) = (bowl(match_id, owls, foxes, game_90), bowl(match_id, foxes, owls, game_150))
+    _ = worlds.secretly(
+      owner: owls.captain.client,
+      outsiders: [foxes.captain.client, owls.mate.client],
+      () => secretary().post("/bowlers/{owls.captain.id}/token", ""),
+    )
+    for outsider in [foxes.captain, owls.mate] {
+      _ = (dispute(outsider, sheet_id), propose(outsider, sheet_id, owls.captain, 1, game_300))
+    }
+
+    worlds.also_get(["/handicaps?week=2"])
   })
 }
 
