@@ -334,6 +334,21 @@ test "a match can be canceled until it has confirmed games" {
   })
 }
 
+test "a sheet that's confirmed as its match is canceled is never lost" {
+  with_server(() => {
+    (owls, foxes, match_id) = first_match()
+    id = submit(owls.captain, match_id, [game(owls.captain, 1, game_90)]).int_at("id")
+    statuses = simulate(only: [], () => tasks.map_index(2, i => {
+      if i == 0 { return confirm(foxes.captain, id).status() }
+      secretary().delete("/matches/{match_id}").status()
+    }))
+
+    expect statuses == [200, 409] or statuses == [404, 204]
+    expect secretary().get("/handicaps?week=2").json_at("bowlers.0.average")
+      == if statuses[0] == 200 { "90" } else { "null" }
+  })
+}
+
 // ## Results and handicaps
 
 test "a match has a result once both sheets are confirmed" {
@@ -564,6 +579,22 @@ test "of two corrections to one game that are approved at once, one is stale" {
     statuses = simulate(only: [], () => tasks.map_index(2, i => approve(ids[i]).status()))
     expect statuses.sorted() == [200, 409]
     expect outcome(match_id).1 == if statuses[0] == 200 { 167 } else { 300 }
+  })
+}
+
+test "a correction that's approved and rejected at once is only one or the other" {
+  with_server(() => {
+    (owls, foxes, match_id) = first_match()
+    sheet_id = bowl(match_id, owls, foxes, game_90)
+    id = propose(owls.captain, sheet_id, owls.captain, 1, game_300).int_at("id")
+    statuses = simulate(only: [], () => tasks.map_index(2, i => {
+      if i == 0 { approve(id).status() } else { reject(id).status() }
+    }))
+
+    expect statuses.sorted() == [200, 409]
+    status = secretary().get("/corrections/{id}").text_at("status")
+    score = secretary().get("/sheets/{sheet_id}").int_at("games.0.score")
+    expect (status, score) == if statuses[0] == 200 { ("approved", 300) } else { ("rejected", 90) }
   })
 }
 
