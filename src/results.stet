@@ -26,8 +26,11 @@ pub type Side {
 
 pub Side is Json
 
+// With `sum` in place of the loop, Side's claim isn't reliably proved.
 fn Side.new(team_id: TeamId, take lines: List<Line>) -> Side {
-  Side { team_id, total: lines.sum(line => line.total), lines }
+  var total = 0
+  for line in lines { total += line.total }
+  Side { team_id, total, lines }
 }
 
 pub type Winner = home | away | tie
