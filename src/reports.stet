@@ -318,7 +318,6 @@ proof fn bowlers_add_up(team: TeamRow, season: Season, decided: [MatchResult]) {
   lines = lines_of(decided, team.team_id)
   standings.lines_add_up(decided, team.team_id)
   prove every row in team.bowlers { row.total == own_total(lines, row) }
-  sum_same(team.bowlers, row => row.total, row => own_total(lines, row))
   if lists_once(team.bowlers, lines) { each_line_counts_once(team.bowlers, lines) }
 }
 

@@ -110,19 +110,11 @@ pub fn rank(teams: [TeamId], decided: [MatchResult]) -> List<Ranked> {
   spec listed = sorted.map(row => row.standing)
   prove identical(unsorted.map(row => row.standing), all)
   proof permutation_map(sorted, unsorted, row => row.standing)
-  prove every row in unsorted { row.rank == 1 + ahead_of(all, row.standing) } by {
-    count_same(
-      all,
-      other => other.is_ahead_of(row.standing),
-      other => outranks(other, row.standing),
-    )
-  }
+  prove every row in unsorted { row.rank == 1 + ahead_of(all, row.standing) }
 
   prove every row in sorted { row.rank == 1 + ahead_of(all, row.standing) }
   prove every row in sorted {
     ahead_of(listed, row.standing) == ahead_of(all, row.standing)
-  } by {
-    order_leaves_rank_alone(listed, all, row.standing)
   }
 
   prove every row in sorted {
@@ -138,11 +130,6 @@ pub fn rank(teams: [TeamId], decided: [MatchResult]) -> List<Ranked> {
 
 spec fn ahead_of(all: [Standing], standing: Standing) -> Int {
   all.count(other => outranks(other, standing))
-}
-
-proof fn order_leaves_rank_alone(a: [Standing], b: [Standing], standing: Standing) {
-  require is_permutation(a, b)
-  claim ahead_of(a, standing) == ahead_of(b, standing)
 }
 
 proof fn fewer_are_ahead(all: [Standing], better: Standing, worse: Standing) {
