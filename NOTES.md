@@ -3,7 +3,8 @@
 ## Open questions
 - **What is a night?** Taken to be a numbered week: the league bowls one night a week. A postponed match keeps its week, so its games count as that week's, whenever they were bowled.
 - **Does a change of the handicap settings reach back?** Only if the secretary says so: settings hold from a week that the secretary names, until the next week that has its own.
-- **Who may ask for a correction?** Taken to be either captain of the match. The secretary only approves or rejects, so that nobody can change a confirmed game alone.
+- **Who may ask for a correction?** Taken to be either captain of the match. The secretary only approves or rejects.
+- **Is the secretary trusted not to act as a captain?** Taken to be so. The secretary issues every token, and so could issue a captain's and use it to confirm a sheet or ask for a correction. That captain's own token would then stop working.
 - **What if the opposing captain never confirms?** The games don't count, and the match stays undecided. The secretary can name another captain, but can't confirm.
 
 ## Rules that must always hold

@@ -77,21 +77,32 @@ NOTES.md has the finer rules.
 
 ## What's proved and what's tested
 
-**Proved,** for every input:
-- A game is accepted exactly if it can be bowled, and its score is the one that the ball-by-ball rules give.
-- Among the games that it's given, a night's average uses just that bowler's, from earlier weeks, in whatever order they come.
-- A handicap is the rounded-down share of the gap, and never lifts an average above a better bowler's with their handicap. Of the settings, the latest that have begun are chosen.
-- A team's total in a match is its bowlers' pins and handicaps, and the higher total wins, at home or away.
-- A team's wins, ties, losses, points and total agree with the results that they're counted from, and its bowlers' contributions add up to that total.
+The numbers are those of the rules in NOTES.md.
 
-**Checked by the database** on every write, and tested:
-- Only the opposing captain confirms a sheet, and never the bowler who submitted it.
-- A confirmed game changes only by an approved correction.
-- A team has one match a week, and no more bowlers in a game than the match allows.
+**Proved,** for every input on which the code returns:
+- The scorer accepts a game exactly if it can be bowled, and its score is the one that the ball-by-ball rules give (1).
+- Among the games that it's given, a night's average uses just that bowler's, from earlier weeks, in whatever order they come (2).
+- A handicap is the rounded-down share of the gap, and never lifts an average above a better bowler's with their handicap. Of the settings, the latest that have begun are chosen. A night's list shows each bowler with that average and handicap.
+- A team's total in a match is its bowlers' pins and handicaps, and the higher total wins, at home or away (6).
+- The standings have one row for each team, whose wins, ties, losses, points and total agree with the matches' results. Its rank is one more than the number of teams that are ahead on points and then on total, and it's listed below those.
+- Each of a team's bowlers has one row there, with their own games, pins, handicap points, total and average. Those totals add up to the team's, provided that everyone who bowled for it is on its roster once (6).
+- Every route but `/healthz` requires a signed-in caller (7). Every route that writes requires the secretary's role, apart from submitting, confirming, disputing and asking for a correction (4).
+
+**Where the proofs stop.** They begin with the rows that a handler has read, and end with the record that's turned into JSON. They don't see the SQL, the week or the rows that a handler passes on, the JSON, or whose token a request has. They don't rule out a panic, except in scoring a game.
+
+**Checked by the database** at each commit, whichever route or program writes, and tested:
+- A game has ten frames that can be bowled, its score is the one that they give, and neither changes (1). Scores that were saved before this check was added weren't checked again.
+- A sheet comes from its team's captain, for one of the team's matches. It has only that team's bowlers and that match's games, and no more bowlers in a game than the match allows.
+- A sheet's games are saved with it, and none is added or removed while it's pending. Only the opposing captain confirms it, and never the bowler who submitted it (3).
+- A correction comes from a captain of the match, and its old and new games are of the sheet, the bowler and the game number that it names. It's never edited or deleted, and is decided once (4).
+- A confirmed game changes only by an approved correction, and an approval always makes its change (4). The database doesn't know who approved.
+- A team has one match a week, and a bowler stays on one team.
 
 **Only tested:**
-- Finding the confirmed games and the decided matches in SQL, and so that a correction is as if the game had been right all along. Random seasons, entered in any order and corrected, are compared with a plain model.
-- Who may call each route, including that only the secretary approves.
-- The order of the table, and copying the numbers into a reply.
+- Finding the confirmed games and the decided matches in SQL, and so that a correction is as if the game had been right all along (2, 5). Sixteen random seasons are entered in any order, with disputed and replaced sheets, forfeits, and approved, rejected and stale corrections. After each sheet, every field of the standings, the handicaps and the matches' results is compared with the plain model in src/model.tests.
+- That the frames which are saved are the ones that were sent, and that a stale correction is refused.
+- Telling whose token a request has, and which captain may call each of the captains' routes.
+- That no reply to an outsider depends on the league's games (7), and that no reply to one bowler depends on another's token.
+- Requests that race, and an approval whose reply is lost.
 
 With 40 teams of five, the standings took 40 ms after 52 weeks, and under a second after 520.
