@@ -349,6 +349,25 @@ test "a sheet that's confirmed as its match is canceled is never lost" {
   })
 }
 
+test "a token that ends while its request is still arriving confirms nothing" {
+  with_server(() => {
+    (owls, foxes, match_id) = first_match()
+    id = submit(owls.captain, match_id, [game(owls.captain, 1, game_300)]).int_at("id")
+    thief = foxes.captain.client.with_slow_body(2s)
+    statuses = tasks.map_index(2, i => {
+      if i == 0 {
+        return thief.post("/sheets/{id}/confirm", `{        }`).status()
+      }
+
+      scenarios.wait(1s)
+      secretary().post("/bowlers/{foxes.captain.id}/token", "").status()
+    })
+
+    expect statuses == [401, 201]
+    expect secretary().get("/sheets/{id}").text_at("status") == "pending"
+  })
+}
+
 // ## Results and handicaps
 
 test "a match has a result once both sheets are confirmed" {
