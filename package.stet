@@ -8,3 +8,6 @@ limits src/main.stet
   // One file says which rows a statement can reach. Plain SQL can reach any (stet doc POSTGRES).
   only src/access may use server/tables
   nobody may use db.unchecked
+
+  // A token may end after sign-in, so a route can't take a caller who has only been signed in.
+  only src/access may use http.SignedIn.admit

@@ -761,6 +761,94 @@ test "no reply to one bowler depends on another's token" {
   })
 }
 
+// ## Losing a right
+
+// A request that works for the Foxes' captain after `leave_work_for_captain`, and its status. Even
+// a read has a body, so that it can be sent slowly.
+data Request { method: Text = "GET", path: Text, body: Text = `{}`, status: Int = 200 }
+
+fn Request.send(self, by: TestClient) -> Int { by.call(@method, @path, @body).status() }
+
+const captains_writes: List<Request> = [
+  Request { method: "POST", path: "/matches/1/sheets", body: `{"games":[]}`, status: 201 },
+  Request { method: "POST", path: "/sheets/2/confirm" },
+  Request { method: "POST", path: "/sheets/2/dispute" },
+  Request {
+    method: "POST",
+    path: "/sheets/1/corrections",
+    body: `{"bowler_id":1,"number":1,"frames":null,"reason":"misread"}`,
+    status: 201,
+  },
+]
+
+const members_reads: List<Text> = [
+  "/teams", "/settings", "/matches", "/matches/1", "/sheets/1", "/corrections", "/corrections/1",
+  "/handicaps?week=2", "/standings",
+]
+
+// Returns the Foxes. The Owls have a confirmed sheet with a correction, and a pending sheet.
+fn leave_work_for_captain() -> TestTeam {
+  (owls, foxes, match_id) = first_match()
+  _ = propose(owls.captain, bowl(match_id, owls, foxes, game_90), owls.captain, 1, game_150)
+  _ = submit(owls.captain, add_match(2, owls, foxes).int_at("id"), [])
+  foxes
+}
+
+// What the secretary does to a team's captain.
+type Change = nothing | new_token | new_captain
+
+fn Change.make(self, team: TestTeam) {
+  match self {
+    :nothing => {}
+    :new_token => expect secretary().post("/bowlers/{team.captain.id}/token", "").status() == 201
+    :new_captain => expect name_captain(team.id, team.mate).status() == 204
+  }
+}
+
+fn captains_work() -> List<List<Text?>> {
+  test_db.rows("select id, status from sheet order by id")
+    + test_db.rows("select id, status from correction order by id")
+}
+
+test "a request has the rights that its caller has when it ends, and not when it began" {
+  request = each(captains_writes + members_reads.map(path => Request { path }))
+  change = each(Change.all)
+  with_server(() => {
+    foxes = leave_work_for_captain()
+    before = captains_work()
+    slow = foxes.captain.client.with_slow_body(2s)
+    statuses = tasks.map_index(2, i => {
+      if i == 0 { return request.send(slow) }
+      scenarios.wait(500ms)
+      change.make(foxes)
+      0
+    })
+
+    is_write = request.method == "POST"
+    expect statuses[0] == match change {
+      :new_token => 401
+      :new_captain if is_write => 403
+      else => request.status
+    }
+
+    expect (captains_work() != before) == (is_write and change is :nothing)
+  })
+}
+
+test "once the secretary is told that a captain's rights have ended, that captain saves nothing" {
+  request = each(captains_writes)
+  change = each(Change.new_captain, Change.new_token)
+  with_server(() => {
+    foxes = leave_work_for_captain()
+    seen = simulate(only: [], () => tasks.map_index(2, i => {
+      if i == 0 { _ = request.send(foxes.captain.client) } else { change.make(foxes) }
+      captains_work()
+    }))
+
+    expect captains_work() == seen[1]
+  })
+}
+
 // ## A season against a plain model
 
 // Compares every report, whole, with the model's. Week 5 is the one after the season.
