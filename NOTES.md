@@ -14,7 +14,7 @@
 4. A confirmed game changes only when the secretary approves a correction.
 5. After a correction, every average, handicap, result and standing is what it would have been if the game had been right all along.
 6. The higher team total, handicaps included, wins, and a team's total is what its bowlers contributed.
-7. Nobody outside the league sees or changes anything.
+7. Nobody outside the league sees or changes anything. A bowler's token stops working as soon as the secretary has issued another, even for a request that's still arriving.
 
 ## Other rules
 - Weeks run from 1 to 520. A base is 0 to 300, and a percentage is a whole number from 0 to 100.

@@ -17,37 +17,76 @@ import ./league { BowlerId, TeamId }
 // In order of rank, since the library knows a role by its number.
 pub type Role = bowler | secretary
 
-pub type Member = SignedIn<Text>
-pub type Secretary = Staff<Text>
+// Whose token a request had when its headers arrived.
+pub type Identity = secretary | bowler(id: Int, token_hash: [u8; 32])
+
+fn Identity.account(self) -> Text {
+  match self {
+    :secretary => "secretary"
+    :bowler(id, _) => "{id}"
+  }
+}
+
+pub type Secretary = Staff<Identity>
 
 data TokenOwner is Row { id: Int }
 
 // The secretary's token is a setting. A bowler's is stored, as its hash.
-pub fn sign_in(request: http.SignInRequest, secretary_token: keys.Key) -> auth.SignIn<Text> {
+pub fn sign_in(request: http.SignInRequest, secretary_token: keys.Key) -> auth.SignIn<Identity> {
   proof = auth.verify_key("SECRETARY_TOKEN", request.bearer(), secretary_token) catch e {
     return auth.key_unavailable(e)
   }
 
   if proof is not none {
-    return auth.by_proof_lookup(proof, _ => :found("secretary", Int(Role.secretary)))
+    return auth.by_proof_lookup_with_id(
+      proof,
+      _ => :found(Identity.secretary, Int(Role.secretary)),
+      who => who.account(),
+    )
   }
 
-  auth.by_hash(request.bearer(), hash => {
-    owner = Bowlers.whole().find_by_token<TokenOwner>("token_hash", hash) else return :unknown
-    :found("{owner.id}", Int(Role.bowler))
-  })
+  auth.by_hash_with_id(
+    request.bearer(),
+    hash => {
+      owner = Bowlers.whole().find_by_token<TokenOwner>("token_hash", hash) else return :unknown
+      :found(Identity.bowler(owner.id, hash), Int(Role.bowler))
+    },
+    who => who.account(),
+  )
+}
+
+// A bowler's token can end between sign-in and the handler, as while a body is still arriving. So
+// each caller below looks at it again.
+fn token_has_ended() -> error.Error { error.new(401, "that token has ended") }
+
+// Anyone in the league, who may read.
+pub check Member {}
+
+pub Member is verbs.Caller<Identity> {
+  checks = ["current token"]
+  may_write = false
+  fn admit(take by: SignedIn<Identity>, _given: (), edit tx: Tx) -> Member {
+    if by.id is :bowler(_, hash) {
+      _ = tx.one<Int>("select id from {Bowlers.rows()} where token_hash = {hash}")
+        else fail token_has_ended()
+    }
+
+    Member {}
+  }
 }
 
 // Whoever is a team's captain in this transaction, so a former one loses the right at once.
 pub check Captain { pub bowler_id: BowlerId, pub team_id: TeamId }
 
-pub Captain is verbs.Caller<Text> {
-  checks = ["captain"]
-  fn admit(take by: Member, _given: (), edit tx: Tx) -> Captain {
-    id = by.id.to_int() else fail error.forbidden("only a captain may do that")
-    team_id = tx.one<TeamId>("select id from {Teams.rows()} where captain_id = {id}")
+pub Captain is verbs.Caller<Identity> {
+  checks = ["current token", "captain"]
+  fn admit(take by: SignedIn<Identity>, _given: (), edit tx: Tx) -> Captain {
+    :bowler(_, hash) = by.id else fail error.forbidden("only a captain may do that")
+    bowler_id = tx.one<BowlerId>("select id from {Bowlers.rows()} where token_hash = {hash}")
+      else fail token_has_ended()
+    team_id = tx.one<TeamId>("select id from {Teams.rows()} where captain_id = {bowler_id}")
       else fail error.forbidden("only a captain may do that")
-    Captain { bowler_id: BowlerId(id), team_id }
+    Captain { bowler_id, team_id }
   }
 }
 

@@ -16,7 +16,7 @@ import ./schedule { Match }
 import ./scoring { Frame }
 import ./sheets { Sheet }
 
-pub fn add_routes(edit router: http.Router<Text>) {
+pub fn add_routes(edit router: http.Router<access.Identity>) {
   router.change("POST /sheets/:id/corrections", propose)
   router.read("GET /corrections", list)
   router.query("GET /corrections/:id", show)

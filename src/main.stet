@@ -16,7 +16,7 @@ import ./schedule
 import ./sheets
 import ./teams
 
-fn add_routes(edit router: http.Router<Text>) {
+fn add_routes(edit router: http.Router<access.Identity>) {
   // Every route needs a token, apart from the health check.
   claim before http.Router.adds(_, route, _) {
     route.entry is :credential | :staff or route.text == "GET /healthz"

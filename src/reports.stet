@@ -17,7 +17,7 @@ import ./sheets { Sheet }
 import ./standings { Contribution, Ranked, lines_of, own_lines }
 import ./teams { Roster }
 
-pub fn add_routes(edit router: http.Router<Text>) {
+pub fn add_routes(edit router: http.Router<access.Identity>) {
   router.query("GET /matches/:id", show_match)
   router.query("GET /handicaps", list_handicaps)
   router.read("GET /standings", show_standings)

@@ -13,7 +13,7 @@ import ./league { GameCount, MatchId, TeamId, Week }
 import ./scoring { Score }
 import ./teams { Team }
 
-pub fn add_routes(edit router: http.Router<Text>) {
+pub fn add_routes(edit router: http.Router<access.Identity>) {
   router.query("GET /settings", list_settings)
   router.change("PUT /settings/:from_week", put_settings)
   router.read("GET /matches", list_matches)

@@ -15,7 +15,7 @@ import ./schedule { Match }
 import ./scoring { Frame }
 import ./teams
 
-pub fn add_routes(edit router: http.Router<Text>) {
+pub fn add_routes(edit router: http.Router<access.Identity>) {
   router.change("POST /matches/:id/sheets", submit)
   router.query("GET /sheets/:id", show)
   router.change("POST /sheets/:id/confirm", confirm)

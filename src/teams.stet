@@ -10,7 +10,7 @@ import server/verbs { Verbs }
 import ./access { Bowler, Member, Secretary }
 import ./league { BowlerId, TeamId }
 
-pub fn add_routes(edit router: http.Router<Text>) {
+pub fn add_routes(edit router: http.Router<access.Identity>) {
   router.query("GET /teams", list_teams)
   router.change("POST /teams", add_team)
   router.change("POST /teams/:id/bowlers", add_bowler)
