@@ -18,10 +18,16 @@ GAME_150 = [[5, 5]] * 9 + [[5, 5, 5]]
 GAME_300 = [[10]] * 9 + [[10, 10, 10]]
 
 
-def call(token, method, path, body=None, port=PORTS[0]):
+class Refused(Exception):
+    def __init__(self, what, status, body):
+        super().__init__(f"{what}: {status} {body}")
+        self.status = status
+
+
+def call(token, method, path, body=None, port=PORTS[0], indent=4):
     request = urllib.request.Request(
         f"http://127.0.0.1:{port}{path}",
-        data=None if body is None else json.dumps(body, indent=4).encode(),
+        data=None if body is None else json.dumps(body, indent=indent).encode(),
         headers={"Authorization": f"Bearer {token}", "Content-Type": "application/json"},
         method=method,
     )
@@ -29,7 +35,7 @@ def call(token, method, path, body=None, port=PORTS[0]):
         with urllib.request.urlopen(request, timeout=60) as reply:
             return json.loads(reply.read() or "null")
     except urllib.error.HTTPError as refusal:
-        raise AssertionError(f"{method} {path}: {refusal.code} {refusal.read()}") from None
+        raise Refused(f"{method} {path}", refusal.code, refusal.read()) from None
 
 
 def wait_until_up(port):
@@ -41,21 +47,32 @@ def wait_until_up(port):
     raise AssertionError("the server didn't start")
 
 
-def add_team(name):
+def add_team(name, size=BOWLERS):
     team = call(SECRETARY, "POST", "/teams", {"name": name})["id"]
     path = f"/teams/{team}/bowlers"
-    bowlers = [call(SECRETARY, "POST", path, {"name": f"{name} {n}"})["id"] for n in range(BOWLERS)]
+    bowlers = [call(SECRETARY, "POST", path, {"name": f"{name} {n}"})["id"] for n in range(size)]
     call(SECRETARY, "PUT", f"/teams/{team}/captain", {"bowler_id": bowlers[0]})
     token = call(SECRETARY, "POST", f"/bowlers/{bowlers[0]}/token")["token"]
     return {"id": team, "bowlers": bowlers, "token": token}
 
 
-def bowl(match, team, opponents, frames, port):
-    games = [
+def schedule(week, home, away):
+    return call(SECRETARY, "POST", "/matches", {
+        "week": week, "home_id": home["id"], "away_id": away["id"],
+        "bowlers_per_team": BOWLERS, "games_per_bowler": GAMES,
+    })["id"]
+
+
+def games_of(team, frames):
+    return [
         {"bowler_id": bowler, "number": number + 1, "frames": frames}
         for bowler in team["bowlers"]
         for number in range(GAMES)
     ]
+
+
+def bowl(match, team, opponents, frames, port):
+    games = games_of(team, frames)
     sheet = call(team["token"], "POST", f"/matches/{match}/sheets", {"games": games}, port)["id"]
     call(opponents["token"], "POST", f"/sheets/{sheet}/confirm", port=port)
     return sheet
@@ -73,10 +90,7 @@ def play_season():
     owls, foxes = add_team("Owls"), add_team("Foxes")
     owed = []
     for week in reversed(WEEKS):
-        match = call(SECRETARY, "POST", "/matches", {
-            "week": week, "home_id": owls["id"], "away_id": foxes["id"],
-            "bowlers_per_team": BOWLERS, "games_per_bowler": GAMES,
-        })["id"]
+        match = schedule(week, owls, foxes)
         owed += [(match, foxes, owls, GAME_150, PORTS[0]), (match, owls, foxes, GAME_90, PORTS[1])]
 
     # Every sheet is sent at once, as at the end of a night.
@@ -96,6 +110,32 @@ def play_season():
     assert totals() == {**before, "Owls": before["Owls"] + 210 - lost}
 
 
+def end_token_during_flood():
+    """A thief can't put off the end of a token by keeping requests open all the time."""
+    bears, hares = add_team("Bears", 3 * BOWLERS), add_team("Hares")
+    matches = [schedule(week, bears, hares) for week in range(1, 13)]
+    deadline = time.monotonic() + 20
+
+    # A sheet with too many bowlers is only refused at its commit, and uses up no quota.
+    crowded = {"games": games_of(bears, GAME_90)}
+
+    def flood(match):
+        while time.monotonic() < deadline:
+            try:
+                call(bears["token"], "POST", f"/matches/{match}/sheets", crowded, indent=None)
+            except Refused as refusal:
+                if refusal.status != 409:
+                    return refusal.status
+        return "still let in"
+
+    with ThreadPoolExecutor(len(matches)) as pool:
+        floods = pool.map(flood, matches)
+        time.sleep(1)
+        call(SECRETARY, "POST", f"/bowlers/{bears['bowlers'][0]}/token")
+        endings = set(floods)
+    assert endings == {401}, endings
+
+
 servers = [
     subprocess.Popen(
         [os.environ["PROGRAM"]], env={**os.environ, "PORT": str(port), "SECRETARY_TOKEN": SECRETARY}
@@ -106,6 +146,7 @@ try:
     for port in PORTS:
         wait_until_up(port)
     play_season()
+    end_token_during_flood()
 finally:
     for server in servers:
         server.terminate()
