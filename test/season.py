@@ -1,5 +1,6 @@
 #!/usr/bin/env python3
-"""Runs two copies of the built server on one database, with the largest sheets that it allows."""
+"""Runs two copies of the built server on one database, with the largest sheets that it allows,
+and then with a captain who floods it."""
 import json
 import os
 import secrets
@@ -110,9 +111,22 @@ def play_season():
     assert totals() == {**before, "Owls": before["Owls"] + 210 - lost}
 
 
-def end_token_during_flood():
-    """A thief can't put off the end of a token by keeping requests open all the time."""
-    bears, hares = add_team("Bears", 3 * BOWLERS), add_team("Hares")
+def end_token(team, _matches):
+    call(SECRETARY, "POST", f"/bowlers/{team['bowlers'][0]}/token")
+
+
+def replace_captain(team, _matches):
+    call(SECRETARY, "PUT", f"/teams/{team['id']}/captain", {"bowler_id": team["bowlers"][1]})
+
+
+def cancel_matches(_team, matches):
+    for match in matches:
+        call(SECRETARY, "DELETE", f"/matches/{match}")
+
+
+def stop_flood(by, status):
+    """A captain can't keep the secretary from stopping them by always having requests open."""
+    bears, hares = add_team(f"Bears {status}", 3 * BOWLERS), add_team(f"Hares {status}")
     matches = [schedule(week, bears, hares) for week in range(1, 13)]
     deadline = time.monotonic() + 20
 
@@ -131,9 +145,9 @@ def end_token_during_flood():
     with ThreadPoolExecutor(len(matches)) as pool:
         floods = pool.map(flood, matches)
         time.sleep(1)
-        call(SECRETARY, "POST", f"/bowlers/{bears['bowlers'][0]}/token")
+        by(bears, matches)
         endings = set(floods)
-    assert endings == {401}, endings
+    assert endings == {status}, (by.__name__, endings)
 
 
 servers = [
@@ -146,7 +160,9 @@ try:
     for port in PORTS:
         wait_until_up(port)
     play_season()
-    end_token_during_flood()
+    stop_flood(replace_captain, 403)
+    stop_flood(cancel_matches, 404)
+    stop_flood(end_token, 401)
 finally:
     for server in servers:
         server.terminate()
