@@ -76,14 +76,17 @@ pub Member is verbs.Caller<Identity> {
 }
 
 // Whoever is a team's captain in this transaction, so a former one loses the right at once.
+// A captain's changes take turns on their own row. If they overlapped, the shared locks of their
+// foreign keys could keep the secretary from ever replacing the token in it.
 pub check Captain { pub bowler_id: BowlerId, pub team_id: TeamId }
 
 pub Captain is verbs.Caller<Identity> {
   checks = ["current token", "captain"]
   fn admit(take by: SignedIn<Identity>, _given: (), edit tx: Tx) -> Captain {
     :bowler(_, hash) = by.id else fail error.forbidden("only a captain may do that")
-    bowler_id = tx.one<BowlerId>("select id from {Bowlers.rows()} where token_hash = {hash}")
-      else fail token_has_ended()
+    bowler_id = tx.one<BowlerId>(
+      "select id from {Bowlers.rows()} where token_hash = {hash} for no key update"
+    ) else fail token_has_ended()
     team_id = tx.one<TeamId>("select id from {Teams.rows()} where captain_id = {bowler_id}")
       else fail error.forbidden("only a captain may do that")
     Captain { bowler_id, team_id }
