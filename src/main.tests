@@ -307,6 +307,18 @@ test "a disputed sheet can't be confirmed, and its captain sends another" {
   })
 }
 
+test "a new captain can send a sheet after the last one has used up their quota" {
+  with_server(() => {
+    (owls, foxes, match_id) = first_match()
+    _ = bowl(match_id, foxes, owls, game_150)
+    ids = List.filled_by(100, _ => submit(owls.captain, match_id, []).int_at("id"))
+    expect dispute(foxes.captain, ids[99]).status() == 200
+
+    expect name_captain(owls.id, owls.mate).status() == 204
+    expect submit(owls.mate, match_id, [game(owls.captain, 1, game_90)]).status() == 201
+  })
+}
+
 test "games that are swapped during a confirmation aren't confirmed unseen" {
   with_server(() => {
     (owls, foxes, match_id) = first_match()
