@@ -861,6 +861,45 @@ test "once the secretary is told that a captain's rights have ended, that captai
   })
 }
 
+// How a captain may try to keep a match from being decided, or from being put right.
+type Mischief = sends_nothing | floods_sheets | floods_sheets_until_disputed | floods_corrections
+
+// Returns the id from the last reply before the server refused.
+fn send_until_refused(send: fn() -> Reply) -> Int {
+  var id = send().int_at("id")
+  loop {
+    reply = send()
+    if reply.status() != 201 { return id }
+    id = reply.int_at("id")
+  }
+}
+
+test "whatever a captain has done, the next one can finish the match and correct it" {
+  set_time_limit(2m)
+  mischief = each(Mischief.all)
+  with_server(() => {
+    (owls, foxes, match_id) = first_match()
+    theirs = bowl(match_id, foxes, owls, game_150)
+    match mischief {
+      :sends_nothing => {}
+      :floods_sheets | :floods_sheets_until_disputed => {
+        last = send_until_refused(() => submit(owls.captain, match_id, []))
+        if mischief is :floods_sheets_until_disputed { _ = dispute(foxes.captain, last) }
+      }
+      :floods_corrections => {
+        _ = send_until_refused(() => propose(owls.captain, theirs, foxes.captain, 1, "null"))
+      }
+    }
+
+    expect name_captain(owls.id, owls.mate).status() == 204
+    sent = submit(owls.mate, match_id, [game(owls.captain, 1, game_90)])
+    expect sent.status() == 201 and confirm(foxes.captain, sent.int_at("id")).status() == 200
+    expect approve(propose(owls.mate, theirs, foxes.captain, 1, game_167).int_at("id")).status()
+      == 200
+    expect outcome(match_id) == ("away", 90, 167)
+  })
+}
+
 // ## A season against a plain model
 
 // Compares every report, whole, with the model's. Week 5 is the one after the season.
