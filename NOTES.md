@@ -25,5 +25,5 @@
 - In the standings, a bowler's average includes the week that was asked for. Today's teams and bowlers are all listed, with zeros if they hadn't bowled by then.
 - A bowler stays on one team. A captain who's replaced loses a captain's rights at once. The secretary isn't a bowler.
 - A correction can't be approved if its game has been corrected since it was asked for, or if it would put too many bowlers in a game. So to credit a game to another bowler, strike it off first.
-- A team may send 100 sheets for a match, and a captain may ask for 200 corrections to a sheet.
+- A captain may send 100 sheets for a match, and ask for 200 corrections to a sheet. Each captain has their own count, so naming another always lets a match be finished.
 - Everyone in the league can read every sheet and correction, including pending ones.

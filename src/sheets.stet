@@ -49,6 +49,7 @@ fn view(edit tx: Tx, sheet: Sheet) -> SheetView {
 
 // ## Submitting
 
+// This is for each captain, so that one can't leave the next with no way to finish the match.
 const max_sheets_per_match = 100
 
 data NewGame { bowler_id: BowlerId, number: GameCount, frames: List<Frame> }
@@ -81,13 +82,13 @@ pub fn check_lineup(edit tx: Tx, fixture: Match, team_id: TeamId, slots: [Slot])
 
 fn start_sheet(edit tx: Tx, captain: Captain, match_id: MatchId) -> Sheet {
   own = access.own_sheets(captain)
-  earlier = tx.all<Status>("select status from {own} where match_id = {match_id}")
-  if earlier.has(:confirmed) {
+  earlier = tx.all<Sheet>("select * from {own} where match_id = {match_id}")
+  if earlier.any(sheet => sheet.status is :confirmed) {
     fail error.conflict("your games are confirmed, so ask for a correction", code: "confirmed")
   }
 
-  if earlier.size >= max_sheets_per_match {
-    fail error.conflict("your team has sent too many sheets for this match", code: "over_quota")
+  if earlier.count(sheet => sheet.submitted_by == captain.bowler_id) >= max_sheets_per_match {
+    fail error.conflict("you've sent too many sheets for this match", code: "over_quota")
   }
 
   tx.execute(
