@@ -15,6 +15,7 @@ pub type Mistake = not_ten_frames | impossible_frame(Int)
 pub fn Game.new(frames: [Frame]) -> Game {
   claim succeeds == can_be_bowled(frames)
   claim if succeeds { result.frames == frames }
+  claim never panics
 
   if frames.size != 10 { fail Mistake.not_ten_frames }
   for at, frame in frames {
