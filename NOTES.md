@@ -4,8 +4,10 @@
 - **What is a night?** Taken to be a numbered week: the league bowls one night a week. A postponed match keeps its week, so its games count as that week's, whenever they were bowled.
 - **Does a change of the handicap settings reach back?** Only if the secretary says so: settings hold from a week that the secretary names, until the next week that has its own.
 - **Who may ask for a correction?** Taken to be either captain of the match. The secretary only approves or rejects.
-- **Is the secretary trusted not to act as a captain?** Taken to be so. The secretary issues every token, and so could issue a captain's and use it to confirm a sheet or ask for a correction. That captain's own token would then stop working.
-- **What if the opposing captain never confirms?** The games don't count, and the match stays undecided. The secretary can name another captain, but can't confirm.
+- **Is the secretary trusted not to act as a captain?** Taken to be so. The secretary issues every token, and so could issue a captain's and use it to confirm a sheet or ask for a correction. That captain's own token would then stop working, but the sheet or the correction would bear their name. The alternative is a token that the secretary never sees, sent to the bowler directly.
+- **What if the opposing captain never confirms?** The games don't count, and the match stays undecided. The secretary can name another captain, but can't confirm. It's the same if a captain never submits. The alternative is to let the secretary declare a forfeit.
+- **What if a match was scheduled wrongly, and has a confirmed sheet?** Its week, teams and limits can't be changed, and it can't be canceled. Only its games can be corrected. The alternative is to let the secretary move or void it.
+- **Should games that were saved before the database checked scores be checked again?** They aren't. The proved scorer gave their scores, so one could only be wrong if it was written by hand. The alternative is a check at startup, which would keep the server from starting if it found one.
 
 ## Rules that must always hold
 1. My game is scored by the ordinary ten-pin rules, and a game that can't be bowled is refused.

@@ -86,9 +86,9 @@ The numbers are those of the rules in NOTES.md.
 - A team's total in a match is its bowlers' pins and handicaps, and the higher total wins, at home or away (6).
 - The standings have one row for each team, whose wins, ties, losses, points and total agree with the matches' results. Its rank is one more than the number of teams that are ahead on points and then on total, and it's listed below those.
 - Each of a team's bowlers has one row there, with their own games, pins, handicap points, total and average. Those totals add up to the team's, provided that everyone who bowled for it is on its roster once (6).
-- Every route but `/healthz` requires a signed-in caller (7). Every route that writes requires the secretary's role, apart from submitting, confirming, disputing and asking for a correction (4).
+- Every route but `/healthz` requires a signed-in caller (7). Every route that writes is for staff only, apart from submitting, confirming, disputing and asking for a correction (4). That the secretary alone counts as staff is only tested.
 
-**Where the proofs stop.** They begin with the rows that a handler has read, and end with the record that's turned into JSON. They don't see the SQL, the week or the rows that a handler passes on, the JSON, or whose token a request has. They don't rule out a panic, except in scoring a game.
+**Where the proofs stop.** They begin with the rows that a handler has read, and end with the record that's turned into JSON. They don't see the SQL, the week or the rows that a handler passes on, the JSON, or whose token a request has. They don't rule out a panic, except in checking and scoring a game.
 
 **Checked by the database** at each commit, whichever route or program writes, and tested:
 - A game has ten frames that can be bowled, its score is the one that they give, and neither changes (1). Scores that were saved before this check was added weren't checked again.
@@ -101,7 +101,9 @@ The numbers are those of the rules in NOTES.md.
 **Only tested:**
 - Finding the confirmed games and the decided matches in SQL, and so that a correction is as if the game had been right all along (2, 5). Sixteen random seasons are entered in any order, with disputed and replaced sheets, forfeits, and approved, rejected and stale corrections. After each sheet, every field of the standings, the handicaps and the matches' results is compared with the plain model in src/model.tests.
 - That the frames which are saved are the ones that were sent, and that a stale correction is refused.
-- Telling whose token a request has, and which captain may call each of the captains' routes.
+- Telling whose token a request has and what their role is, and which captain may call each of the captains' routes.
+- That a token which has ended, or a captain who has been replaced, can't finish a request that had begun, and can't hold the secretary off with a flood of requests (7).
+- That a new captain can finish a match, even if the last one used up their quotas.
 - That no reply to an outsider depends on the league's games (7), and that no reply to one bowler depends on another's token.
 - Requests that race, and an approval whose reply is lost.
 
