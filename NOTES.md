@@ -1,31 +1,38 @@
 # Notes
 
 ## Open questions
-- **What is a night?** Taken to be a numbered week: the league bowls one night a week. A postponed match keeps its week, so its games count as that week's, whenever they were bowled.
-- **Does a change of the handicap settings reach back?** Only if the secretary says so: settings hold from a week that the secretary names, until the next week that has its own.
-- **Who may ask for a correction?** Taken to be either captain of the match. The secretary only approves or rejects.
-- **Is the secretary trusted not to act as a captain?** Taken to be so. The secretary issues every token, and so could issue a captain's and use it to confirm a sheet or ask for a correction. That captain's own token would then stop working, but the sheet or the correction would bear their name. The alternative is a token that the secretary never sees, sent to the bowler directly.
-- **What if the opposing captain never confirms?** The games don't count, and the match stays undecided. The secretary can name another captain, but can't confirm. It's the same if a captain never submits. The alternative is to let the secretary declare a forfeit.
-- **What if a match was scheduled wrongly, and has a confirmed sheet?** Its week, teams and limits can't be changed, and it can't be canceled. Only its games can be corrected. The alternative is to let the secretary move or void it.
-- **Should games that were saved before the database checked scores be checked again?** They aren't. The proved scorer gave their scores, so one could only be wrong if it was written by hand. The alternative is a check at startup, which would keep the server from starting if it found one.
+None. The owner has settled the earlier ones, and their answers are among the rules below.
 
 ## Rules that must always hold
 1. My game is scored by the ordinary ten-pin rules, and a game that can't be bowled is refused.
 2. My handicap for a night comes only from my confirmed games of earlier nights, whatever order they were entered in.
 3. Captains never confirm their own submissions. Only the opposing captain does, and what gets confirmed is exactly what they were shown.
-4. A confirmed game changes only when the secretary approves a correction.
-5. After a correction, every average, handicap, result and standing is what it would have been if the game had been right all along.
-6. The higher team total, handicaps included, wins, and a team's total is what its bowlers contributed.
+4. A confirmed game or absence changes only when the secretary approves a correction.
+5. After a correction, every average, handicap, absence's score, forfeit, result and standing is what it would have been if the game had been right all along.
+6. A team's total is its bowlers' totals plus what its empty places scored. Unless a team forfeits, the higher total, handicaps included, wins.
 7. Nobody outside the league sees or changes anything. A bowler's token stops working as soon as the secretary has issued another, even for a request that's still arriving.
+8. An absence or an empty place never enters an average, so it never changes anyone's handicap.
+9. My absence's score comes only from that night's settings and confirmed games, and my confirmed games of earlier nights.
 
 ## Other rules
-- Weeks run from 1 to 520. A base is 0 to 300, and a percentage is a whole number from 0 to 100.
+- A night is a numbered week, from 1 to 520. A postponed match keeps its week, so its games count as that week's, whenever they were bowled.
+- Settings hold from the week that the secretary names, until the next week that has its own. They're whole numbers: `base`, `absent_penalty` and `vacancy_score` are 0 to 300, `percent` is 0 to 100, and `min_bowlers` is 1 to 10.
+- If `absent_penalty`, `vacancy_score` and `min_bowlers` are left out, they're 10, 0 and 1, whatever that week or an earlier one had. So are those of settings that were saved before there were any.
 - A match can't be scheduled in a week that has no settings. Settings for a week that has been played recalculate its results.
 - A match says how many bowlers a team may have in each game, and how many games there are, up to 10 of each. A substitute may take over for later games.
-- A game that isn't bowled scores nothing, and earns no handicap. An empty sheet is a forfeit, with a total of 0, so two forfeits are a tie.
+- A match that has a confirmed sheet stays as it was scheduled, and can't be canceled. Only its games and absences can be corrected.
+- An absence takes a place in its game, and is refused wherever a game would be, with the same status and code. Nobody both bowls and misses a game. Absences are confirmed, disputed and replaced with their sheet.
+- An absence scores the bowler's average for that night less `absent_penalty`, but not below 0, plus their handicap. With no average, it scores `vacancy_score` and no handicap.
+- A place with neither a bowled game nor an absence is empty, and scores `vacancy_score` and no handicap.
+- In a game that fewer than `min_bowlers` of the team bowled, its absences and empty places score nothing, and what was bowled counts as usual. That's every game of a match that has fewer places than `min_bowlers`.
+- A team whose confirmed sheet has no bowled game forfeits and takes a loss, and its opponent wins, even with a total of 0. If both forfeit, both take a loss. That goes for matches that were played before this rule too.
 - A confirmed sheet counts toward averages at once, even while the other team's is pending. It counts toward the standings only when the match is decided.
 - In the standings, a bowler's average includes the week that was asked for. Today's teams and bowlers are all listed, with zeros if they hadn't bowled by then.
 - A bowler stays on one team. A captain who's replaced loses a captain's rights at once. The secretary isn't a bowler.
-- A correction can't be approved if its game has been corrected since it was asked for, or if it would put too many bowlers in a game. So to credit a game to another bowler, strike it off first.
+- The secretary is trusted not to act as a captain, though they issue every token.
+- A match stays undecided while a captain won't submit or confirm. The secretary can name another captain, but can't confirm a sheet or declare a forfeit.
+- Either captain of a match may ask for a correction, and the secretary only approves or rejects it. It sends either `frames` or `"absent": true`, and never both, even with one of them null.
+- A correction can't be approved if its game or absence has been corrected since it was asked for, or if it would put too many bowlers in a game, counting the absent ones. So to credit a game to another bowler, strike it off first.
 - A captain may send 100 sheets for a match, and ask for 200 corrections to a sheet. Each captain has their own count, so naming another always lets a match be finished.
 - Everyone in the league can read every sheet and correction, including pending ones.
+- Scores that were saved before the database checked them aren't checked again.
