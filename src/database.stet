@@ -326,5 +326,16 @@ pub Migrations is db.Schema {
         """,
     ),
     db_rules.on_update("bowler_stays_on_team", "bowler", "new.team_id = old.team_id"),
+
+    // The defaults are for the settings that had already been saved.
+    db.step(
+      "settings_for_missing_bowlers",
+      """
+        alter table settings
+          add absent_penalty bigint not null default 10 check (absent_penalty between 0 and 300),
+          add vacancy_score bigint not null default 0 check (vacancy_score between 0 and 300),
+          add min_bowlers bigint not null default 1 check (min_bowlers between 1 and 10)
+        """,
+    ),
   ]
 }

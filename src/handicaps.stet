@@ -1,7 +1,7 @@
 // Averages, and the handicaps that come from them.
 import json { Json }
 import sql { Row }
-import ./league { BowlerId, GameCount, TeamId, Week }
+import ./league { BowlerId, GameCount, LineupSize, TeamId, Week }
 import ./scoring { Score }
 
 // ## Settings
@@ -9,7 +9,15 @@ import ./scoring { Score }
 pub type Percent = Int where 0 <= it <= 100
 
 // These hold from their week until the next week that has its own.
-pub data Settings { from_week: Week, base: Score, percent: Percent }
+pub data Settings {
+  from_week: Week,
+  base: Score,
+  percent: Percent,
+  absent_penalty: Score,
+  vacancy_score: Score,
+  min_bowlers: LineupSize,
+}
+
 pub Settings is Json
 pub Settings is Row
 

@@ -28,3 +28,6 @@ pub type Week = Int where 1 <= it <= max_week
 
 // How many games a bowler has on one night, or the number of one of them.
 pub type GameCount = Int where 1 <= it <= 10
+
+// A number of one team's bowlers in one game.
+pub type LineupSize = Int where 1 <= it <= 10

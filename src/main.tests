@@ -54,6 +54,19 @@ fn put_settings(from_week: Int, base: Int, percent: Int) -> Reply {
   secretary().put("/settings/{from_week}", body)
 }
 
+// A body of settings at 90 percent of 200, to which a test adds the numbers for missing bowlers.
+fn usual_handicaps() -> json.Writer { json.object().put("base", 200).put("percent", 90) }
+
+fn put_absence_settings(
+  from_week: Int,
+  penalty: Int,
+  vacancy_score: Int,
+  min_bowlers: Int,
+) -> Reply {
+  body = usual_handicaps().put("absent_penalty", penalty).put("vacancy_score", vacancy_score)
+  secretary().put("/settings/{from_week}", body.put("min_bowlers", min_bowlers).finish())
+}
+
 // Each match is for two bowlers a side, with two games each.
 fn add_match(week: Int, home: TestTeam, away: TestTeam) -> Reply {
   body = json.object().put("week", week).put("home_id", home.id).put("away_id", away.id)
@@ -175,9 +188,31 @@ test "a match needs settings for its week" {
     expect put_settings(2, 200, 101).status() == 400 and put_settings(2, 301, 90).status() == 400
     expect put_settings(2, 200, 90).status() == 204 and put_settings(2, 210, 80).status() == 204
     expect owls.mate.client.get("/settings").json_at("settings")
-      == `[{"from_week":2,"base":210,"percent":80}]`
+      == `[{"from_week":2,"base":210,"percent":80,"absent_penalty":10,"vacancy_score":0,"min_bowlers":1}]`
     expect add_match(1, owls, foxes).status() == 409
     expect add_match(3, owls, foxes).status() == 201
+  })
+}
+
+test "the settings for missing bowlers have limits, and defaults whenever they're left out" {
+  with_server(() => {
+    expect put_absence_settings(1, 0, 300, 10).status() == 204
+    for (penalty, vacancy_score, min_bowlers) in [
+      (-1, 0, 1),
+      (301, 0, 1),
+      (0, -1, 1),
+      (0, 301, 1),
+      (0, 0, 0),
+      (0, 0, 11),
+    ] {
+      expect put_absence_settings(1, penalty, vacancy_score, min_bowlers).status() == 400
+    }
+
+    expect secretary().get("/handicaps?week=2").json_at("settings")
+      == `{"from_week":1,"base":200,"percent":90,"absent_penalty":0,"vacancy_score":300,"min_bowlers":10}`
+    expect put_settings(1, 200, 90).status() == 204
+    expect secretary().get("/settings").json_at("settings")
+      == `[{"from_week":1,"base":200,"percent":90,"absent_penalty":10,"vacancy_score":0,"min_bowlers":1}]`
   })
 }
 

@@ -5,10 +5,18 @@ import json { Json }
 
 pub data Team { id: Int, name: Text }
 pub data Bowler { id: Int, team: Int, name: Text }
-pub data Settings { from_week: Int, base: Int, percent: Int }
 pub data Match { id: Int, week: Int, home: Int, away: Int }
 pub data Sheet { id: Int, week: Int, team: Int }
 pub data Game { week: Int, bowler: Int, number: Int, score: Int, frames: Text }
+
+pub data Settings {
+  from_week: Int,
+  base: Int,
+  percent: Int,
+  absent_penalty: Int = 10,
+  vacancy_score: Int = 0,
+  min_bowlers: Int = 1,
+}
 
 pub data Model {
   teams: List<Team> = [],

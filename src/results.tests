@@ -7,7 +7,15 @@ fn bowled(team_id: TeamId, week: Week, pins: Int) -> Series {
 }
 
 fn in_week(week: Week) -> Pairing {
-  settings = Settings { from_week: 1, base: 200, percent: 90 }
+  settings = Settings {
+    from_week: 1,
+    base: 200,
+    percent: 90,
+    absent_penalty: 10,
+    vacancy_score: 0,
+    min_bowlers: 1,
+  }
+
   Pairing { week, home_id: owls, away_id: foxes, settings }
 }
 

@@ -9,7 +9,7 @@ import server/row
 import server/verbs { Verbs }
 import ./access { Member, Secretary }
 import ./handicaps { Percent, Settings }
-import ./league { GameCount, MatchId, TeamId, Week }
+import ./league { GameCount, LineupSize, MatchId, TeamId, Week }
 import ./scoring { Score }
 import ./teams { Team }
 
@@ -33,19 +33,27 @@ fn list_settings(_: Member, edit tx: Tx) -> SettingsList {
   SettingsList { settings: all_settings(edit tx) }
 }
 
-data NewSettings is Json { base: Score, percent: Percent }
+data NewSettings is Json {
+  base: Score,
+  percent: Percent,
+  absent_penalty: Score = 10,
+  vacancy_score: Score = 0,
+  min_bowlers: LineupSize = 1,
+}
 
 fn put_settings(secretary: Secretary, edit tx: Tx, from_week: Week, new: NewSettings) {
   tx.execute("""
-    insert into {access.settings_for(secretary)} (from_week, base, percent)
-    values ({from_week}, {new.base}, {new.percent})
-    on conflict (from_week) do update set base = excluded.base, percent = excluded.percent
+    insert into {access.settings_for(secretary)}
+      (from_week, base, percent, absent_penalty, vacancy_score, min_bowlers)
+    values ({from_week}, {new.base}, {new.percent},
+      {new.absent_penalty}, {new.vacancy_score}, {new.min_bowlers})
+    on conflict (from_week) do update set base = excluded.base, percent = excluded.percent,
+      absent_penalty = excluded.absent_penalty, vacancy_score = excluded.vacancy_score,
+      min_bowlers = excluded.min_bowlers
     """)
 }
 
 // ## Matches
-
-pub type LineupSize = Int where 1 <= it <= 10
 
 // The limits are the same for both teams, so that neither can win by entering more games.
 pub data Match {

@@ -12,7 +12,15 @@ fn played(week: Week, home: (Int, List<Int>), away: (Int, List<Int>)) -> MatchRe
     }
   }
 
-  settings = Settings { from_week: 1, base: 200, percent: 0 }
+  settings = Settings {
+    from_week: 1,
+    base: 200,
+    percent: 0,
+    absent_penalty: 10,
+    vacancy_score: 0,
+    min_bowlers: 1,
+  }
+
   pairing = Pairing { week, home_id: TeamId(home.0), away_id: TeamId(away.0), settings }
   results.result_of(History(series), pairing)
 }
