@@ -430,6 +430,21 @@ test "a match has a result once both sheets are confirmed" {
   })
 }
 
+test "two empty sheets are a loss for both, until a correction adds a game" {
+  with_server(() => {
+    (owls, foxes, match_id) = first_match()
+    ids = [owls, foxes].map(team => submit(team.captain, match_id, []).int_at("id"))
+    _ = (confirm(foxes.captain, ids[0]), confirm(owls.captain, ids[1]))
+    expect outcome(match_id) == ("none", 0, 0)
+    expect table_as_of(1) == ["1. Owls 0-0-1, 0 points, 0", "1. Foxes 0-0-1, 0 points, 0"]
+
+    gutters = game_90.replace("9", "0")
+    _ = approve(propose(foxes.captain, ids[1], foxes.mate, 1, gutters).int_at("id"))
+    expect outcome(match_id) == ("away", 0, 0)
+    expect table_as_of(1) == ["1. Foxes 1-0-0, 2 points, 0", "2. Owls 0-0-1, 0 points, 0"]
+  })
+}
+
 test "a disputed or replaced sheet decides no match, and counts toward no average or total" {
   is_disputed = each(true, false)
   with_server(() => {

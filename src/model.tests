@@ -76,7 +76,7 @@ pub fn Model.handicaps_json(self, week: Int) -> Text {
 
 data Line { bowler_id: Int, games: Int, pins: Int, average: Int?, handicap: Int, total: Int }
 Line is Json { writes_null = true }
-data Side { team_id: Int, total: Int, lines: List<Line> }
+data Side { team_id: Int, forfeit: Bool, total: Int, lines: List<Line> }
 data Outcome is Json { winner: Text, home: Side, away: Side }
 
 fn Model.is_decided(self, fixture: Match) -> Bool {
@@ -86,10 +86,11 @@ fn Model.is_decided(self, fixture: Match) -> Bool {
 }
 
 fn Model.side(self, team: Int, week: Int) -> Side {
-  var side = Side { team_id: team, total: 0, lines: [] }
+  var side = Side { team_id: team, forfeit: true, total: 0, lines: [] }
   for bowler in @bowlers_of(team) {
     bowled = @games.filter(each => each.bowler == bowler.id and each.week == week)
     if bowled.is_empty() { continue }
+    side.forfeit = false
     side.total += @with_handicaps(bowled)
     side.lines.push(Line {
       bowler_id: bowler.id,
@@ -104,11 +105,24 @@ fn Model.side(self, team: Int, week: Int) -> Side {
   side
 }
 
+type Ending = win | tie | loss
+
+fn Side.against(self, theirs: Side) -> Ending {
+  if @forfeit { return :loss }
+  if theirs.forfeit { return :win }
+  if @total > theirs.total { :win } else if @total < theirs.total { :loss } else { :tie }
+}
+
 pub fn Model.result_json(self, fixture: Match) -> Text {
   if not @is_decided(fixture) { return "null" }
   (home, away) = (@side(fixture.home, fixture.week), @side(fixture.away, fixture.week))
-  lead = home.total - away.total
-  winner: Text = if lead > 0 { "home" } else if lead < 0 { "away" } else { "tie" }
+  winner: Text = match (home.against(away), away.against(home)) {
+    (:win, _) => "home"
+    (_, :win) => "away"
+    (:tie, _) => "tie"
+    else => "none"
+  }
+
   json.encode(Outcome { winner, home, away })
 }
 
@@ -158,18 +172,20 @@ fn Model.team_row(self, team: Team, through: Int) -> TeamRow {
   for fixture in @matches {
     if fixture.week > through or not @is_decided(fixture) { continue }
     if team.id != fixture.home and team.id != fixture.away { continue }
-    ours = @side(team.id, fixture.week).total
-    theirs = @side(fixture.home + fixture.away - team.id, fixture.week).total
-    if ours > theirs {
-      row.wins += 1
-    } else if ours < theirs {
-      row.losses += 1
-    } else {
-      row.ties += 1
+    ours = @side(team.id, fixture.week)
+    match ours.against(@side(fixture.home + fixture.away - team.id, fixture.week)) {
+      :win => {
+        row.wins += 1
+        row.points += 2
+      }
+      :tie => {
+        row.ties += 1
+        row.points += 1
+      }
+      :loss => row.losses += 1
     }
 
-    row.points += if ours > theirs { 2 } else if ours == theirs { 1 } else { 0 }
-    row.total += ours
+    row.total += ours.total
     weeks.push(fixture.week)
   }
 

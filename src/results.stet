@@ -19,10 +19,12 @@ pub Line is Json { writes_null = true }
 
 pub type Side {
   pub readonly team_id: TeamId,
+  pub readonly forfeit: Bool,
   pub readonly total: Int,
   pub readonly lines: List<Line>,
 }
   claim @total == @lines.sum(line => line.total)
+  claim @forfeit == (@lines.size == 0)
 
 pub Side is Json
 
@@ -30,10 +32,13 @@ pub Side is Json
 fn Side.new(team_id: TeamId, take lines: List<Line>) -> Side {
   var total = 0
   for line in lines { total += line.total }
-  Side { team_id, total, lines }
+  Side { team_id, forfeit: lines.is_empty(), total, lines }
 }
 
-pub type Winner = home | away | tie
+// If both teams forfeit, neither wins, and both take a loss.
+pub type Winner = home | away | tie | neither
+pub Winner is Json { neither as "none" }
+
 pub data MatchResult { winner: Winner, home: Side, away: Side }
 
 // Who meets whom, and under which settings.
@@ -65,20 +70,26 @@ fn side_of(history: History, pairing: Pairing, team_id: TeamId) -> Side {
 pub fn result_of(history: History, pairing: Pairing) -> MatchResult {
   claim result.home == side_of(history, pairing, pairing.home_id)
   claim result.away == side_of(history, pairing, pairing.away_id)
-  claim (result.winner is :home) == (result.home.total > result.away.total)
-  claim (result.winner is :away) == (result.away.total > result.home.total)
+  claim (result.winner is :home) == beats(result.home, result.away)
+  claim (result.winner is :away) == beats(result.away, result.home)
+  claim (result.winner is :neither) == (result.home.forfeit and result.away.forfeit)
 
   home = side_of(history, pairing, pairing.home_id)
   away = side_of(history, pairing, pairing.away_id)
-  winner: Winner = if home.total > away.total {
-    :home
-  } else if away.total > home.total {
-    :away
-  } else {
-    :tie
+  winner: Winner = match (home.forfeit, away.forfeit) {
+    (true, true) => :neither
+    (true, false) => :away
+    (false, true) => :home
+    _ if home.total > away.total => :home
+    _ if away.total > home.total => :away
+    else => :tie
   }
 
   MatchResult { winner, home, away }
+}
+
+spec fn beats(ours: Side, theirs: Side) -> Bool {
+  not ours.forfeit and (theirs.forfeit or ours.total > theirs.total)
 }
 
 pub proof fn home_has_no_advantage(history: History, pairing: Pairing, swapped: Pairing) {

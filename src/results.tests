@@ -47,3 +47,13 @@ test "a team that bowled nothing scores nothing" {
   forfeit = result_of(History([bowled(foxes, 1, 1)]), in_week(1))
   expect (forfeit.winner, forfeit.home.total) == (:away, 0)
 }
+
+test "a team that bowled beats one that forfeits, even with a total of 0" {
+  for (team_id, winner) in [(owls, Winner.home), (foxes, Winner.away)] {
+    result = result_of(History([bowled(team_id, 1, 0)]), in_week(1))
+    expect (result.winner, result.home.total, result.away.total) == (winner, 0, 0)
+    expect (result.home.forfeit, result.away.forfeit) == (team_id != owls, team_id != foxes)
+  }
+}
+
+expect result_of(History([]), in_week(1)).winner == :neither

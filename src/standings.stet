@@ -33,7 +33,8 @@ fn standing_of(decided: [MatchResult], team_id: TeamId) -> Standing {
   away = decided.filter(one => one.away.team_id == team_id)
   wins = at_home.count(one => one.winner is :home) + away.count(one => one.winner is :away)
   ties = at_home.count(one => one.winner is :tie) + away.count(one => one.winner is :tie)
-  losses = at_home.count(one => one.winner is :away) + away.count(one => one.winner is :home)
+  losses = at_home.count(one => one.winner is :away | :neither)
+    + away.count(one => one.winner is :home | :neither)
 
   sides = at_home.map(one => one.home) + away.map(one => one.away)
   proof sides_add_up(sides)
@@ -149,8 +150,8 @@ pub spec fn wins_of(decided: [MatchResult], team_id: TeamId) -> Int {
 }
 
 pub spec fn losses_of(decided: [MatchResult], team_id: TeamId) -> Int {
-  decided.count(one => one.home.team_id == team_id and one.winner is :away)
-    + decided.count(one => one.away.team_id == team_id and one.winner is :home)
+  decided.count(one => one.home.team_id == team_id and one.winner is :away | :neither)
+    + decided.count(one => one.away.team_id == team_id and one.winner is :home | :neither)
 }
 
 pub spec fn ties_of(decided: [MatchResult], team_id: TeamId) -> Int {

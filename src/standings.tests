@@ -43,6 +43,11 @@ test "pins part teams that are level on points" {
   expect table_of(decided) == [(1, 4, 2), (2, 1, 2), (3, 3, 0), (4, 2, 0)]
 }
 
+test "two teams that both forfeit each take a loss" {
+  standing = standing_of([played(1, (1, []), (2, []))], TeamId(each(1, 2)))
+  expect (standing.wins, standing.ties, standing.losses, standing.points) == (0, 0, 1, 0)
+}
+
 test "a bowler's contribution covers home and away" {
   decided = [played(1, (1, [100, 50]), (2, [80])), played(2, (3, [200]), (1, [120]))]
   standing = standing_of(decided, TeamId(1))
