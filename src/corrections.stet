@@ -105,7 +105,7 @@ fn propose(captain: Captain, edit tx: Tx, id: Int, new: NewCorrection) -> Create
   var new_game_id: GameId? = none
   if frames is some(sent) {
     game = slot.read_game(sent)
-    new_game_id = games.save(edit tx, captain, sheet.id, [(slot, game)], is_current: false)[0]
+    new_game_id = games.save(edit tx, captain, sheet.id, [(slot, some(game))], is_current: false)[0]
   } else if old_game_id is none {
     fail error.bad_request("that game isn't on the sheet", code: "no_such_game")
   }

@@ -337,5 +337,46 @@ pub Migrations is db.Schema {
           add min_bowlers bigint not null default 1 check (min_bowlers between 1 and 10)
         """,
     ),
+
+    // An absence is a row of `game` with no score and no frames, so the rules above about sheets,
+    // places and corrections hold for it too. The two that needed a score are replaced, each before
+    // it's dropped.
+    db_rules.on_insert(
+      "score_fits_frames_if_any",
+      "game",
+      """
+        (select case when new.score is null then count(*) = 0
+            else count(*) = 10 and new.score = sum(ahead.balls[1] + ahead.balls[2]
+              + case when ahead.balls[1] + ahead.balls[2] >= 10 then ahead.balls[3] else 0 end) end
+          from (
+            select balls || lead(balls, 1) over (order by number)
+              || lead(balls, 2) over (order by number) as balls
+            from frame where frame.game_id = new.id) ahead)
+        """,
+    ),
+    db_rules.drop("score_fits_frames"),
+    db_rules.on_update(
+      "game_or_absence_changes_by_approval",
+      "game",
+      """
+        (new.sheet_id, new.bowler_id, new.number, new.score)
+          is not distinct from (old.sheet_id, old.bowler_id, old.number, old.score)
+        and case
+          when exists (select 1 from correction where old_game_id = new.id and status = 'approved')
+            then not new.is_current
+          else new.is_current
+            and exists (select 1 from correction where new_game_id = new.id and status = 'approved')
+        end
+        """,
+    ),
+    db_rules.drop("game_changes_by_approval"),
+    db_rules.on_insert(
+      "absence_has_no_frames",
+      "frame",
+      "not exists (select 1 from game where game.id = new.game_id and game.score is null)",
+    ),
+
+    // An older build would count an absence in an average, so it must not start.
+    db.step("allow_absences", "alter table game alter score drop not null").block_rollback(),
   ]
 }

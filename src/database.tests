@@ -47,7 +47,7 @@ data TestGame {
   sheet_id: Int = 1,
   bowler_id: Int = 10,
   number: Int = 1,
-  score: Int = 90,
+  score: Int? = 90,
   frames: Text = json.encode(nines),
   is_current: Bool = false,
 }
@@ -59,6 +59,8 @@ fn TestGame.add(self) -> List<sql.Statement> {
     """
   [game, add_frames(@id, @frames)]
 }
+
+fn absence(game: TestGame) -> TestGame { TestGame { ..game, score: none, frames: "[]" } }
 
 fn add_sheet(id: Int, match_id: Int, team_id: Int, by: Int) -> List<sql.Statement> {
   [
@@ -85,8 +87,8 @@ fn set_up() {
 test "a game is saved with all ten of its frames, and no more" {
   set_up()
   for (frames, outcome) in [
-    (nines[..0], "score_fits_frames"),
-    (nines[..9], "score_fits_frames"),
+    (nines[..0], "score_fits_frames_if_any"),
+    (nines[..9], "score_fits_frames_if_any"),
     (nines[..] + nines[..1], "frame_number_check"),
     (nines[..], "saved"),
   ] {
@@ -173,10 +175,27 @@ test "a game is saved with the scorer's score, and with no other" (rolls: [Roll;
     each => 0 <= each <= 300 and each != right
   ) {
     expect write(TestGame { id: 2, score, frames: json.encode(frames) }.add())
-      == "score_fits_frames"
+      == "score_fits_frames_if_any"
   }
 
   expect write(TestGame { id: 2, score: right, frames: json.encode(frames) }.add()) == "saved"
+}
+
+test "an absence has no frames, and never gains any or a score" {
+  set_up()
+  expect write(absence(TestGame { id: 2 }).add()) == "saved"
+  expect write(TestGame { id: 3, score: none }.add()) == "score_fits_frames_if_any"
+  expect write([add_frames(2, "[[9,0]]")]) == "absence_has_no_frames"
+
+  // Not even as a correction puts it on the sheet, or takes a game off.
+  expect write(TestCorrection { old_game: 1, new_game: 2 }.add()) == "saved"
+  approval = [decide(1, "approved"), set_current(1, false), set_current(2, true)]
+  for (id, score) in [(1, none), (2, some(90))] {
+    expect write(approval[..] + ["update game set score = {score} where id = {id}"])
+      == "game_or_absence_changes_by_approval"
+  }
+
+  expect write(approval) == "saved"
 }
 
 // ## Sheets
@@ -209,11 +228,26 @@ test "a pending sheet can't change after the opposing captain may have read it" 
   expect write([touch] + slipped_in[..]) == "sheet_is_only_answered"
   expect write(slipped_in[..] + [confirm]) == "game_comes_with_its_sheet"
   expect write(["delete from game where id = 2"]) == "game_goes_with_its_sheet"
-  expect write([set_current(2, false)]) == "game_changes_by_approval"
+  expect write([set_current(2, false)]) == "game_or_absence_changes_by_approval"
   expect write([
     "update sheet set status = 'confirmed', answered_by = 10, match_id = 1 where id = 2",
   ]) == "sheet_is_only_answered"
   expect write([confirm]) == "saved"
+}
+
+test "an absence is held to the rules of its sheet, as a game is" {
+  set_up()
+  sheet = add_sheet(2, 2, 2, by: 20)
+  missed = absence(TestGame { id: 2, sheet_id: 2, bowler_id: 20, is_current: true })
+  expect write(sheet + TestGame { ..missed, bowler_id: 11 }.add()) == "game_fits_its_sheet"
+  expect write(sheet + TestGame { ..missed, number: 3 }.add()) == "game_fits_its_sheet"
+  also_bowled = TestGame { id: 3, sheet_id: 2, bowler_id: 20, is_current: true }
+  expect write(sheet + missed.add() + also_bowled.add()) == "one_current_game"
+  expect write(sheet + missed.add()) == "saved"
+
+  expect write(TestGame { ..missed, id: 3, bowler_id: 21 }.add()) == "sheet_is_sent_whole"
+  expect write(["delete from game where id = 2"]) == "game_goes_with_its_sheet"
+  expect write([set_current(2, false)]) == "game_or_absence_changes_by_approval"
 }
 
 // ## Corrections
@@ -298,14 +332,15 @@ test "a game is swapped exactly when its correction is approved" {
   expect write(TestCorrection { id: 2, old_game: 1 }.add()) == "saved"
   swap_games = [set_current(1, false), set_current(2, true)]
 
-  expect write(swap_games) == "game_changes_by_approval"
-  expect write([decide(1, "rejected")] + swap_games[..]) == "game_changes_by_approval"
+  expect write(swap_games) == "game_or_absence_changes_by_approval"
+  expect write([decide(1, "rejected")] + swap_games[..]) == "game_or_absence_changes_by_approval"
   expect write([decide(1, "approved")]) == "approval_takes_effect"
   expect write([decide(1, "approved"), set_current(1, false)]) == "approval_takes_effect"
   expect write([decide(1, "approved")] + swap_games[..]) == "saved"
 
   // It can't be undone, and the other correction is now about a game that's gone.
   expect write([decide(1, "rejected")]) == "correction_is_decided_once"
-  expect write([set_current(2, false), set_current(1, true)]) == "game_changes_by_approval"
+  expect write([set_current(2, false), set_current(1, true)])
+    == "game_or_absence_changes_by_approval"
   expect write([decide(2, "approved")]) == "approval_takes_effect"
 }

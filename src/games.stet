@@ -1,6 +1,8 @@
 // Saves games and their frames, and reads them back. A game's frames and score never change once
 // they're saved. A correction has a game of its own, which isn't current until it's approved.
+// An absence is saved as a game with no score and no frames.
 import error
+import json { Json }
 import sql { Row }
 import server/db { Tx }
 import ./access { Captain }
@@ -37,18 +39,19 @@ data FrameRow is Row { game_id: GameId, number: Int, balls: Frame }
 
 data SavedGame is Row { id: GameId, bowler_id: BowlerId, number: GameCount }
 
-// Returns the games' ids, in their order. Each needs a slot of its own. The database's rules cost
-// something for each statement, so this sends two, however many games there are.
+// Returns the games' ids, in their order. Each needs a slot of its own, and a none is an absence.
+// The database's rules cost something for each statement, so this sends two, however many there
+// are.
 pub fn save(
   edit tx: Tx,
   captain: Captain,
   sheet_id: SheetId,
-  games: [(Slot, Game)],
+  games: [(Slot, Game?)],
   is_current: Bool,
 ) -> List<GameId> {
   bowler_ids = games.map(((slot, _)) => Int(slot.bowler_id))
   numbers: List<Int> = games.map(((slot, _)) => slot.number)
-  scores: List<Int> = games.map(((_, game)) => game.score())
+  scores: List<Int?> = games.map(((_, game)) => game.map(bowled => bowled.score()))
   saved = tx.execute_all<SavedGame>("""
     insert into {access.games_for(captain)} (sheet_id, bowler_id, number, score, is_current)
     select {sheet_id}, sent.bowler_id, sent.number, sent.score, {is_current}
@@ -62,22 +65,39 @@ pub fn save(
   for (slot, game) in games {
     game_id = by_slot.get(slot) else panic("each game was just saved")
     ids.push(game_id)
-    for at, balls in game.frames { frames.push(FrameRow { game_id, number: at + 1, balls }) }
+    bowled = game else continue
+    for at, balls in bowled.frames { frames.push(FrameRow { game_id, number: at + 1, balls }) }
   }
 
   _ = tx.insert_all(access.frames_for(captain), frames)
   ids
 }
 
-pub data GameView { bowler_id: BowlerId, number: GameCount, score: Score, frames: List<Frame> }
-data GameRow is Row { id: GameId, bowler_id: BowlerId, number: GameCount, score: Score }
+// A game has a score and frames, and an absence has `"absent": true` in their place.
+pub data GameView {
+  bowler_id: BowlerId,
+  number: GameCount,
+  score: Score? = none,
+  frames: List<Frame>? = none,
+  absent: Bool? = none,
+}
 
-pub fn on_sheet(edit tx: Tx, sheet_id: SheetId) -> List<GameView> {
+pub GameView is Json
+
+data GameRow is Row { id: GameId, bowler_id: BowlerId, number: GameCount, score: Score? }
+
+pub data Contents { games: List<GameView>, absences: List<Slot> }
+
+pub fn on_sheet(edit tx: Tx, sheet_id: SheetId) -> Contents {
   rows = tx.all<GameRow>("""
     select * from {access.games()} where sheet_id = {sheet_id} and is_current
     order by bowler_id, number
     """)
-  with_frames(edit tx, rows)
+  missed = rows.filter(game => game.score is none)
+  Contents {
+    games: with_frames(edit tx, rows.filter(game => game.score is not none)),
+    absences: missed.map(game => Slot { bowler_id: game.bowler_id, number: game.number }),
+  }
 }
 
 pub fn current_in(edit tx: Tx, sheet_id: SheetId, slot: Slot) -> GameId? {
@@ -90,6 +110,10 @@ pub fn current_in(edit tx: Tx, sheet_id: SheetId, slot: Slot) -> GameId? {
 
 pub fn find(edit tx: Tx, id: GameId?) -> GameView? {
   game = try tx.find<GameRow>(access.games(), try id)
+  if game.score is none {
+    return GameView { bowler_id: game.bowler_id, number: game.number, absent: true }
+  }
+
   with_frames(edit tx, [game]).first()
 }
 

@@ -83,8 +83,13 @@ fn game(bowler: Person, number: Int, frames: Str) -> Text {
   "\{\"bowler_id\":{bowler.id},\"number\":{number},\"frames\":{frames}}"
 }
 
-fn submit(by: Person, match_id: Int, entries: List<Text>) -> Reply {
-  by.client.post("/matches/{match_id}/sheets", "\{\"games\":[{entries.join(",")}]}")
+fn absence(bowler: Person, number: Int) -> Text {
+  json.object().put("bowler_id", bowler.id).put("number", number).finish()
+}
+
+fn submit(by: Person, match_id: Int, entries: List<Text>, absences: List<Text> = []) -> Reply {
+  missed = if absences.is_empty() { "" } else { ",\"absences\":[{absences.join(",")}]" }
+  by.client.post("/matches/{match_id}/sheets", "\{\"games\":[{entries.join(",")}]{missed}}")
 }
 
 fn confirm(by: Person, sheet_id: Int) -> Reply { by.client.post("/sheets/{sheet_id}/confirm", "") }
@@ -292,6 +297,54 @@ test "a new sheet replaces a pending one, up to a quota" {
     expect submit(owls.captain, match_id, []).text_at("code") == "over_quota"
     expect owls.mate.client.get("/sheets/{ids[98]}").text_at("status") == "replaced"
     expect owls.mate.client.get("/sheets/{ids[99]}").text_at("status") == "pending"
+  })
+}
+
+test "a sheet always shows its absences, by bowler and then number" {
+  with_server(() => {
+    (owls, foxes, match_id) = first_match()
+    expect submit(owls.captain, match_id, []).json_at("absences") == "[]"
+
+    missed = [absence(owls.captain, 2), absence(owls.mate, 1), absence(owls.mate, 2)]
+    sent = submit(owls.captain, match_id, [game(owls.captain, 1, game_90)], missed.reversed())
+    id = sent.int_at("id")
+    for shown in [sent, confirm(foxes.captain, id), foxes.mate.client.get("/sheets/{id}")] {
+      expect shown.json_at("absences") == "[{missed.join(",")}]" and shown.int_at("games.size") == 1
+    }
+
+    listed = secretary().get("/handicaps?week=2")
+    expect listed.int_at("bowlers.0.average") == 90
+      and listed.json_at("bowlers.1.average") == "null"
+  })
+}
+
+// Case 7 of the ticket on absences.
+test "an absence is refused as a game in its place would be, and nothing is saved" {
+  with_server(() => {
+    (owls, foxes, match_id) = first_match()
+    (ann, al, abe) = (owls.captain, owls.mate, add_bowler(owls.id, "Abe"))
+    bowled = [game(ann, 1, game_90), game(al, 1, game_90)]
+    for (slots, status, why) in [
+      ([(foxes.captain, 2)][..], 400, "not_on_team"),
+      ([(ann, 3)][..], 400, "no_such_game"),
+      ([(ann, 2), (ann, 2)][..], 400, "repeated_game"),
+      ([(ann, 1)][..], 400, "repeated_game"),
+      ([(abe, 1)][..], 409, "more bowlers than this match allows"),
+      ([(ann, 2), (al, 2), (abe, 2)][..], 409, "more bowlers than this match allows"),
+    ] {
+      games = slots.map(((bowler, number)) => game(bowler, number, game_90))
+      absences = slots.map(((bowler, number)) => absence(bowler, number))
+      refusal = submit(ann, match_id, bowled, absences)
+      expect refusal.status() == status and refusal.contains(why)
+      as_games = submit(ann, match_id, bowled[..] + games)
+      expect as_games.status() == status and as_games.body == refusal.body
+    }
+
+    for number in [0, 11] {
+      expect submit(ann, match_id, [], [absence(abe, number)]).status() == 400
+    }
+
+    expect test_db.rows("select id from sheet union all select id from game") == []
   })
 }
 

@@ -33,7 +33,7 @@ fn confirmed_series(edit tx: Tx, team_ids: [TeamId], through: Week) -> List<Seri
     from {access.matches()}
     join {access.sheets()} on sheet.match_id = match.id
     join {access.games()} on game.sheet_id = sheet.id
-    where sheet.status = 'confirmed' and game.is_current
+    where sheet.status = 'confirmed' and game.is_current and game.score is not null
       and sheet.team_id = any({ids}) and match.week <= {through}
     group by match.week, sheet.team_id, game.bowler_id
     order by match.week, game.bowler_id

@@ -1,5 +1,5 @@
-// A captain submits the team's games for a match, together, as a sheet. They count once the
-// opposing captain has confirmed it.
+// A captain submits the team's games and absences for a match, together, as a sheet. They count
+// once the opposing captain has confirmed it.
 import error
 import format
 import json { Json }
@@ -12,7 +12,7 @@ import ./access { Captain, Member }
 import ./games { GameView, Slot }
 import ./league { BowlerId, GameCount, MatchId, SheetId, TeamId }
 import ./schedule { Match }
-import ./scoring { Frame }
+import ./scoring { Frame, Game }
 import ./teams
 
 pub fn add_routes(edit router: http.Router<access.Identity>) {
@@ -37,14 +37,15 @@ pub data Sheet {
 pub Sheet is Json { writes_null = true }
 pub Sheet is Row
 
-data SheetView is Json { sheet: format.Flat<Sheet>, games: List<GameView> }
+data SheetView is Json { sheet: format.Flat<Sheet>, games: List<GameView>, absences: List<Slot> }
 
 fn show(_: Member, edit tx: Tx, id: Int) -> SheetView {
   view(edit tx, error.found(tx.find<Sheet>(access.sheets(), id)))
 }
 
 fn view(edit tx: Tx, sheet: Sheet) -> SheetView {
-  SheetView { sheet: format.Flat(sheet), games: games.on_sheet(edit tx, sheet.id) }
+  contents = games.on_sheet(edit tx, sheet.id)
+  SheetView { sheet: format.Flat(sheet), games: contents.games, absences: contents.absences }
 }
 
 // ## Submitting
@@ -53,7 +54,7 @@ fn view(edit tx: Tx, sheet: Sheet) -> SheetView {
 const max_sheets_per_match = 100
 
 data NewGame { bowler_id: BowlerId, number: GameCount, frames: List<Frame> }
-data NewSheet is Json { games: List<NewGame> }
+data NewSheet is Json { games: List<NewGame>, absences: List<Slot> = [] }
 
 fn NewGame.slot(self) -> Slot { Slot { bowler_id: @bowler_id, number: @number } }
 
@@ -62,15 +63,16 @@ fn NewGame.slot(self) -> Slot { Slot { bowler_id: @bowler_id, number: @number } 
 fn submit(captain: Captain, edit tx: Tx, id: Int, new: NewSheet) -> Created<SheetView> {
   fixture = error.found(tx.find<Match>(access.matches(), id))
   if not fixture.has_team(captain.team_id) { fail error.forbidden("your team isn't in this match") }
-  check_lineup(edit tx, fixture, captain.team_id, new.games.map(game => game.slot()))
-  checked = new.games.map(game => (game.slot(), game.slot().read_game(game.frames)))
+  check_lineup(edit tx, fixture, captain.team_id, new.games.map(game => game.slot()) + new.absences)
+  bowled = new.games.map(game => (game.slot(), some(game.slot().read_game(game.frames))))
+  missed: List<(Slot, Game?)> = new.absences.map(slot => (slot, none))
 
   sheet = start_sheet(edit tx, captain, fixture.id)
-  _ = games.save(edit tx, captain, sheet.id, checked, is_current: true)
+  _ = games.save(edit tx, captain, sheet.id, bowled + missed, is_current: true)
   Created(view(edit tx, sheet))
 }
 
-// The database checks how many bowlers each game has.
+// The database checks how many bowlers each game has, counting the absent ones.
 pub fn check_lineup(edit tx: Tx, fixture: Match, team_id: TeamId, slots: [Slot]) {
   for slot in slots { slot.check_in(fixture) }
   if Set.of(slots).size != slots.size {
