@@ -1,5 +1,5 @@
-// Either captain of a match asks for a correction to one game on a confirmed sheet. It changes
-// nothing until the secretary approves it.
+// Either captain of a match asks for a correction to one game or absence on a confirmed sheet. It
+// changes nothing until the secretary approves it.
 import error
 import json { Json }
 import sql { Row }
@@ -13,7 +13,7 @@ import ./access { Captain, Corrections, Member, Secretary }
 import ./games { GameView, Slot }
 import ./league { BowlerId, GameCount, GameId, SheetId }
 import ./schedule { Match }
-import ./scoring { Frame }
+import ./scoring { Frame, Game }
 import ./sheets { Sheet }
 
 pub fn add_routes(edit router: http.Router<access.Identity>) {
@@ -28,6 +28,7 @@ type Status = pending | approved | rejected
 Status is Row
 
 // With no old game, it adds one that was left out. With no new game, it strikes the old one off.
+// Either may be an absence.
 data Correction is Row {
   id: Id<Corrections>,
   sheet_id: SheetId,
@@ -80,16 +81,32 @@ const max_corrections_per_sheet = 200
 
 type Reason = Text where 1 <= it.char_count() <= 500
 
-// `frames` has to be sent, as null to strike the game off, so that leaving it out can't do that.
 data NewCorrection is Json {
   bowler_id: BowlerId,
   number: GameCount,
   frames: List<Frame>??,
+  absent: Bool??,
   reason: Reason,
 }
 
+type Wanted = game(List<Frame>) | absence | struck_off
+
+// Striking off takes a `frames` that's null, so that leaving it out can't do that.
+fn NewCorrection.wanted(self) -> Wanted {
+  if @absent is some(is_absent) {
+    if is_absent != true or @frames is not none {
+      fail error.bad_request("absent has to be true, and sent in place of frames")
+    }
+
+    return :absence
+  }
+
+  frames = error.check_field("frames", @frames, "is needed") else return :struck_off
+  :game(frames)
+}
+
 fn propose(captain: Captain, edit tx: Tx, id: Int, new: NewCorrection) -> Created<CorrectionView> {
-  frames = error.check_field("frames", new.frames, "is needed")
+  wanted = new.wanted()
   sheet = error.found(tx.find<Sheet>(access.sheets(), id))
   fixture = row.required(tx.find<Match>(access.matches(), sheet.match_id))
   if not fixture.has_team(captain.team_id) { fail error.forbidden("your team isn't in this match") }
@@ -103,9 +120,9 @@ fn propose(captain: Captain, edit tx: Tx, id: Int, new: NewCorrection) -> Create
 
   old_game_id = games.current_in(edit tx, sheet.id, slot)
   var new_game_id: GameId? = none
-  if frames is some(sent) {
-    game = slot.read_game(sent)
-    new_game_id = games.save(edit tx, captain, sheet.id, [(slot, some(game))], is_current: false)[0]
+  if wanted is not :struck_off {
+    game: Game? = if wanted is :game(frames) { slot.read_game(frames) } else { none }
+    new_game_id = games.save(edit tx, captain, sheet.id, [(slot, game)], is_current: false)[0]
   } else if old_game_id is none {
     fail error.bad_request("that game isn't on the sheet", code: "no_such_game")
   }

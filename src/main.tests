@@ -109,6 +109,11 @@ fn propose(by: Person, sheet_id: Int, bowler: Person, number: Int, frames: Str) 
   by.client.post("/sheets/{sheet_id}/corrections", body)
 }
 
+fn propose_absence(by: Person, sheet_id: Int, bowler: Person, number: Int) -> Reply {
+  body = absence(bowler, number).replace("}", `,"absent":true,"reason":"was ill"}`)
+  by.client.post("/sheets/{sheet_id}/corrections", body)
+}
+
 fn approve(id: Int) -> Reply { secretary().post("/corrections/{id}/approve", "") }
 
 fn reject(id: Int) -> Reply { secretary().post("/corrections/{id}/reject", "") }
@@ -702,6 +707,75 @@ test "corrections add and strike off games, within the lineup's size" {
   })
 }
 
+test "corrections turn a game into an absence and back, and add and strike off absences" {
+  with_server(() => {
+    (owls, foxes, match_id) = first_match()
+    (ann, sheet_id) = (owls.captain, bowl(match_id, owls, foxes, game_90))
+    missed = `{"bowler_id":1,"number":1,"absent":true}`
+    bowled = "\{\"bowler_id\":1,\"number\":1,\"score\":90,\"frames\":{game_90}}"
+
+    var before = bowled
+    for after in [missed, bowled[..], missed, "null", missed] {
+      asked = if after == missed {
+        propose_absence(foxes.captain, sheet_id, ann, 1)
+      } else {
+        propose(ann, sheet_id, ann, 1, if after == bowled { game_90 } else { "null" })
+      }
+
+      expect asked.json_at("before") == before and asked.json_at("after") == after
+      expect approve(asked.int_at("id")).status() == 200
+      shown = secretary().get("/sheets/{sheet_id}")
+      expect shown.int_at("games.size") == Int(after == bowled)
+      expect shown.int_at("absences.size") == Int(after == missed)
+      before = after
+    }
+  })
+}
+
+test "a correction has either frames or an absent that's true" {
+  with_server(() => {
+    (owls, foxes, match_id) = first_match()
+    id = bowl(match_id, owls, foxes, game_90)
+    for frames in ["", `,"frames":null`, ",\"frames\":{game_150}"] {
+      for absent in ["", `,"absent":true`, `,"absent":false`, `,"absent":null`] {
+        body = absence(owls.captain, 1).replace("}", "{frames}{absent},\"reason\":\"x\"}")
+        is_allowed = if frames == "" { absent == `,"absent":true` } else { absent == "" }
+        expect owls.captain.client.post("/sheets/{id}/corrections", body).status()
+          == if is_allowed { 201 } else { 400 }
+      }
+    }
+  })
+}
+
+test "the rules on corrections cover absences" {
+  with_server(() => {
+    (owls, foxes, match_id) = first_match()
+    (ann, al, sub) = (owls.captain, owls.mate, add_bowler(owls.id, "Sub"))
+    id = submit(ann, match_id, [game(ann, 1, game_90)], [absence(al, 1)]).int_at("id")
+    expect propose_absence(ann, id, ann, 1).text_at("code") == "not_confirmed"
+    _ = confirm(foxes.captain, id)
+    expect propose_absence(al, id, ann, 1).status() == 403
+    expect propose_absence(ann, id, ann, 3).text_at("code") == "no_such_game"
+    expect propose_absence(ann, id, foxes.mate, 1).text_at("code") == "not_on_team"
+
+    // Al's absence takes game 1's last place.
+    crowding = [propose_absence(ann, id, sub, 1), propose(ann, id, sub, 1, game_90)]
+    for asked in crowding { expect approve(asked.int_at("id")).status() == 409 }
+    outdated = [propose(ann, id, al, 1, game_300), propose_absence(ann, id, al, 1)]
+    expect approve(propose(ann, id, al, 1, "null").int_at("id")).status() == 200
+    for asked in outdated {
+      expect approve(asked.int_at("id")).text_at("code") == "stale"
+    }
+
+    // A game and an absence that are approved at once can't both take the place that's left.
+    ids = [crowding[0].int_at("id"), propose(ann, id, al, 1, game_90).int_at("id")]
+    expect ann.client.post("/corrections/{ids[0]}/approve", "").status() == 403
+    statuses = simulate(only: [], () => tasks.map_index(2, i => approve(ids[i]).status()))
+    expect statuses.sorted() == [200, 409]
+    expect secretary().get("/sheets/{id}").int_at("absences.size") == Int(statuses[0] == 200)
+  })
+}
+
 test "of two corrections to one game that are approved at once, one is stale" {
   with_server(() => {
     (owls, foxes, match_id) = first_match()
@@ -798,7 +872,8 @@ fn set_up_league(name: Str) -> Customer {
   ids = [1, 2, 3, 4].map(week => add_match(week, ours, theirs).int_at("id"))
   (sheet_id, _) = (bowl(ids[0], ours, theirs, game_90), bowl(ids[0], theirs, ours, game_150))
   _ = propose(ours.captain, sheet_id, ours.captain, 1, game_167)
-  _ = submit(ours.captain, ids[1], [game(ours.mate, 1, game_90)])
+  _ = propose_absence(ours.captain, sheet_id, ours.mate, 1)
+  _ = submit(ours.captain, ids[1], [game(ours.mate, 1, game_90)], [absence(ours.mate, 2)])
   for id in ids[1..3] {
     _ = submit(theirs.captain, id, [game(theirs.mate, 1, game_90)])
   }
