@@ -1,7 +1,7 @@
-// Averages, and the handicaps that come from them.
+// Averages, and the handicaps and absences' scores that come from them.
 import json { Json }
 import sql { Row }
-import ./league { BowlerId, GameCount, LineupSize, TeamId, Week }
+import ./league { BowlerId, GameSet, LineupSize, TeamId, Week }
 import ./scoring { Score }
 
 // ## Settings
@@ -51,11 +51,34 @@ pub proof fn handicap_only_narrows_the_gap(settings: Settings, weaker: Score, st
   claim weaker + settings.handicap(weaker) <= stronger + settings.handicap(stronger)
 }
 
+// What a missed game scores, handicap included, if enough of the team bowled in it.
+pub fn Settings.absence_score(self, average: Score?) -> Int {
+  claim if average is some(known) {
+    result == @handicap(known) + if known > @absent_penalty { known - @absent_penalty } else { 0 }
+  } else {
+    result == @vacancy_score
+  }
+
+  // Staying at home never costs the team points, and never beats bowling one's average.
+  claim result >= 0
+  claim if average is some(known) { result <= known + @handicap(known) }
+
+  known = average else return @vacancy_score
+  max(known - @absent_penalty, 0) + @handicap(known)
+}
+
 // ## Averages
 
-// One bowler's confirmed games on one night.
-pub data Series { week: Week, team_id: TeamId, bowler_id: BowlerId, games: GameCount, pins: Int }
-  where 0 <= pins <= 300 * games
+// One bowler's confirmed games and absences on one night. `games` and `pins` are of those bowled.
+pub data Series {
+  week: Week,
+  team_id: TeamId,
+  bowler_id: BowlerId,
+  games: Int,
+  pins: Int,
+  bowled: GameSet,
+  missed: GameSet,
+} where games == bowled.size() and 0 <= pins <= 300 * games
 
 pub Series is Row
 
@@ -79,7 +102,7 @@ pub fn History.new(series: [Series]) -> History {
   }
 }
 
-pub fn History.bowled_for(self, team_id: TeamId, week: Week) -> List<Series> {
+pub fn History.night_of(self, team_id: TeamId, week: Week) -> List<Series> {
   claim identical(
     result,
     @series.filter(one => one.team_id == team_id).filter(one => one.week == week),
@@ -95,8 +118,9 @@ pub fn History.average_before(self, bowler_id: BowlerId, week: Int) -> Score? {
 
   own = try @by_bowler.get(bowler_id)
   counted = own.filter(one => one.week < week)
-  if counted.is_empty() { return none }
-  counted.sum(one => one.pins) / counted.sum(one => one.games)
+  games = counted.sum(one => one.games)
+  if games == 0 { return none }
+  counted.sum(one => one.pins) / games
 }
 
 pub spec fn earlier(series: [Series], bowler_id: BowlerId, week: Int) -> [Series] {

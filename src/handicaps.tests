@@ -1,17 +1,10 @@
+import ./nights { series_of, usual }
+
 const ann = BowlerId(1)
 const bo = BowlerId(2)
 
-const usual = Settings {
-  from_week: 1,
-  base: 200,
-  percent: 90,
-  absent_penalty: 10,
-  vacancy_score: 0,
-  min_bowlers: 1,
-}
-
-fn bowled(bowler_id: BowlerId, week: Week, scores: List<Score>) -> Series {
-  Series { week, team_id: TeamId(1), bowler_id, games: scores.size, pins: scores.sum() }
+fn bowled(bowler_id: BowlerId, week: Week, scores: List<Int?>) -> Series {
+  series_of(week, TeamId(1), bowler_id, scores)
 }
 
 test "an average is of a bowler's own earlier games, rounded down" {
@@ -26,6 +19,20 @@ test "an average is of a bowler's own earlier games, rounded down" {
   expect history.average_before(ann, 2) == 100
   expect history.average_before(ann, 3) == 120  // Each game weighs the same, and not each night.
   expect history.average_before(BowlerId(3), 3) is none
+}
+
+test "an absence is no part of an average" {
+  history =
+    History([bowled(ann, 1, [none, none]), bowled(ann, 2, [none, 150]), bowled(ann, 3, [none])])
+  expect history.average_before(ann, 2) is none
+  expect history.average_before(ann, each(3, 4)) == 150
+}
+
+test "an absence scores the average less the penalty, down to 0, and the usual handicap" {
+  expect usual.absence_score(150) == 140 + 45
+  expect usual.absence_score(300) == 290
+  expect usual.absence_score(5) == 0 + 175
+  expect Settings { ..usual, vacancy_score: 120 }.absence_score(none) == 120
 }
 
 test "a handicap is a share of the gap, rounded down and never negative" {

@@ -29,5 +29,15 @@ pub type Week = Int where 1 <= it <= max_week
 // How many games a bowler has on one night, or the number of one of them.
 pub type GameCount = Int where 1 <= it <= 10
 
+pub const game_numbers: List<GameCount> = [1, 2, 3, 4, 5, 6, 7, 8, 9, 10]
+
+// Some of a night's games, with a bit for each. A season has a great many of these, and unlike
+// lists, they cost next to nothing to read and to copy.
+pub type GameSet = distinct Int
+pub GameSet is Row
+
+pub fn GameSet.has(self, number: GameCount) -> Bool { ((Int(self) >> number) & 1) == 1 }
+pub fn GameSet.size(self) -> Int { game_numbers.count(number => @has(number)) }
+
 // A number of one team's bowlers in one game.
 pub type LineupSize = Int where 1 <= it <= 10

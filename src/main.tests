@@ -503,6 +503,22 @@ test "two empty sheets are a loss for both, until a correction adds a game" {
   })
 }
 
+test "only the absences of a confirmed sheet score" {
+  with_server(() => {
+    (owls, foxes, first) = first_match()
+    (ann, al, second) = (owls.captain, owls.mate, add_match(2, owls, foxes).int_at("id"))
+    _ = (bowl(first, owls, foxes, game_150), bowl(second, foxes, owls, game_300))
+    bowled = [game(al, 1, game_90), game(al, 2, game_90)]
+    _ = dispute(foxes.captain, submit(ann, second, bowled, [absence(ann, 2)]).int_at("id"))
+    _ = submit(ann, second, bowled, [absence(ann, 1), absence(ann, 2)])
+    _ = confirm(foxes.captain, submit(ann, second, bowled, [absence(ann, 1)]).int_at("id"))
+
+    expect outcome(second) == ("home", 180 + 140 + 45, 300)
+    expect secretary().get("/matches/{second}").json_at("result.home.lines.0")
+      == `{"bowler_id":1,"games":0,"pins":0,"average":150,"handicap":45,"absent_games":1,"absent_points":185,"total":185}`
+  })
+}
+
 test "a disputed or replaced sheet decides no match, and counts toward no average or total" {
   is_disputed = each(true, false)
   with_server(() => {
@@ -573,7 +589,7 @@ test "anyone in the league sees the standings as of any week" {
     latest = owls.mate.client.get("/standings")
     expect (latest.int_at("teams.0.total"), latest.int_at("teams.1.total")) == (356, 345)
     expect latest.json_at("teams.0.bowlers.0")
-      == `{"bowler_id":1,"name":"Owls captain","games":2,"pins":257,"handicap_points":99,"total":356,"average":185}`
+      == `{"bowler_id":1,"name":"Owls captain","games":2,"pins":257,"handicap_points":99,"absent_games":0,"absent_points":0,"total":356,"average":185}`
     expect latest.int_at("teams.0.bowlers.1.games") == 0
 
     expect owls.mate.client.get("/standings?week=0").status() == 400

@@ -1,6 +1,6 @@
 // A plain model of the league, which says what each report should hold. It's written from the spec,
-// and calls none of the server's code. It keeps only the confirmed games as they should be, and
-// knows nothing of disputes, of corrections or of the order of entry.
+// and calls none of the server's code. It keeps only the confirmed games and absences as they
+// should be, and knows nothing of disputes, of corrections or of the order of entry.
 import json { Json }
 
 pub data Team { id: Int, name: Text }
@@ -18,6 +18,8 @@ pub data Settings {
   min_bowlers: Int = 1,
 }
 
+pub data Absence { week: Int, bowler: Int, number: Int }
+
 pub data Model {
   teams: List<Team> = [],
   bowlers: List<Bowler> = [],
@@ -25,9 +27,12 @@ pub data Model {
   matches: List<Match> = [],
   sheets: List<Sheet> = [],
   games: List<Game> = [],
+  absences: List<Absence> = [],
 }
 
 pub fn Game.slot(self) -> (Int, Int, Int) { (@week, @bowler, @number) }
+
+pub fn Absence.slot(self) -> (Int, Int, Int) { (@week, @bowler, @number) }
 
 fn Model.bowlers_of(self, team: Int) -> List<Bowler> { @bowlers.filter(each => each.team == team) }
 
@@ -72,9 +77,38 @@ pub fn Model.handicaps_json(self, week: Int) -> Text {
   json.encode(Night { week, settings: @settings_in(week), bowlers })
 }
 
+// ## Missing bowlers
+
+fn Model.team_of(self, bowler: Int) -> Int {
+  (@bowlers.first_where(each => each.id == bowler) else panic("no such bowler")).team
+}
+
+fn Model.has_too_few(self, team: Int, week: Int, number: Int) -> Bool {
+  bowled = @games.filter(each => each.week == week and each.number == number)
+  bowled.count(each => @team_of(each.bowler) == team) < @settings_in(week).min_bowlers
+}
+
+fn Model.absence_points(self, absence: Absence) -> Int {
+  Absence { week, bowler, number } = absence
+  if @has_too_few(@team_of(bowler), week, number) { return 0 }
+  settings = @settings_in(week)
+  average = @average(bowler, week) else return settings.vacancy_score
+  max(0, average - settings.absent_penalty) + @handicap(bowler, week)
+}
+
 // ## A match
 
-data Line { bowler_id: Int, games: Int, pins: Int, average: Int?, handicap: Int, total: Int }
+data Line {
+  bowler_id: Int,
+  games: Int,
+  pins: Int,
+  average: Int?,
+  handicap: Int,
+  absent_games: Int,
+  absent_points: Int,
+  total: Int,
+}
+
 Line is Json { writes_null = true }
 data Side { team_id: Int, forfeit: Bool, total: Int, lines: List<Line> }
 data Outcome is Json { winner: Text, home: Side, away: Side }
@@ -89,16 +123,20 @@ fn Model.side(self, team: Int, week: Int) -> Side {
   var side = Side { team_id: team, forfeit: true, total: 0, lines: [] }
   for bowler in @bowlers_of(team) {
     bowled = @games.filter(each => each.bowler == bowler.id and each.week == week)
-    if bowled.is_empty() { continue }
-    side.forfeit = false
-    side.total += @with_handicaps(bowled)
+    missed = @absences.filter(each => each.bowler == bowler.id and each.week == week)
+    if bowled.is_empty() and missed.is_empty() { continue }
+    if not bowled.is_empty() { side.forfeit = false }
+    absent_points = missed.sum(each => @absence_points(each))
+    side.total += @with_handicaps(bowled) + absent_points
     side.lines.push(Line {
       bowler_id: bowler.id,
       games: bowled.size,
       pins: bowled.sum(each => each.score),
       average: @average(bowler.id, week),
       handicap: @handicap(bowler.id, week),
-      total: @with_handicaps(bowled),
+      absent_games: missed.size,
+      absent_points,
+      total: @with_handicaps(bowled) + absent_points,
     })
   }
 
@@ -147,6 +185,8 @@ data BowlerRow {
   games: Int,
   pins: Int,
   handicap_points: Int,
+  absent_games: Int,
+  absent_points: Int,
   total: Int,
   average: Int?,
 }
@@ -191,13 +231,17 @@ fn Model.team_row(self, team: Team, through: Int) -> TeamRow {
 
   for bowler in @bowlers_of(team.id) {
     counted = @games.filter(each => each.bowler == bowler.id and weeks.has(each.week))
+    missed = @absences.filter(each => each.bowler == bowler.id and weeks.has(each.week))
+    absent_points = missed.sum(each => @absence_points(each))
     row.bowlers.push(BowlerRow {
       bowler_id: bowler.id,
       name: bowler.name,
       games: counted.size,
       pins: counted.sum(each => each.score),
       handicap_points: counted.sum(each => @handicap(bowler.id, each.week)),
-      total: @with_handicaps(counted),
+      absent_games: missed.size,
+      absent_points,
+      total: @with_handicaps(counted) + absent_points,
       average: @average(bowler.id, through + 1),
     })
   }

@@ -24,16 +24,18 @@ pub fn add_routes(edit router: http.Router<access.Identity>) {
 }
 
 // The only place where games are read for an average or a result. A bowler never changes teams, so
-// these teams' games are all that their bowlers' averages need.
+// these teams' games are all that their bowlers' averages need. An absence's score is null.
 fn confirmed_series(edit tx: Tx, team_ids: [TeamId], through: Week) -> List<Series> {
   ids = team_ids.map(id => Int(id))
   tx.all<Series>("""
     select match.week, sheet.team_id, game.bowler_id,
-      count(*) as games, sum(game.score)::bigint as pins
+      count(game.score) as games, coalesce(sum(game.score), 0)::bigint as pins,
+      coalesce(bit_or(1 << game.number::int) filter (where game.score is not null), 0) as bowled,
+      coalesce(bit_or(1 << game.number::int) filter (where game.score is null), 0) as missed
     from {access.matches()}
     join {access.sheets()} on sheet.match_id = match.id
     join {access.games()} on game.sheet_id = sheet.id
-    where sheet.status = 'confirmed' and game.is_current and game.score is not null
+    where sheet.status = 'confirmed' and game.is_current
       and sheet.team_id = any({ids}) and match.week <= {through}
     group by match.week, sheet.team_id, game.bowler_id
     order by match.week, game.bowler_id
@@ -131,13 +133,16 @@ fn handicap_list(
 
 data AsOf is http.Query { week: Week? = none }
 
-// `total` is `pins` and `handicap_points` together. `average` includes the week that was asked for.
+// `total` is `pins`, `handicap_points` and `absent_points` together. `average` includes the week
+// that was asked for.
 data BowlerRow {
   bowler_id: BowlerId,
   name: Text,
   games: Int,
   pins: Int,
   handicap_points: Int,
+  absent_games: Int,
+  absent_points: Int,
   total: Int,
   average: Score?,
 }
@@ -256,14 +261,16 @@ fn bowler_row(bowler: Bowler, contributions: [Contribution], average: Score?) ->
   }
 
   own = contributions.first_where(each => each.bowler_id == bowler.id)
-    else Contribution { bowler_id: bowler.id, games: 0, pins: 0, total: 0 }
-  Contribution { bowler_id, games, pins, total } = own
+    else Contribution { bowler_id: bowler.id }
+  Contribution { bowler_id, games, pins, absent_games, absent_points, total } = own
   BowlerRow {
     bowler_id,
     name: bowler.name,
     games,
     pins,
-    handicap_points: total - pins,
+    handicap_points: total - pins - absent_points,
+    absent_games,
+    absent_points,
     total,
     average,
   }
@@ -297,8 +304,10 @@ spec fn BowlerRow.adds_up(self, bowler: Bowler, lines: [Line]) -> Bool {
     and @name == bowler.name
     and @games == own_lines(lines, bowler.id).sum(line => line.games)
     and @pins == own_lines(lines, bowler.id).sum(line => line.pins)
+    and @absent_games == own_lines(lines, bowler.id).sum(line => line.absent_games)
+    and @absent_points == own_lines(lines, bowler.id).sum(line => line.absent_points)
     and @total == own_lines(lines, bowler.id).sum(line => line.total)
-    and @pins + @handicap_points == @total
+    and @pins + @handicap_points + @absent_points == @total
 }
 
 spec fn TeamRow.outranks(self, other: TeamRow) -> Bool {

@@ -2,16 +2,19 @@
 // so a late entry or a correction can't leave a stale one behind.
 import json { Json }
 import ./handicaps { History, Series, Settings }
-import ./league { BowlerId, GameCount, TeamId, Week }
+import ./league { BowlerId, GameCount, TeamId, Week, game_numbers }
 import ./scoring { Score }
 
-// One bowler's night. `handicap` is for each game, and `total` has it added for all of them.
+// One bowler's night. `games` and `pins` are of those bowled, and `handicap` is for each of them.
+// `total` has all of that, and `absent_points`.
 pub data Line {
   bowler_id: BowlerId,
-  games: GameCount,
+  games: Int,
   pins: Int,
   average: Score?,
   handicap: Score,
+  absent_games: Int,
+  absent_points: Int,
   total: Int,
 }
 
@@ -24,7 +27,7 @@ pub type Side {
   pub readonly lines: List<Line>,
 }
   claim @total == @lines.sum(line => line.total)
-  claim @forfeit == (@lines.size == 0)
+  claim @forfeit == @lines.all(line => line.games == 0)
 
 pub Side is Json
 
@@ -32,7 +35,7 @@ pub Side is Json
 fn Side.new(team_id: TeamId, take lines: List<Line>) -> Side {
   var total = 0
   for line in lines { total += line.total }
-  Side { team_id, forfeit: lines.is_empty(), total, lines }
+  Side { team_id, forfeit: lines.all(line => line.games == 0), total, lines }
 }
 
 // If both teams forfeit, neither wins, and both take a loss.
@@ -44,27 +47,54 @@ pub data MatchResult { winner: Winner, home: Side, away: Side }
 // Who meets whom, and under which settings.
 pub data Pairing { week: Week, home_id: TeamId, away_id: TeamId, settings: Settings }
 
-fn line_of(history: History, settings: Settings, series: Series) -> Line {
+// Absences score only in the games that enough of the team really bowled.
+fn games_with_enough_bowlers(night: [Series], settings: Settings) -> List<GameCount> {
+  claim result == game_numbers.filter(number => bowlers_in(night, number) >= settings.min_bowlers)
+
+  game_numbers.filter(number => night.count(one => one.bowled.has(number)) >= settings.min_bowlers)
+}
+
+spec fn bowlers_in(night: [Series], number: GameCount) -> Int {
+  night.count(one => one.bowled.has(number))
+}
+
+fn line_of(history: History, settings: Settings, series: Series, scoring: [GameCount]) -> Line {
   claim result.bowler_id == series.bowler_id
   claim result.games == series.games and result.pins == series.pins
   claim result.average
     == handicaps.average_of(handicaps.earlier(history.series, series.bowler_id, series.week))
   claim result.handicap == settings.handicap(result.average)
-  claim result.total == series.pins + series.games * result.handicap
+  claim result.absent_games == series.missed.size()
+  claim result.absent_points
+    == scoring.count(number => series.missed.has(number)) * settings.absence_score(result.average)
+  claim result.total == series.pins + series.games * result.handicap + result.absent_points
 
-  Series { bowler_id, games, pins, .. } = series
+  Series { bowler_id, games, pins, missed, .. } = series
   average = history.average_before(bowler_id, series.week)
   handicap = settings.handicap(average)
-  Line { bowler_id, games, pins, average, handicap, total: pins + games * handicap }
+  absent_points = scoring.count(number => missed.has(number)) * settings.absence_score(average)
+  total = pins + games * handicap + absent_points
+  Line {
+    bowler_id,
+    games,
+    pins,
+    average,
+    handicap,
+    absent_games: missed.size(),
+    absent_points,
+    total,
+  }
 }
 
 fn side_of(history: History, pairing: Pairing, team_id: TeamId) -> Side {
+  spec own = history.night_of(team_id, pairing.week)
+  spec enough = games_with_enough_bowlers(own, pairing.settings)
   claim result.team_id == team_id
-  claim result.lines
-    == history.bowled_for(team_id, pairing.week).map(one => line_of(history, pairing.settings, one))
+  claim result.lines == own.map(one => line_of(history, pairing.settings, one, enough))
 
-  bowled = history.bowled_for(team_id, pairing.week)
-  Side(team_id, bowled.map(series => line_of(history, pairing.settings, series)))
+  night = history.night_of(team_id, pairing.week)
+  scoring = games_with_enough_bowlers(night, pairing.settings)
+  Side(team_id, night.map(series => line_of(history, pairing.settings, series, scoring)))
 }
 
 pub fn result_of(history: History, pairing: Pairing) -> MatchResult {

@@ -1,22 +1,15 @@
+import ./nights { series_of, usual }
+
 const owls = TeamId(1)
 const foxes = TeamId(2)
 
 // Each team has one bowler, who bowls two games a night.
 fn bowled(team_id: TeamId, week: Week, pins: Int) -> Series {
-  Series { week, team_id, bowler_id: BowlerId(Int(team_id)), games: 2, pins }
+  series_of(week, team_id, BowlerId(Int(team_id)), [pins / 2, pins - pins / 2])
 }
 
 fn in_week(week: Week) -> Pairing {
-  settings = Settings {
-    from_week: 1,
-    base: 200,
-    percent: 90,
-    absent_penalty: 10,
-    vacancy_score: 0,
-    min_bowlers: 1,
-  }
-
-  Pairing { week, home_id: owls, away_id: foxes, settings }
+  Pairing { week, home_id: owls, away_id: foxes, settings: usual }
 }
 
 fn two_weeks(owls_second: Int) -> History {
@@ -37,7 +30,16 @@ test "a handicap is added to each game, and can win the match" {
   second = result_of(two_weeks(220), in_week(2))
   expect (second.winner, second.home.total, second.away.total) == (:home, 400, 398)
   expect second.home.lines == [
-    Line { bowler_id: BowlerId(1), games: 2, pins: 220, average: 100, handicap: 90, total: 400 },
+    Line {
+      bowler_id: BowlerId(1),
+      games: 2,
+      pins: 220,
+      average: 100,
+      handicap: 90,
+      absent_games: 0,
+      absent_points: 0,
+      total: 400,
+    },
   ]
 }
 
@@ -57,3 +59,25 @@ test "a team that bowled beats one that forfeits, even with a total of 0" {
 }
 
 expect result_of(History([]), in_week(1)).winner == :neither
+
+test "an absence scores only in a game that enough of the team bowled" {
+  history = History([
+    series_of(1, owls, BowlerId(1), [150]),
+    series_of(2, owls, BowlerId(1), [none, none]),
+    series_of(2, owls, BowlerId(3), [100, 100]),
+    series_of(2, owls, BowlerId(4), [100]),
+  ])
+
+  for (min_bowlers, absent_points) in [(1, 370), (2, 185), (3, 0)] {
+    side =
+      result_of(history, Pairing { ..in_week(2), settings: Settings { ..usual, min_bowlers } }).home
+    expect (side.lines[0].absent_games, side.lines[0].absent_points) == (2, absent_points)
+    expect side.total == 300 + absent_points and not side.forfeit
+  }
+}
+
+test "a team with nothing but absences forfeits" {
+  history = History([bowled(owls, 1, 300), series_of(2, owls, BowlerId(1), [none, none])])
+  side = result_of(history, in_week(2)).home
+  expect (side.forfeit, side.total, side.lines[0].absent_games) == (true, 0, 2)
+}

@@ -3,7 +3,14 @@ import ./league { BowlerId, TeamId }
 import ./results { Line, MatchResult, Side }
 
 // What a bowler has added to their team's total.
-pub data Contribution { bowler_id: BowlerId, games: Int, pins: Int, total: Int }
+pub data Contribution {
+  bowler_id: BowlerId,
+  games: Int = 0,
+  pins: Int = 0,
+  absent_games: Int = 0,
+  absent_points: Int = 0,
+  total: Int = 0,
+}
 
 pub data Standing {
   team_id: TeamId,
@@ -76,6 +83,8 @@ fn contributions_of(lines: [Line]) -> List<Contribution> {
     bowler_id: entry.key,
     games: entry.value.sum(line => line.games),
     pins: entry.value.sum(line => line.pins),
+    absent_games: entry.value.sum(line => line.absent_games),
+    absent_points: entry.value.sum(line => line.absent_points),
     total: entry.value.sum(line => line.total),
   })
 }
@@ -169,7 +178,7 @@ spec fn sides_of(decided: [MatchResult], team_id: TeamId) -> [Side] {
     + decided.filter(one => one.away.team_id == team_id).map(one => one.away)
 }
 
-// A line for each night that one of the team's bowlers has bowled in a decided match.
+// A line for each night that one of the team's bowlers has bowled or missed in a decided match.
 pub spec fn lines_of(decided: [MatchResult], team_id: TeamId) -> [Line] {
   sides_of(decided, team_id).flat_map(side => side.lines)
 }
@@ -188,6 +197,8 @@ pub spec fn accounts_for(contributions: [Contribution], lines: [Line]) -> Bool {
     and every one in contributions {
       one.games == own_lines(lines, one.bowler_id).sum(line => line.games)
         and one.pins == own_lines(lines, one.bowler_id).sum(line => line.pins)
+        and one.absent_games == own_lines(lines, one.bowler_id).sum(line => line.absent_games)
+        and one.absent_points == own_lines(lines, one.bowler_id).sum(line => line.absent_points)
         and one.total == own_lines(lines, one.bowler_id).sum(line => line.total)
     }
 }

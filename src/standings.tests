@@ -1,5 +1,6 @@
 import ./handicaps { History, Series, Settings }
 import ./league { Week }
+import ./nights { series_of, usual }
 import ./results { Pairing }
 
 // Each side is a team's id and its bowlers' scores. With 0 percent, nobody has a handicap.
@@ -8,19 +9,11 @@ fn played(week: Week, home: (Int, List<Int>), away: (Int, List<Int>)) -> MatchRe
   for (team, scores) in [home, away] {
     for at, pins in scores {
       bowler_id = BowlerId(team * 10 + at)
-      series.push(Series { week, team_id: TeamId(team), bowler_id, games: 1, pins })
+      series.push(series_of(week, TeamId(team), bowler_id, [pins]))
     }
   }
 
-  settings = Settings {
-    from_week: 1,
-    base: 200,
-    percent: 0,
-    absent_penalty: 10,
-    vacancy_score: 0,
-    min_bowlers: 1,
-  }
-
+  settings = Settings { ..usual, percent: 0 }
   pairing = Pairing { week, home_id: TeamId(home.0), away_id: TeamId(away.0), settings }
   results.result_of(History(series), pairing)
 }
