@@ -503,6 +503,22 @@ test "two empty sheets are a loss for both, until a correction adds a game" {
   })
 }
 
+test "empty places score by their own week's settings, and count in the standings" {
+  with_server(() => {
+    (owls, foxes, first) = first_match()
+    _ = put_absence_settings(2, 10, 120, 1)
+    ids = [first, add_match(2, owls, foxes).int_at("id")]
+    for id in ids {
+      _ = (bowl(id, owls, foxes, game_300), bowl(id, foxes, owls, game_300))
+    }
+
+    // Game 1 has one empty place. Nobody bowled game 2, so its two score nothing.
+    expect ids.map(outcome) == [("tie", 300, 300), ("tie", 420, 420)]
+    shown = secretary().get("/standings")
+    expect (shown.int_at("teams.0.total"), shown.int_at("teams.0.vacancy_points")) == (720, 120)
+  })
+}
+
 test "only the absences of a confirmed sheet score" {
   with_server(() => {
     (owls, foxes, first) = first_match()
@@ -1156,7 +1172,15 @@ fn Season.schedule(edit self) -> List<Owed> {
   for at, pair in [(0, 1), (2, 3), (0, 2), (1, 3), (3, 0), (2, 1), (1, 0), (3, 2)] {
     (week, home, away) = (at / 2 + 1, @clubs[pair.0], @clubs[pair.1])
     match_id = add_match(week, home, away).int_at("id")
-    @right.matches.push(model.Match { id: match_id, week, home: home.id, away: away.id })
+    @right.matches.push(model.Match {
+      id: match_id,
+      week,
+      home: home.id,
+      away: away.id,
+      places: 2,
+      games: 2,
+    })
+
     owed.push(Owed { week, match_id, team: home, opponents: away })
     owed.push(Owed { week, match_id, team: away, opponents: home })
   }

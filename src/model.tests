@@ -5,7 +5,7 @@ import json { Json }
 
 pub data Team { id: Int, name: Text }
 pub data Bowler { id: Int, team: Int, name: Text }
-pub data Match { id: Int, week: Int, home: Int, away: Int }
+pub data Match { id: Int, week: Int, home: Int, away: Int, places: Int, games: Int }
 pub data Sheet { id: Int, week: Int, team: Int }
 pub data Game { week: Int, bowler: Int, number: Int, score: Int, frames: Text }
 
@@ -96,6 +96,21 @@ fn Model.absence_points(self, absence: Absence) -> Int {
   max(0, average - settings.absent_penalty) + @handicap(bowler, week)
 }
 
+fn Model.vacancy_points(self, team: Int, fixture: Match) -> Int {
+  var points = 0
+  for number in 1..=fixture.games {
+    if @has_too_few(team, fixture.week, number) { continue }
+    taken = @bowlers_of(team).count(bowler => {
+      slot = (fixture.week, bowler.id, number)
+      @games.any(each => each.slot() == slot) or @absences.any(each => each.slot() == slot)
+    })
+
+    for _ in taken..fixture.places { points += @settings_in(fixture.week).vacancy_score }
+  }
+
+  points
+}
+
 // ## A match
 
 data Line {
@@ -110,7 +125,7 @@ data Line {
 }
 
 Line is Json { writes_null = true }
-data Side { team_id: Int, forfeit: Bool, total: Int, lines: List<Line> }
+data Side { team_id: Int, forfeit: Bool, total: Int, vacancy_points: Int, lines: List<Line> }
 data Outcome is Json { winner: Text, home: Side, away: Side }
 
 fn Model.is_decided(self, fixture: Match) -> Bool {
@@ -119,8 +134,9 @@ fn Model.is_decided(self, fixture: Match) -> Bool {
   })
 }
 
-fn Model.side(self, team: Int, week: Int) -> Side {
-  var side = Side { team_id: team, forfeit: true, total: 0, lines: [] }
+fn Model.side(self, team: Int, fixture: Match) -> Side {
+  (week, vacancy_points) = (fixture.week, @vacancy_points(team, fixture))
+  var side = Side { team_id: team, forfeit: true, total: vacancy_points, vacancy_points, lines: [] }
   for bowler in @bowlers_of(team) {
     bowled = @games.filter(each => each.bowler == bowler.id and each.week == week)
     missed = @absences.filter(each => each.bowler == bowler.id and each.week == week)
@@ -153,7 +169,7 @@ fn Side.against(self, theirs: Side) -> Ending {
 
 pub fn Model.result_json(self, fixture: Match) -> Text {
   if not @is_decided(fixture) { return "null" }
-  (home, away) = (@side(fixture.home, fixture.week), @side(fixture.away, fixture.week))
+  (home, away) = (@side(fixture.home, fixture), @side(fixture.away, fixture))
   winner: Text = match (home.against(away), away.against(home)) {
     (:win, _) => "home"
     (_, :win) => "away"
@@ -202,6 +218,7 @@ data TeamRow {
   ties: Int = 0,
   losses: Int = 0,
   total: Int = 0,
+  vacancy_points: Int = 0,
   bowlers: List<BowlerRow> = [],
 }
 
@@ -212,8 +229,8 @@ fn Model.team_row(self, team: Team, through: Int) -> TeamRow {
   for fixture in @matches {
     if fixture.week > through or not @is_decided(fixture) { continue }
     if team.id != fixture.home and team.id != fixture.away { continue }
-    ours = @side(team.id, fixture.week)
-    match ours.against(@side(fixture.home + fixture.away - team.id, fixture.week)) {
+    ours = @side(team.id, fixture)
+    match ours.against(@side(fixture.home + fixture.away - team.id, fixture)) {
       :win => {
         row.wins += 1
         row.points += 2
@@ -226,6 +243,7 @@ fn Model.team_row(self, team: Team, through: Int) -> TeamRow {
     }
 
     row.total += ours.total
+    row.vacancy_points += ours.vacancy_points
     weeks.push(fixture.week)
   }
 

@@ -53,14 +53,14 @@ fn decided_matches() -> sql.Rows<Match> {
 }
 
 fn pairing_of(fixture: Match, all_settings: [Settings]) -> Pairing {
-  claim result.week == fixture.week
+  claim result.week == fixture.week and result.places == fixture.bowlers_per_team
   claim result.home_id == fixture.home_id and result.away_id == fixture.away_id
   claim handicaps.settings_for(all_settings, fixture.week) == result.settings
 
   Match { week, home_id, away_id, .. } = fixture
   settings = handicaps.settings_for(all_settings, week)
     else panic("the database refuses a match in a week that has no settings")
-  Pairing { week, home_id, away_id, settings }
+  Pairing { week, home_id, away_id, places: fixture.bowlers_per_team, settings }
 }
 
 // ## A match
@@ -158,6 +158,7 @@ data TeamRow {
   ties: Int,
   losses: Int,
   total: Int,
+  vacancy_points: Int,
   bowlers: List<BowlerRow>,
 }
 
@@ -193,10 +194,11 @@ fn Season.table(self) -> Table {
   claim is_permutation(result.teams.map(row => row.team_id), @rosters.map(roster => roster.team.id))
   claim every row in result.teams { row.is_right(self, @results(History(@series))) }
 
-  // The bowlers' totals add up to the team's, if it lists each one who has bowled for it once.
+  // The bowlers' totals and the empty places add up to the team's total, if it lists each bowler
+  // who has a line once.
   claim every row in result.teams {
     if lists_once(row.bowlers, lines_of(@results(History(@series)), row.team_id)) {
-      row.total == row.bowlers.sum(bowler => bowler.total)
+      row.total == row.bowlers.sum(bowler => bowler.total) + row.vacancy_points
     }
   } by {
     bowlers_add_up(row, self, @results(History(@series)))
@@ -248,6 +250,7 @@ fn Season.team_row(self, history: History, row: Ranked) -> TeamRow {
     ties: standing.ties,
     losses: standing.losses,
     total: standing.total,
+    vacancy_points: standing.vacancy_points,
     bowlers: roster.bowlers.map(bowler => {
       bowler_row(bowler, standing.contributions, history.average_before(bowler.id, @through + 1))
     }),
@@ -285,6 +288,7 @@ spec fn TeamRow.is_right(self, season: Season, decided: [MatchResult]) -> Bool {
     and @losses == standings.losses_of(decided, @team_id)
     and @points == 2 * @wins + @ties
     and @total == standings.total_of(decided, @team_id)
+    and @vacancy_points == standings.vacancy_points_of(decided, @team_id)
     and any roster in season.rosters { @lists(roster, season, lines_of(decided, @team_id)) }
 }
 
@@ -321,7 +325,7 @@ spec fn lists_once(rows: [BowlerRow], lines: [Line]) -> Bool {
 proof fn bowlers_add_up(team: TeamRow, season: Season, decided: [MatchResult]) {
   require team.is_right(season, decided)
   claim if lists_once(team.bowlers, lines_of(decided, team.team_id)) {
-    team.total == team.bowlers.sum(row => row.total)
+    team.total == team.bowlers.sum(row => row.total) + team.vacancy_points
   }
 
   lines = lines_of(decided, team.team_id)

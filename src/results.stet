@@ -2,7 +2,7 @@
 // so a late entry or a correction can't leave a stale one behind.
 import json { Json }
 import ./handicaps { History, Series, Settings }
-import ./league { BowlerId, GameCount, TeamId, Week, game_numbers }
+import ./league { BowlerId, GameCount, LineupSize, TeamId, Week, game_numbers }
 import ./scoring { Score }
 
 // One bowler's night. `games` and `pins` are of those bowled, and `handicap` is for each of them.
@@ -24,18 +24,19 @@ pub type Side {
   pub readonly team_id: TeamId,
   pub readonly forfeit: Bool,
   pub readonly total: Int,
+  pub readonly vacancy_points: Int,
   pub readonly lines: List<Line>,
 }
-  claim @total == @lines.sum(line => line.total)
+  claim @total == @lines.sum(line => line.total) + @vacancy_points
   claim @forfeit == @lines.all(line => line.games == 0)
 
 pub Side is Json
 
 // With `sum` in place of the loop, Side's claim isn't reliably proved.
-fn Side.new(team_id: TeamId, take lines: List<Line>) -> Side {
-  var total = 0
+fn Side.new(team_id: TeamId, take lines: List<Line>, vacancy_points: Int) -> Side {
+  var total = vacancy_points
   for line in lines { total += line.total }
-  Side { team_id, forfeit: lines.all(line => line.games == 0), total, lines }
+  Side { team_id, forfeit: lines.all(line => line.games == 0), total, vacancy_points, lines }
 }
 
 // If both teams forfeit, neither wins, and both take a loss.
@@ -44,10 +45,17 @@ pub Winner is Json { neither as "none" }
 
 pub data MatchResult { winner: Winner, home: Side, away: Side }
 
-// Who meets whom, and under which settings.
-pub data Pairing { week: Week, home_id: TeamId, away_id: TeamId, settings: Settings }
+// Who meets whom, with how many places in each game, and under which settings.
+pub data Pairing {
+  week: Week,
+  home_id: TeamId,
+  away_id: TeamId,
+  places: LineupSize,
+  settings: Settings,
+}
 
-// Absences score only in the games that enough of the team really bowled.
+// Absences and empty places score only in the games that enough of the team really bowled. Nobody
+// can bowl a game that the match doesn't have, so that's never one of them.
 fn games_with_enough_bowlers(night: [Series], settings: Settings) -> List<GameCount> {
   claim result == game_numbers.filter(number => bowlers_in(night, number) >= settings.min_bowlers)
 
@@ -56,6 +64,13 @@ fn games_with_enough_bowlers(night: [Series], settings: Settings) -> List<GameCo
 
 spec fn bowlers_in(night: [Series], number: GameCount) -> Int {
   night.count(one => one.bowled.has(number))
+}
+
+// The database keeps a game from having more bowlers and absences than places.
+fn empty_places(night: [Series], places: LineupSize, number: GameCount) -> Int {
+  claim result + night.count(one => one.bowled.has(number) or one.missed.has(number)) == places
+
+  places - night.count(one => one.bowled.has(number) or one.missed.has(number))
 }
 
 fn line_of(history: History, settings: Settings, series: Series, scoring: [GameCount]) -> Line {
@@ -91,10 +106,15 @@ fn side_of(history: History, pairing: Pairing, team_id: TeamId) -> Side {
   spec enough = games_with_enough_bowlers(own, pairing.settings)
   claim result.team_id == team_id
   claim result.lines == own.map(one => line_of(history, pairing.settings, one, enough))
+  claim result.vacancy_points
+    == enough.sum(number => empty_places(own, pairing.places, number))
+      * pairing.settings.vacancy_score
 
   night = history.night_of(team_id, pairing.week)
   scoring = games_with_enough_bowlers(night, pairing.settings)
-  Side(team_id, night.map(series => line_of(history, pairing.settings, series, scoring)))
+  lines = night.map(series => line_of(history, pairing.settings, series, scoring))
+  vacancies = scoring.sum(number => empty_places(night, pairing.places, number))
+  Side(team_id, lines, vacancies * pairing.settings.vacancy_score)
 }
 
 pub fn result_of(history: History, pairing: Pairing) -> MatchResult {

@@ -9,7 +9,7 @@ fn bowled(team_id: TeamId, week: Week, pins: Int) -> Series {
 }
 
 fn in_week(week: Week) -> Pairing {
-  Pairing { week, home_id: owls, away_id: foxes, settings: usual }
+  Pairing { week, home_id: owls, away_id: foxes, places: 3, settings: usual }
 }
 
 fn two_weeks(owls_second: Int) -> History {
@@ -80,4 +80,20 @@ test "a team with nothing but absences forfeits" {
   history = History([bowled(owls, 1, 300), series_of(2, owls, BowlerId(1), [none, none])])
   side = result_of(history, in_week(2)).home
   expect (side.forfeit, side.total, side.lines[0].absent_games) == (true, 0, 2)
+}
+
+test "an empty place scores only in a game that enough of the team bowled" {
+  // Of three places, game 1 has one empty, game 2 has one, and game 3 has two.
+  history = History([
+    series_of(1, owls, BowlerId(1), [100, 100, 100]),
+    series_of(1, owls, BowlerId(3), [100, none]),
+  ])
+
+  for (min_bowlers, vacancy_points) in [(1, 480), (2, 120), (10, 0)] {
+    settings = Settings { ..usual, vacancy_score: 120, min_bowlers }
+    result = result_of(history, Pairing { ..in_week(1), settings })
+    expect result.home.vacancy_points == vacancy_points
+    expect result.home.total == 400 + result.home.lines[1].absent_points + vacancy_points
+    expect (result.away.vacancy_points, result.away.total) == (0, 0)
+  }
 }

@@ -19,6 +19,7 @@ pub data Standing {
   losses: Int,
   points: Int,
   total: Int,
+  vacancy_points: Int,
   contributions: List<Contribution>,
 }
 
@@ -33,7 +34,8 @@ fn standing_of(decided: [MatchResult], team_id: TeamId) -> Standing {
 
   // No pin is lost or counted twice on its way from a match to a bowler's contribution.
   claim result.total == total_of(decided, team_id)
-  claim result.total == result.contributions.sum(one => one.total)
+  claim result.vacancy_points == vacancy_points_of(decided, team_id)
+  claim result.total == result.contributions.sum(one => one.total) + result.vacancy_points
   claim accounts_for(result.contributions, lines_of(decided, team_id))
 
   at_home = decided.filter(one => one.home.team_id == team_id)
@@ -57,18 +59,22 @@ fn standing_of(decided: [MatchResult], team_id: TeamId) -> Standing {
     losses,
     points: 2 * wins + ties,
     total: sides.sum(side => side.total),
+    vacancy_points: sides.sum(side => side.vacancy_points),
     contributions: contributions_of(sides.flat_map(side => side.lines)),
   }
 }
 
 pub proof fn lines_add_up(decided: [MatchResult], team_id: TeamId) {
-  claim lines_of(decided, team_id).sum(line => line.total) == total_of(decided, team_id)
+  claim lines_of(decided, team_id).sum(line => line.total) + vacancy_points_of(decided, team_id)
+    == total_of(decided, team_id)
 
   sides_add_up(sides_of(decided, team_id))
 }
 
 proof fn sides_add_up(sides: [Side]) {
-  claim sides.flat_map(side => side.lines).sum(line => line.total) == sides.sum(side => side.total)
+  claim sides.flat_map(side => side.lines).sum(line => line.total)
+      + sides.sum(side => side.vacancy_points)
+    == sides.sum(side => side.total)
 
   if sides.size > 0 { sides_add_up(sides[..sides.size - 1]) }
 }
@@ -173,6 +179,10 @@ pub spec fn total_of(decided: [MatchResult], team_id: TeamId) -> Int {
     + decided.filter(one => one.away.team_id == team_id).sum(one => one.away.total)
 }
 
+pub spec fn vacancy_points_of(decided: [MatchResult], team_id: TeamId) -> Int {
+  sides_of(decided, team_id).sum(side => side.vacancy_points)
+}
+
 spec fn sides_of(decided: [MatchResult], team_id: TeamId) -> [Side] {
   decided.filter(one => one.home.team_id == team_id).map(one => one.home)
     + decided.filter(one => one.away.team_id == team_id).map(one => one.away)
@@ -209,7 +219,8 @@ pub spec fn Standing.is_right(self, decided: [MatchResult]) -> Bool {
     and @losses == losses_of(decided, @team_id)
     and @points == 2 * @wins + @ties
     and @total == total_of(decided, @team_id)
-    and @total == @contributions.sum(one => one.total)
+    and @vacancy_points == vacancy_points_of(decided, @team_id)
+    and @total == @contributions.sum(one => one.total) + @vacancy_points
     and accounts_for(@contributions, lines_of(decided, @team_id))
 }
 

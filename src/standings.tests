@@ -14,7 +14,7 @@ fn played(week: Week, home: (Int, List<Int>), away: (Int, List<Int>)) -> MatchRe
   }
 
   settings = Settings { ..usual, percent: 0 }
-  pairing = Pairing { week, home_id: TeamId(home.0), away_id: TeamId(away.0), settings }
+  pairing = Pairing { week, home_id: TeamId(home.0), away_id: TeamId(away.0), places: 2, settings }
   results.result_of(History(series), pairing)
 }
 
