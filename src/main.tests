@@ -67,10 +67,11 @@ fn put_absence_settings(
   secretary().put("/settings/{from_week}", body.put("min_bowlers", min_bowlers).finish())
 }
 
-// Each match is for two bowlers a side, with two games each.
-fn add_match(week: Int, home: TestTeam, away: TestTeam) -> Reply {
+// Each match has two games.
+fn add_match(week: Int, home: TestTeam, away: TestTeam, places: Int = 2) -> Reply {
   body = json.object().put("week", week).put("home_id", home.id).put("away_id", away.id)
-  secretary().post("/matches", body.put("bowlers_per_team", 2).put("games_per_bowler", 2).finish())
+  secretary()
+    .post("/matches", body.put("bowlers_per_team", places).put("games_per_bowler", 2).finish())
 }
 
 // The frames of four games, whose scores are in their names.
@@ -1128,18 +1129,33 @@ fn expect_reports(right: Model) {
 }
 
 fn expect_games(right: Model, sheet: model.Sheet) {
-  expect secretary().get("/sheets/{sheet.id}").json_at("games") == right.games_json(sheet)
+  shown = secretary().get("/sheets/{sheet.id}")
+  expect shown.json_at("games") == right.games_json(sheet)
+  expect shown.json_at("absences") == right.absences_json(sheet)
 }
 
-// A correction that's waiting for the secretary. With no game, it strikes one off.
-data Asked { id: Int, slot: (Int, Int, Int), game: model.Game?, is_stale: Bool = false }
+// What a sheet or a correction has for one bowler's game.
+type Entry = bowled(model.Game) | missed(model.Absence) | nothing
+
+fn Model.enter(edit self, entry: Entry) {
+  match entry {
+    :bowled(one) => @games.push(one)
+    :missed(one) => @absences.push(one)
+    :nothing => {}
+  }
+}
+
+// A correction that's waiting for the secretary.
+data Asked { id: Int, slot: (Int, Int, Int), entry: Entry, is_stale: Bool = false }
 
 // A season on the server, beside the model of what it should show. In a close one, all games score
 // the same, so that matches are tied and teams are level.
 type Season {
   rng: Rng,
   is_close: Bool,
+  places: Int,
   clubs: List<TestTeam> = [],
+  lineups: Map<Int, List<Person>> = Map(),
   asked: List<Asked> = [],
   right: Model = Model {},
 }
@@ -1150,34 +1166,69 @@ data Owed { week: Int, match_id: Int, team: TestTeam, opponents: TestTeam }
 fn Season.add_club(edit self, name: Str) {
   club = add_team(name)
   @right.teams.push(model.Team { id: club.id, name })
-  for (person, role) in [(club.captain, "captain"), (club.mate, "mate")] {
+  var lineup: List<Person> = [club.captain, club.mate]
+  if @places == 3 { lineup.push(add_bowler(club.id, "{name} third")) }
+  for at, person in lineup {
+    role = ["captain", "mate", "third"][at]
     @right.bowlers.push(model.Bowler { id: person.id, team: club.id, name: "{name} {role}" })
   }
 
+  @lineups[club.id] = lineup
   @clubs.push(club)
 }
 
-fn Season.set_handicaps(edit self, from_week: Int, base: Int, percent: Int) {
-  expect put_settings(from_week, base, percent).status() == 204
-  @right.settings.push(model.Settings { from_week, base, percent })
+fn Season.set(edit self, settings: model.Settings) {
+  body = json.object()
+    .put("base", settings.base)
+    .put("percent", settings.percent)
+    .put("absent_penalty", settings.absent_penalty)
+    .put("vacancy_score", settings.vacancy_score)
+    .put("min_bowlers", settings.min_bowlers)
+    .finish()
+  expect secretary().put("/settings/{settings.from_week}", body).status() == 204
+  @right.settings.push(settings)
+}
+
+fn Season.lineup(self, team: TestTeam) -> List<Person> {
+  @lineups.get(team.id) else panic("no such team")
+}
+
+fn Season.set_at_random(edit self, from_week: Int) {
+  settings = model.Settings {
+    from_week,
+    base: @rng.below(301),
+    percent: @rng.below(101),
+    absent_penalty: @rng.below(301),
+    vacancy_score: @rng.below(301),
+    min_bowlers: 1 + @rng.below(@places),
+  }
+
+  @set(settings)
 }
 
 // Returns the sheets that four teams owe for four weeks, in a random order.
 fn Season.schedule(edit self) -> List<Owed> {
   for name in ["Owls", "Foxes", "Bears", "Hares"] { @add_club(name) }
-  @set_handicaps(1, 200, 90)
-  @set_handicaps(3, 170, 75)
+  @set(model.Settings { from_week: 1, base: 200, percent: 90, vacancy_score: 150 })
+  @set(model.Settings {
+    from_week: 3,
+    base: 170,
+    percent: 75,
+    absent_penalty: 60,
+    vacancy_score: 110,
+    min_bowlers: 2,
+  })
 
   var owed = List<Owed>()
   for at, pair in [(0, 1), (2, 3), (0, 2), (1, 3), (3, 0), (2, 1), (1, 0), (3, 2)] {
     (week, home, away) = (at / 2 + 1, @clubs[pair.0], @clubs[pair.1])
-    match_id = add_match(week, home, away).int_at("id")
+    match_id = add_match(week, home, away, @places).int_at("id")
     @right.matches.push(model.Match {
       id: match_id,
       week,
       home: home.id,
       away: away.id,
-      places: 2,
+      places: @places,
       games: 2,
     })
 
@@ -1204,31 +1255,44 @@ fn Season.random_game(edit self, week: Int, bowler: Person, number: Int) -> mode
   model.Game { week, bowler: bowler.id, number, score, frames }
 }
 
-// Returns the sheet's id and its games. One sheet in ten is a forfeit.
-fn Season.submit_sheet(edit self, owed: Owed) -> (Int, List<model.Game>) {
-  var entries = List<Text>(), bowled = List<model.Game>()
+// Absences are rarer in a close season, since they part teams that would be level.
+fn Season.random_entry(edit self, week: Int, bowler: Person, number: Int) -> Entry {
+  if @rng.below(if @is_close { 16 } else { 5 }) == 0 {
+    return :missed(model.Absence { week, bowler: bowler.id, number })
+  }
+
+  :bowled(@random_game(week, bowler, number) else return :nothing)
+}
+
+// Returns the sheet's id and its entries. One sheet in ten is a forfeit, which may have absences.
+fn Season.submit_sheet(edit self, owed: Owed) -> (Int, List<Entry>) {
+  var games = List<Text>(), absences = List<Text>(), entries = List<Entry>()
   is_forfeit = @rng.below(10) == 0
-  for bowler in [owed.team.captain, owed.team.mate] {
+  for bowler in copy @lineup(owed.team) {
     for number in 1..=2 {
-      if is_forfeit { break }
-      one = @random_game(owed.week, bowler, number) else continue
-      entries.push(game(bowler, number, one.frames))
-      bowled.push(one)
+      entry = @random_entry(owed.week, bowler, number)
+      match entry {
+        :bowled(one) if not is_forfeit => games.push(game(bowler, number, one.frames))
+        :missed(_) => absences.push(absence(bowler, number))
+        else => continue
+      }
+
+      entries.push(entry)
     }
   }
 
-  (submit(owed.team.captain, owed.match_id, entries).int_at("id"), bowled)
+  (submit(owed.team.captain, owed.match_id, games, absences).int_at("id"), entries)
 }
 
 // Up to two wrong sheets come first, and are disputed or replaced. Of the last ones, one in five is
 // never confirmed.
 fn Season.enter_sheet(edit self, owed: Owed) {
   for tries_left in reverse 0..=@rng.below(3) {
-    (id, bowled) = @submit_sheet(owed)
+    (id, entries) = @submit_sheet(owed)
     if tries_left == 0 and @rng.below(5) > 0 {
       expect confirm(owed.opponents.captain, id).status() == 200
       @right.sheets.push(model.Sheet { id, week: owed.week, team: owed.team.id })
-      @right.games.append(bowled)
+      for entry in entries { @right.enter(entry) }
     } else if @rng.below(2) == 0 {
       expect dispute(owed.opponents.captain, id).status() == 200
     }
@@ -1238,18 +1302,22 @@ fn Season.enter_sheet(edit self, owed: Owed) {
 fn Season.ask_for_correction(edit self) {
   sheet = @rng.choice(@right.sheets) else return
   team = @clubs.first_where(each => each.id == sheet.team) else panic("no such team")
-  (bowler, number) = (if @rng.below(2) == 0 { team.captain } else { team.mate }, 1 + @rng.below(2))
+  (bowler, number) = (@lineup(team)[@rng.below(@places)], 1 + @rng.below(2))
   slot = (sheet.week, bowler.id, number)
 
   // One time in three, it's asked for twice, so that one of the two may go stale.
   for _ in 0..1 + Int(@rng.below(3) == 0) {
-    corrected = @random_game(sheet.week, bowler, number)
-    frames = corrected.map(each => each.frames) else "null"
-    reply = propose(team.captain, sheet.id, bowler, number, frames)
-    if corrected is none and not @right.games.any(each => each.slot() == slot) {
+    entry = @random_entry(sheet.week, bowler, number)
+    reply = match entry {
+      :bowled(one) => propose(team.captain, sheet.id, bowler, number, one.frames)
+      :missed(_) => propose_absence(team.captain, sheet.id, bowler, number)
+      :nothing => propose(team.captain, sheet.id, bowler, number, "null")
+    }
+
+    if entry is :nothing and not @right.is_taken(slot) {
       expect reply.text_at("code") == "no_such_game"
     } else {
-      @asked.push(Asked { id: reply.int_at("id"), slot, game: corrected })
+      @asked.push(Asked { id: reply.int_at("id"), slot, entry })
     }
   }
 }
@@ -1265,7 +1333,8 @@ fn Season.decide_correction(edit self) {
   } else {
     expect approve(asked.id).text_at("status") == "approved"
     @right.games.retain(each => each.slot() != asked.slot)
-    if asked.game is some(corrected) { @right.games.push(corrected) }
+    @right.absences.retain(each => each.slot() != asked.slot)
+    @right.enter(asked.entry)
     for edit other in @asked {
       if other.slot == asked.slot { other.is_stale = true }
     }
@@ -1276,7 +1345,12 @@ test "a season that's entered in any order and corrected is as if it had been ri
   set_time_limit(5m)
   seed = each(0..16)
   with_server(() => {
-    var season = Season { rng: random.new(seed), is_close: seed >= 12 }
+    var season = Season {
+      rng: random.new(seed),
+      is_close: seed >= 12,
+      places: if seed < 8 { 3 } else { 2 },
+    }
+
     for owed in season.schedule() {
       season.enter_sheet(owed)
       season.ask_for_correction()
@@ -1285,7 +1359,7 @@ test "a season that's entered in any order and corrected is as if it had been ri
     }
 
     // New settings reach back to a week that has been played, and no further.
-    season.set_handicaps(1 + season.rng.below(4), season.rng.below(301), season.rng.below(101))
+    season.set_at_random(1 + season.rng.below(4))
     expect_reports(season.right)
     for sheet in season.right.sheets { expect_games(season.right, sheet) }
   })

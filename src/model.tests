@@ -34,6 +34,10 @@ pub fn Game.slot(self) -> (Int, Int, Int) { (@week, @bowler, @number) }
 
 pub fn Absence.slot(self) -> (Int, Int, Int) { (@week, @bowler, @number) }
 
+pub fn Model.is_taken(self, slot: (Int, Int, Int)) -> Bool {
+  @games.any(each => each.slot() == slot) or @absences.any(each => each.slot() == slot)
+}
+
 fn Model.bowlers_of(self, team: Int) -> List<Bowler> { @bowlers.filter(each => each.team == team) }
 
 // ## Handicaps
@@ -100,11 +104,7 @@ fn Model.vacancy_points(self, team: Int, fixture: Match) -> Int {
   var points = 0
   for number in 1..=fixture.games {
     if @has_too_few(team, fixture.week, number) { continue }
-    taken = @bowlers_of(team).count(bowler => {
-      slot = (fixture.week, bowler.id, number)
-      @games.any(each => each.slot() == slot) or @absences.any(each => each.slot() == slot)
-    })
-
+    taken = @bowlers_of(team).count(bowler => @is_taken((fixture.week, bowler.id, number)))
     for _ in taken..fixture.places { points += @settings_in(fixture.week).vacancy_score }
   }
 
@@ -188,6 +188,17 @@ pub fn Model.games_json(self, sheet: Sheet) -> Text {
       "\{\"bowler_id\":{bowler.id},\"number\":{each.number},\"score\":{each.score},"
         + "\"frames\":{each.frames}}"
     })
+  })
+
+  "[{shown.join(",")}]"
+}
+
+pub fn Model.absences_json(self, sheet: Sheet) -> Text {
+  shown = @bowlers_of(sheet.team).flat_map(bowler => {
+    own = @absences.filter(each => each.bowler == bowler.id and each.week == sheet.week)
+    own
+      .sorted_by(each => each.number)
+      .map(each => { "\{\"bowler_id\":{bowler.id},\"number\":{each.number}}" })
   })
 
   "[{shown.join(",")}]"
