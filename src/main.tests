@@ -896,6 +896,167 @@ test "the database itself keeps a confirmed game from changing without approval"
   })
 }
 
+// ## Absences, empty places and forfeits, week by week
+// These are the cases of the ticket that brought them in.
+
+// Some strikes, a frame of gutter balls, and then open frames for the rest.
+fn frames_for(score: Int) -> Text {
+  var frames: List<List<Int>> = List.filled(score / 30 + 1, [10]), rest = score % 30
+  frames.push([0, 0])
+  while frames.size < 10 {
+    frames.push([min(rest, 9), 0])
+    rest -= min(rest, 9)
+  }
+
+  json.encode(frames)
+}
+
+// Each bowler has their scores from game 1 on, with a none for an absence. Returns the sheet's id.
+fn confirmed(match_id: Int, team: TestTeam, by: TestTeam, night: [(Person, List<Int?>)]) -> Int {
+  var games = List<Text>(), absences = List<Text>()
+  for (bowler, scores) in night {
+    for at, score in scores {
+      if score is some(pins) {
+        games.push(game(bowler, at + 1, frames_for(pins)))
+      } else {
+        absences.push(absence(bowler, at + 1))
+      }
+    }
+  }
+
+  id = submit(team.captain, match_id, games, absences).int_at("id")
+  expect confirm(by.captain, id).status() == 200
+  id
+}
+
+// The values of some fields of the object at `at` in a reply, with spaces between them.
+fn fields(path: Str, at: Str, names: Str) -> Text {
+  shown = secretary().get(path)
+  names.words().map(name => shown.json_at("{at}.{name}")).join(" ")
+}
+
+test "five weeks with absences, empty places and forfeits" {
+  with_server(() => {
+    (owls, foxes) = (add_team("Owls"), add_team("Foxes"))
+    (ann, al, amy, abe) =
+      (owls.captain, owls.mate, add_bowler(owls.id, "Amy"), add_bowler(owls.id, "Abe"))
+    (bo, bea, ben) = (foxes.captain, foxes.mate, add_bowler(foxes.id, "Ben"))
+    expect put_absence_settings(1, 10, 120, 2).status() == 204
+    for week in 1..=5 {
+      expect add_match(week, owls, foxes, places: 3).int_at("id") == week
+    }
+
+    // 1. A newcomer's absence, and an empty place.
+    first = confirmed(1, owls, foxes, [(ann, [150, 150]), (al, [90, 90]), (amy, [none, none])])
+    _ = confirmed(1, foxes, owls, [(bo, [160, 160]), (bea, [100, 100]), (ben, [140])])
+    expect fields(
+      "/matches/1",
+      "result.home.lines.2",
+      "games pins absent_games absent_points total",
+    ) == "0 0 2 240 240"
+    expect fields("/matches/1", "result", "home.vacancy_points away.vacancy_points") == "0 120"
+    expect outcome(1) == ("away", 720, 780)
+    expect fields("/handicaps?week=2", "bowlers", "2.average 6.average") == "null 140"
+
+    // 2. Absences that score from averages.
+    _ = confirmed(2, owls, foxes, [(ann, [none, none]), (al, [100, 100]), (amy, [130, 130])])
+    _ = confirmed(2, foxes, owls, [(bo, [150, 150]), (bea, [85, 85]), (ben, [70, none])])
+    expect fields("/matches/2", "result.home.lines.0", "absent_points") == "370"
+    expect fields("/matches/2", "result.away.lines.2", "absent_points total") == "184 308"
+    expect outcome(2) == ("away", 1028, 1030)
+    expect fields("/handicaps?week=3", "bowlers", "0.average 6.average") == "150 105"
+
+    // 3. A correction reaches a later absence.
+    _ = approve(propose(ann, first, ann, 1, frames_for(210)).int_at("id"))
+    expect [1, 2].map(outcome) == [("tie", 780, 780), ("home", 1034, 1030)]
+    expect fields("/matches/2", "result.home.lines.0", "absent_points") == "376"
+    expect table_as_of(2) == ["1. Owls 1-1-0, 3 points, 1814", "2. Foxes 0-1-1, 1 points, 1810"]
+    expect fields("/standings?week=2", "teams", "0.vacancy_points 1.vacancy_points") == "0 120"
+    row = "games pins handicap_points absent_games absent_points total average"
+    expect fields("/standings?week=2", "teams.0.bowlers.0", row) == "2 360 0 2 376 736 180"
+
+    // 4. Too few bowlers.
+    third = confirmed(3, owls, foxes, [(ann, [180, 180]), (al, [95, none])])
+    _ = confirmed(3, foxes, owls, [])
+    expect outcome(3) == ("home", 705, 0)
+    expect fields("/matches/3", "result", "home.forfeit away.forfeit home.vacancy_points")
+      == "false true 120"
+    expect fields("/matches/3", "result.home.lines.1", "absent_games absent_points") == "1 0"
+    expect approve(propose(ann, third, al, 2, frames_for(95)).int_at("id")).json_at("before.absent")
+      == "true"
+    expect fields("/matches/3", "result.home", "total vacancy_points") == "1014 240"
+    _ = approve(propose_absence(ann, third, ann, 1).int_at("id"))
+    expect fields("/matches/3", "result.home", "total vacancy_points") == "696 120"
+
+    // 5. Two forfeits.
+    _ = confirmed(4, owls, foxes, [(ann, [none, none]), (al, [none, none]), (amy, [none, none])])
+    _ = confirmed(4, foxes, owls, [])
+    expect outcome(4) == ("none", 0, 0)
+    expect fields("/matches/4", "result", "home.forfeit away.forfeit") == "true true"
+    expect table_as_of(4) == ["1. Owls 2-1-1, 5 points, 2510", "2. Foxes 0-1-3, 1 points, 1810"]
+
+    // 6. New settings leave the earlier weeks alone.
+    before = [1, 2, 3, 4].map(id => secretary().get("/matches/{id}").body)
+    expect secretary()
+        .put("/settings/5", usual_handicaps().put("absent_penalty", 300).finish())
+        .status()
+      == 204
+    expect fields("/settings", "settings.1", "absent_penalty vacancy_score min_bowlers")
+      == "300 0 1"
+    expect [1, 2, 3, 4].map(id => secretary().get("/matches/{id}").body) == before
+    _ = (confirmed(5, owls, foxes, [(ann, [none]), (al, [95])]), confirmed(5, foxes, owls, []))
+    expect fields("/matches/5", "result.home", "lines.0.absent_points total") == "18 207"
+
+    // 7. An absence can't be added to a full game.
+    expect approve(propose_absence(ann, first, abe, 1).int_at("id")).status() == 409
+    expect outcome(1) == ("tie", 780, 780)
+  })
+}
+
+const steps_before_absences = 38
+
+// The Owls were a bowler short in week 1, and both sheets were empty in week 2.
+const older_league: List<Sql> = [
+  """
+    insert into team (id, name) values (1, 'Owls'), (2, 'Foxes');
+    insert into bowler (id, team_id, name) values (1, 1, 'Ann'), (2, 2, 'Bo'), (3, 2, 'Bea');
+    update team set captain_id = id;
+    insert into settings values (1, 200, 90);
+    insert into match values (1, 1, 1, 2, 2, 1), (2, 2, 1, 2, 2, 1);
+    with sheets as (
+      insert into sheet (id, match_id, team_id, submitted_by)
+      values (1, 1, 1, 1), (2, 1, 2, 2), (3, 2, 1, 1), (4, 2, 2, 2)),
+    games as (
+      insert into game (sheet_id, bowler_id, number, score, is_current)
+      select team_id, id, 1, 90, true from bowler returning id)
+    insert into frame select id, generate_series(1, 10), array[9, 0] from games
+    """,
+  "update sheet set status = 'confirmed', answered_by = 3 - team_id",
+]
+
+test "a league from before absences keeps its results, but two forfeits are now two losses" {
+  test_db.run(
+    main,
+    database.Migrations.steps[..steps_before_absences],
+    inserts: older_league,
+    () => {
+      expect fields("/settings", "settings.0", "absent_penalty vacancy_score min_bowlers")
+        == "10 0 1"
+      expect secretary().get("/sheets/1").json_at("absences") == "[]"
+      expect [1, 2].map(outcome) == [("away", 90, 180), ("none", 0, 0)]
+      expect table_as_of(2) == ["1. Foxes 1-0-1, 2 points, 180", "2. Owls 0-0-2, 0 points, 90"]
+
+      ann = Person {
+        id: 1,
+        client: with_token("Ann", secretary().post("/bowlers/1/token", "").text_at("token")),
+      }
+
+      expect approve(propose_absence(ann, 1, ann, 1).int_at("id")).status() == 200
+      expect outcome(1) == ("away", 0, 180)
+    },
+  )
+}
+
 // ## Who may call what
 
 // Two teams that have used each route, and left something for each to act on.
