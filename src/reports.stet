@@ -29,7 +29,7 @@ fn confirmed_series(edit tx: Tx, team_ids: [TeamId], through: Week) -> List<Seri
   ids = team_ids.map(id => Int(id))
   tx.all<Series>("""
     select match.week, sheet.team_id, game.bowler_id,
-      count(game.score) as games, coalesce(sum(game.score), 0)::bigint as pins,
+      count(game.score) as games, coalesce(sum(game.score::int), 0) as pins,
       coalesce(bit_or(1 << game.number::int) filter (where game.score is not null), 0) as bowled,
       coalesce(bit_or(1 << game.number::int) filter (where game.score is null), 0) as missed
     from {access.matches()}
