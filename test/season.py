@@ -82,7 +82,8 @@ def bowl(match, team, opponents, frames, port):
 def totals():
     teams = call(SECRETARY, "GET", "/standings", port=PORTS[1])["teams"]
     for team in teams:
-        assert team["total"] == sum(bowler["total"] for bowler in team["bowlers"]), team
+        contributed = sum(bowler["total"] for bowler in team["bowlers"])
+        assert team["total"] == contributed + team["vacancy_points"], team
     return {team["name"]: team["total"] for team in teams}
 
 
@@ -109,6 +110,31 @@ def play_season():
     call(SECRETARY, "POST", f"/corrections/{correction}/approve")
     lost = GAMES * sum(99 - handicap for handicap in [80, 90, 92, 94])
     assert totals() == {**before, "Owls": before["Owls"] + 210 - lost}
+
+
+def miss_games():
+    """The largest sheets of absences and of empty places, beside one bowler's ten games."""
+    settings = {"base": 200, "percent": 90, "absent_penalty": 0, "vacancy_score": 300}
+    call(SECRETARY, "PUT", "/settings/519", settings)
+    ants, bees = add_team("Ants"), add_team("Bees")
+
+    def play(week, ants_sheet, bees_sheet):
+        match = schedule(week, ants, bees)
+        for team, opponents, sheet in [(ants, bees, ants_sheet), (bees, ants, bees_sheet)]:
+            sent = call(team["token"], "POST", f"/matches/{match}/sheets", sheet)
+            assert sent["absences"] == sheet.get("absences", []), sent
+            call(opponents["token"], "POST", f"/sheets/{sent['id']}/confirm")
+        result = call(SECRETARY, "GET", f"/matches/{match}", port=PORTS[1])["result"]
+        return result["winner"], result["home"]["total"], result["away"]["total"]
+
+    games = games_of(ants, GAME_90)
+    absences = [{"bowler_id": game["bowler_id"], "number": game["number"]} for game in games]
+    assert play(518, {"games": games}, {"games": []}) == ("home", 100 * 90, 0)
+    assert play(519, {"games": [], "absences": absences}, {"games": []}) == ("none", 0, 0)
+    short = {"games": games[:GAMES], "absences": absences[GAMES:]}
+    alone = {"games": games_of(bees, GAME_300)[:GAMES]}
+    assert play(520, short, alone) == ("away", 100 * (90 + 99), 100 * 300)
+    assert totals()["Bees"] == 100 * 300
 
 
 def end_token(team, _matches):
@@ -160,6 +186,7 @@ try:
     for port in PORTS:
         wait_until_up(port)
     play_season()
+    miss_games()
     stop_flood(replace_captain, 403)
     stop_flood(cancel_matches, 404)
     stop_flood(end_token, 401)
