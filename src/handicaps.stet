@@ -152,3 +152,41 @@ pub proof fn other_games_are_ignored(
   own_added = added.filter(one => one.bowler_id == bowler_id)
   filter_none(own_added, one => one.week < week)
 }
+
+// Absences can be added, moved or struck off, on any night, and no average changes. Empty places
+// aren't in a History at all.
+pub proof fn absences_are_ignored(a: History, b: History, bowler_id: BowlerId, week: Week) {
+  require identical(without_absences(a.series), without_absences(b.series))
+  claim a.average_before(bowler_id, week) == b.average_before(bowler_id, week)
+
+  only_bowled_games_count(a.series, bowler_id, week)
+  only_bowled_games_count(b.series, bowler_id, week)
+}
+
+spec fn without_absences(series: [Series]) -> [Series] {
+  series.filter(one => one.games > 0).map(one => Series { ..one, missed: GameSet(0) })
+}
+
+proof fn only_bowled_games_count(series: [Series], bowler_id: BowlerId, week: Week) {
+  spec all = earlier(series, bowler_id, week)
+  spec bowled = earlier(without_absences(series), bowler_id, week)
+  claim all.sum(one => one.games) == bowled.sum(one => one.games)
+  claim all.sum(one => one.pins) == bowled.sum(one => one.pins)
+
+  if series.size > 0 {
+    (rest, last) = (series[..series.size - 1], series[series.size - 1..])
+    only_bowled_games_count(rest, bowler_id, week)
+    prove identical(series, rest + last)
+    prove identical(without_absences(series), without_absences(rest) + without_absences(last))
+    earlier_adds_up(rest, last, bowler_id, week)
+    earlier_adds_up(without_absences(rest), without_absences(last), bowler_id, week)
+    prove identical(last, [series[series.size - 1]])
+  }
+}
+
+proof fn earlier_adds_up(a: [Series], b: [Series], bowler_id: BowlerId, week: Week) {
+  claim identical(
+    earlier(a + b, bowler_id, week),
+    earlier(a, bowler_id, week) + earlier(b, bowler_id, week),
+  )
+}

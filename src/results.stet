@@ -34,6 +34,9 @@ pub Side is Json
 
 // With `sum` in place of the loop, Side's claim isn't reliably proved.
 fn Side.new(team_id: TeamId, take lines: List<Line>, vacancy_points: Int) -> Side {
+  claim result.team_id == team_id and identical(result.lines, old lines)
+  claim result.vacancy_points == vacancy_points
+
   var total = vacancy_points
   for line in lines { total += line.total }
   Side { team_id, forfeit: lines.all(line => line.games == 0), total, vacancy_points, lines }
@@ -110,11 +113,29 @@ fn side_of(history: History, pairing: Pairing, team_id: TeamId) -> Side {
     == enough.sum(number => empty_places(own, pairing.places, number))
       * pairing.settings.vacancy_score
 
+  // A team can't earn anything by staying at home, and can't forfeit a night on which it bowled.
+  claim result.forfeit == own.all(one => one.games == 0)
+  claim if result.forfeit { result.total == 0 }
+
   night = history.night_of(team_id, pairing.week)
   scoring = games_with_enough_bowlers(night, pairing.settings)
   lines = night.map(series => line_of(history, pairing.settings, series, scoring))
   vacancies = scoring.sum(number => empty_places(night, pairing.places, number))
+  prove if night.all(one => one.games == 0) { scoring.size == 0 } by { nobody_bowled(night) }
+  prove if night.all(one => one.games == 0) {
+    every line in lines { line.total == 0 }
+  }
+
   Side(team_id, lines, vacancies * pairing.settings.vacancy_score)
+}
+
+proof fn nobody_bowled(night: [Series]) {
+  require every one in night { one.games == 0 }
+  claim every number in game_numbers { bowlers_in(night, number) == 0 }
+
+  prove every number in game_numbers {
+    every one in night { not one.bowled.has(number) }
+  }
 }
 
 pub fn result_of(history: History, pairing: Pairing) -> MatchResult {
