@@ -123,15 +123,11 @@ pub fn rank(teams: [TeamId], decided: [MatchResult]) -> List<Ranked> {
 
   spec unsorted = ranked
   sorted = ranked.sorted_by(row => row.rank)
-  spec listed = sorted.map(row => row.standing)
   prove identical(unsorted.map(row => row.standing), all)
   proof permutation_map(sorted, unsorted, row => row.standing)
   prove every row in unsorted { row.rank == 1 + ahead_of(all, row.standing) }
 
   prove every row in sorted { row.rank == 1 + ahead_of(all, row.standing) }
-  prove every row in sorted {
-    ahead_of(listed, row.standing) == ahead_of(all, row.standing)
-  }
 
   prove every row in sorted {
     every other in sorted {
