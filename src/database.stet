@@ -370,11 +370,6 @@ pub Migrations is db.Schema {
         """,
     ),
     db_rules.drop("game_changes_by_approval"),
-    db_rules.on_insert(
-      "absence_has_no_frames",
-      "frame",
-      "not exists (select 1 from game where game.id = new.game_id and game.score is null)",
-    ),
 
     // An older build would count an absence in an average, so it must not start.
     db.step("allow_absences", "alter table game alter score drop not null").block_rollback(),

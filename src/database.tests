@@ -181,11 +181,10 @@ test "a game is saved with the scorer's score, and with no other" (rolls: [Roll;
   expect write(TestGame { id: 2, score: right, frames: json.encode(frames) }.add()) == "saved"
 }
 
-test "an absence has no frames, and never gains any or a score" {
+test "an absence is saved with no frames, and never gains a score" {
   set_up()
   expect write(absence(TestGame { id: 2 }).add()) == "saved"
   expect write(TestGame { id: 3, score: none }.add()) == "score_fits_frames_if_any"
-  expect write([add_frames(2, "[[9,0]]")]) == "absence_has_no_frames"
 
   // Not even as a correction puts it on the sheet, or takes a game off.
   expect write(TestCorrection { old_game: 1, new_game: 2 }.add()) == "saved"

@@ -765,6 +765,20 @@ test "corrections turn a game into an absence and back, and add and strike off a
   })
 }
 
+test "frames that are slipped under an absence are never shown or scored" {
+  with_server(() => {
+    (owls, foxes, match_id) = first_match()
+    id = confirmed(match_id, owls, foxes, [(owls.captain, [90, none])])
+    _ = (bowl(match_id, foxes, owls, game_90), propose(owls.captain, id, owls.captain, 2, "null"))
+    paths = ["/sheets/{id}", "/matches/{match_id}", "/corrections/1", "/standings"]
+    before = paths.map(path => secretary().get(path).body)
+    expect database_accepts(
+      "insert into frame select id, generate_series(1, 10), array[9, 0] from game where score is null"
+    )
+    expect paths.map(path => secretary().get(path).body) == before
+  })
+}
+
 test "a correction has either frames or an absent that's true" {
   with_server(() => {
     (owls, foxes, match_id) = first_match()
