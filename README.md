@@ -1,6 +1,6 @@
 # league
 
-An HTTP service on Postgres that scores a handicap bowling league. Captains submit games frame by frame, the opposing captain confirms them, and the secretary approves corrections. Averages, handicaps, results and standings are never stored. Each request works them out from the confirmed games, so a correction or a late entry reaches every week that it affects.
+An HTTP service on Postgres that scores a handicap bowling league. Captains submit games frame by frame, along with any absences, the opposing captain confirms them, and the secretary approves corrections. Averages, handicaps, results and standings are never stored. Each request works them out from the confirmed games, so a correction or a late entry reaches every week that it affects.
 
 ## Running it
 
@@ -9,7 +9,7 @@ Postgres 14 or later has to be installed. This serves http://127.0.0.1:8080, on 
     export SECRETARY_TOKEN=$(openssl rand -hex 16)
     stet run
 
-`stet release` writes a build to out/, which runs on the database that DATABASE_URL names. HOST and PORT say where it listens, and HOSTS lists its public names. One database holds one league.
+`stet release` writes a build to out/, which runs on the database that DATABASE_URL names. HOST and PORT say where it listens, and HOSTS lists its public names. One database holds one league. A build from before absences won't start on a database that this one has opened, since it would count them in averages. Stop any that's still serving before captains send absences.
 
 In a second shell with the same SECRETARY_TOKEN, this plays a match on a new database, and corrects it:
 
@@ -45,32 +45,34 @@ call $ann GET '/handicaps?week=2'   # Ann's is 56, and Bo's is 45.
 
 ## Routes
 
-Every route but `/healthz` needs a bearer token. A *sheet* is one team's games for one match.
+Every route but `/healthz` needs a bearer token. A *sheet* is one team's games and absences for one match.
 
 | Who | Route | What it does |
 |-|-|-|
-| Secretary | `PUT /settings/:from_week` | Sets the handicap's `base` and `percent`, from that week on |
+| Secretary | `PUT /settings/:from_week` | Sets the handicap's `base` and `percent`, and `absent_penalty`, `vacancy_score` and `min_bowlers`, from that week on |
 | | `POST /teams`, `POST /teams/:id/bowlers` | Adds a team or a bowler |
 | | `PUT /teams/:id/captain` | Names one of the team's bowlers its captain |
 | | `POST /bowlers/:id/token` | Issues a bowler's token, and ends their last one |
 | | `POST /matches`, `DELETE /matches/:id` | Schedules a match, or cancels one that has no confirmed sheet |
 | | `POST /corrections/:id/approve`, `/reject` | Decides a correction |
-| Captain | `POST /matches/:id/sheets` | Submits the team's sheet, in place of a pending or disputed one |
+| Captain | `POST /matches/:id/sheets` | Submits the team's sheet, in place of a pending or disputed one. Beside `games`, it may have `"absences": [{"bowler_id": 3, "number": 1}]` |
 | Opposing captain | `POST /sheets/:id/confirm`, `/dispute` | Answers a pending sheet |
-| Either captain | `POST /sheets/:id/corrections` | Asks to change or add one game, or with `"frames": null` to strike it off |
+| Either captain | `POST /sheets/:id/corrections` | Asks to change or add one game, with `"absent": true` in place of `frames` to make it an absence, or with `"frames": null` to strike either off |
 | Anyone in the league | `GET /standings?week=N` | The table and each bowler's contribution. With no week, the latest |
 | | `GET /handicaps?week=N` | The average and handicap that each bowler brings to that night |
 | | `GET /matches/:id` | A match, its sheets' ids and states, and its result |
-| | `GET /sheets/:id`, `GET /corrections/:id` | Games, frame by frame |
+| | `GET /sheets/:id`, `GET /corrections/:id` | Games, frame by frame, and absences |
 | | `GET /teams`, `/settings`, `/matches`, `/corrections?status=pending` | Lists. For the last two, pass a page's `next` as `after` |
 
 A write that's sent again with the same `Idempotency-Key` header gets its first reply, unless it issues a token.
 
-## Rounding, ties and newcomers
+## Rounding, ties, newcomers and missing bowlers
 
 - An average is pins over games, rounded down. A handicap is `percent` of the gap up to `base`, rounded down, and is added to each game. At or above the base it's 0.
 - A newcomer has no handicap until they have a confirmed game from an earlier night.
+- An absence scores the bowler's average less `absent_penalty`, but not below 0, plus their handicap. A newcomer's absence and an empty place score `vacancy_score`. None of them scores in a game that fewer than `min_bowlers` of the team bowled. They're shown as a bowler's `absent_games` and `absent_points`, and a team's `vacancy_points`.
 - A match is decided once both sheets are confirmed. A win is 2 points, and equal totals are 1 each.
+- A team that bowled no game has `forfeit` true, and loses whatever the totals. If both forfeit, `winner` is `"none"`, and both lose.
 - Teams are ranked by points, and then by total with handicaps. Teams that are level on both share a rank.
 
 NOTES.md has the finer rules.
@@ -81,17 +83,20 @@ The numbers are those of the rules in NOTES.md.
 
 **Proved,** for every input on which the code returns:
 - The scorer accepts a game exactly if it can be bowled, and its score is the one that the ball-by-ball rules give (1).
-- Among the games that it's given, a night's average uses just that bowler's, from earlier weeks, in whatever order they come (2).
+- Among the games that it's given, a night's average uses just that bowler's, from earlier weeks, in whatever order they come (2). Adding, moving or striking off absences changes no average, and empty places are no input to one (8).
 - A handicap is the rounded-down share of the gap, and never lifts an average above a better bowler's with their handicap. Of the settings, the latest that have begun are chosen. A night's list shows each bowler with that average and handicap.
-- A team's total in a match is its bowlers' pins and handicaps, and the higher total wins, at home or away (6).
-- The standings have one row for each team, whose wins, ties, losses, points and total agree with the matches' results. Its rank is one more than the number of teams that are ahead on points and then on total, and it's listed below those.
-- Each of a team's bowlers has one row there, with their own games, pins, handicap points, total and average. Those totals add up to the team's, provided that everyone who bowled for it is on its roster once (6).
+- Absences and empty places score as described above, from that night's settings and games and the bowler's earlier games (9). An absence never scores below 0, or more than bowling one's average would. Telling which game numbers a bowler bowled or missed is only tested.
+- A team's total in a match is its bowlers' pins, handicaps and absences, plus its empty places. Unless a team forfeits, the higher total wins, at home or away (6).
+- A team forfeits exactly if it bowled no game. Its total is then 0, and it takes a loss. Its opponent wins, unless it forfeits too.
+- The standings have one row for each team, whose wins, ties, losses, points, total and vacancy points agree with the matches' results. Its rank is one more than the number of teams that are ahead on points and then on total, and it's listed below those.
+- Each of a team's bowlers has one row there, with their own games, pins, handicap points, absences, absent points, total and average. Those totals and the vacancy points add up to the team's, provided that everyone who bowled or was absent for it is on its roster once (6).
 - Every route but `/healthz` requires a signed-in caller (7). Every route that writes is for staff only, apart from submitting, confirming, disputing and asking for a correction (4). That the secretary alone counts as staff is only tested.
 
 **Where the proofs stop.** They begin with the rows that a handler has read, and end with the record that's turned into JSON. They don't see the SQL, the week or the rows that a handler passes on, the JSON, or whose token a request has. They don't rule out a panic, except in checking and scoring a game.
 
 **Checked by the database** at each commit, whichever route or program writes, and tested:
 - A game has ten frames that can be bowled, its score is the one that they give, and neither changes (1). Scores that were saved before this check was added weren't checked again.
+- An absence is saved with no score and no frames, and never gains a score. The rules below hold for it as for a game, and nobody has both in one game.
 - A sheet comes from its team's captain, for one of the team's matches. It has only that team's bowlers and that match's games, and no more bowlers in a game than the match allows.
 - A sheet's games are saved with it, and none is added or removed while it's pending. Only the opposing captain confirms it, and never the bowler who submitted it (3).
 - A correction comes from a captain of the match, and its old and new games are of the sheet, the bowler and the game number that it names. It's never edited or deleted, and is decided once (4).
@@ -99,12 +104,13 @@ The numbers are those of the rules in NOTES.md.
 - A team has one match a week, and a bowler stays on one team.
 
 **Only tested:**
-- Finding the confirmed games and the decided matches in SQL, and so that a correction is as if the game had been right all along (2, 5). Sixteen random seasons are entered in any order, with disputed and replaced sheets, forfeits, and approved, rejected and stale corrections. After each sheet, every field of the standings, the handicaps and the matches' results is compared with the plain model in src/model.tests.
+- Finding the confirmed games, the absences and the decided matches in SQL, and telling a game from an absence there, and so that a correction is as if the game had been right all along (2, 5, 8, 9). Sixteen random seasons are entered in any order, with disputed and replaced sheets, absences, empty places, forfeits, and approved, rejected and stale corrections. After each sheet, every field of the standings, the handicaps and the matches' results is compared with the plain model in src/model.tests.
 - That the frames which are saved are the ones that were sent, and that a stale correction is refused.
+- That a database from before absences opens, with the same totals.
 - Telling whose token a request has and what their role is, and which captain may call each of the captains' routes.
 - That a token which has ended, or a captain who has been replaced, can't finish a request that had begun, and can't hold the secretary off with a flood of requests (7).
 - That a new captain can finish a match, even if the last one used up their quotas.
 - That no reply to an outsider depends on the league's games (7), and that no reply to one bowler depends on another's token.
 - Requests that race, and an approval whose reply is lost.
 
-With 40 teams of five, the standings took 40 ms after 52 weeks, and under a second after 520.
+With 40 teams of five, the standings took about 60 ms after 52 weeks, and about a second after 520.
