@@ -1,18 +1,21 @@
 # Notes
 
 ## Open questions
-None. The owner has settled the earlier ones, and their answers are among the rules below.
+- A bowler can send a sheet, move, and be named captain of that match's other team. The ticket on moves gives them "all of a captain's rights", but rule 3 outranks it, so confirming that sheet gets 403 `not_opponent`, as it always has for its author. They may dispute it, since no rule forbids that. The match is finished when their old team's captain sends the sheet again, or when another captain is named. Should the dispute be refused too?
+- If a bowler moves before their old team's sheet is sent, or if it's then disputed, the new sheet can't have their games, and no correction can add them. The secretary has to move them back until it's sent. Is that enough?
 
 ## Rules that must always hold
 1. My game is scored by the ordinary ten-pin rules, and a game that can't be bowled is refused.
 2. My handicap for a night comes only from my confirmed games of earlier nights, whatever order they were entered in.
-3. Captains never confirm their own submissions. Only the opposing captain does, and what gets confirmed is exactly what they were shown.
+3. Captains never confirm their own submissions, even after changing teams. Only the opposing captain does, and what gets confirmed is exactly what they were shown.
 4. A confirmed game or absence changes only when the secretary approves a correction.
 5. After a correction, every average, handicap, absence's score, forfeit, result and standing is what it would have been if the game had been right all along.
 6. A team's total is its bowlers' totals plus what its empty places scored. Unless a team forfeits, the higher total, handicaps included, wins.
 7. Nobody outside the league sees or changes anything. A bowler's token stops working as soon as the secretary has issued another, even for a request that's still arriving.
 8. An absence or an empty place never enters an average, so it never changes anyone's handicap.
 9. My absence's score comes only from that night's settings and confirmed games, and my confirmed games of earlier nights.
+10. A move changes no average, handicap or result, and no team's points or total. What I scored stays with the team that I scored it for.
+11. In the standings, a team's total is its rows' totals plus its `vacancy_points`.
 
 ## Other rules
 - A night is a numbered week, from 1 to 520. A postponed match keeps its week, so its games count as that week's, whenever they were bowled.
@@ -21,18 +24,23 @@ None. The owner has settled the earlier ones, and their answers are among the ru
 - A match can't be scheduled in a week that has no settings. Settings for a week that has been played recalculate its results.
 - A match says how many bowlers a team may have in each game, and how many games there are, up to 10 of each. A substitute may take over for later games.
 - A match that has a confirmed sheet stays as it was scheduled, and can't be canceled. Only its games and absences can be corrected.
-- An absence takes a place in its game, and is refused wherever a game would be, with the same status and code. Nobody both bowls and misses a game. Absences are confirmed, disputed and replaced with their sheet.
+- An absence takes a place in its game, and is refused wherever a game would be, with the same status and code. Nobody both bowls and misses a game on one sheet. Absences are confirmed, disputed and replaced with their sheet.
 - An absence scores the bowler's average for that night less `absent_penalty`, but not below 0, plus their handicap. With no average, it scores `vacancy_score` and no handicap.
 - A place with neither a bowled game nor an absence is empty, and scores `vacancy_score` and no handicap.
 - In a game that fewer than `min_bowlers` of the team bowled, its absences and empty places score nothing, and what was bowled counts as usual. That's every game of a match that has fewer places than `min_bowlers`.
+- A captain may gain by leaving an absence off, if an empty place scores more. That isn't refused.
 - A team whose confirmed sheet has no bowled game forfeits and takes a loss, and its opponent wins, even with a total of 0. If both forfeit, both take a loss. That goes for matches that were played before this rule too.
 - A confirmed sheet counts toward averages at once, even while the other team's is pending. It counts toward the standings only when the match is decided.
-- In the standings, a bowler's average includes the week that was asked for. Today's teams and bowlers are all listed, with zeros if they hadn't bowled by then.
-- A bowler stays on one team. A captain who's replaced loses a captain's rights at once. The secretary isn't a bowler.
+- In the standings, a bowler's average includes the week that was asked for. Today's teams and bowlers are all listed, with zeros if they hadn't bowled by then. A bowler whose games and absences for a former team have all been struck off has no row under it.
+- A move has no week. Only a bowler's present team can put them on a new sheet, and it can for any week, so they may be on both sheets of one match. Neither of a week's series counts toward the other's handicap.
+- A move is checked for an unknown bowler, then an unknown team, and then for a captain.
+- A captain may confirm a sheet that has games of their own for a former team, if someone else sent it.
+- A captain who's replaced loses a captain's rights at once. The secretary isn't a bowler.
 - The secretary is trusted not to act as a captain, though they issue every token.
 - A match stays undecided while a captain won't submit or confirm. The secretary can name another captain, but can't confirm a sheet or declare a forfeit.
 - Either captain of a match may ask for a correction, and the secretary only approves or rejects it. It sends either `frames` or `"absent": true`, and never both, even with one of them null.
+- A correction may name a bowler who has left the team, for any game number, if that sheet has or once had a game or absence of theirs. One that was only asked for, in a pending or rejected correction, doesn't count, and nor does one on a replaced or disputed sheet.
 - A correction can't be approved if its game or absence has been corrected since it was asked for, or if it would put too many bowlers in a game, counting the absent ones. So to credit a game to another bowler, strike it off first.
-- A captain may send 100 sheets for a match, and ask for 200 corrections to a sheet. Each captain has their own count, so naming another always lets a match be finished.
+- A captain may send 100 of a team's sheets for a match, and ask for 200 corrections to a sheet. Each captain has their own count, so naming another always lets a match be finished.
 - Everyone in the league can read every sheet and correction, including pending ones.
 - Scores that were saved before the database checked them aren't checked again.
