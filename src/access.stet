@@ -101,14 +101,10 @@ Teams is tables.Shared { name = "team" }
 pub fn teams() -> sql.Rows<Teams> { Teams.rows().read_only() }
 pub fn teams_for(_: Secretary) -> sql.Writable<Teams, sql.Everyone> { Teams.rows() }
 
-// A bowler never changes teams, so nobody can come to captain the opponents of their own games.
 pub type Bowlers {}
+Bowlers is tables.Shared { name = "bowler" }
 
-Bowlers is tables.Shared {
-  name = "bowler"
-  fixed = ["team_id"]
-}
-
+// `team_id` is their present team. A game is for the team of its sheet, which may be another.
 pub data Bowler is Row { id: BowlerId, team_id: TeamId, name: Text }
 
 // This leaves out the token's hash.

@@ -373,5 +373,19 @@ pub Migrations is db.Schema {
 
     // An older build would count an absence in an average, so it must not start.
     db.step("allow_absences", "alter table game alter score drop not null").block_rollback(),
+
+    // A sheet's author may leave its team. A captain still can't, because of `team`'s foreign key.
+    db.step(
+      "sheet_outlasts_its_authors_move",
+      """
+        alter table sheet
+          add constraint author_is_a_bowler foreign key (submitted_by) references bowler not valid,
+          drop constraint sheet_team_id_submitted_by_fkey
+        """,
+    ),
+    db.step("check_saved_authors", "alter table sheet validate constraint author_is_a_bowler"),
+
+    // An older build would lose track of what a bowler scored for a former team.
+    db_rules.drop("bowler_stays_on_team").block_rollback(),
   ]
 }

@@ -211,7 +211,26 @@ test "a sheet's games are its own team's, and are among the match's" {
   expect write(TestGame { id: 2, bowler_id: 21 }.add()) == "game_fits_its_sheet"
   expect write(TestGame { id: 2, number: 3 }.add()) == "game_fits_its_sheet"
   expect write(TestGame { id: 2, bowler_id: 11, number: 2 }.add()) == "saved"
-  expect write(["update bowler set team_id = 2 where id = 11"]) == "bowler_stays_on_team"
+}
+
+fn move_to(team_id: Int, bowler_id: Int) -> sql.Statement {
+  "update bowler set team_id = {team_id} where id = {bowler_id}"
+}
+
+fn name_captain(team_id: Int, bowler_id: Int) -> sql.Statement {
+  "update team set captain_id = {bowler_id} where id = {team_id}"
+}
+
+test "anyone but a captain may move, and is then on the new team's sheets alone" {
+  set_up()
+  expect write([move_to(2, bowler_id: 10)]) == "team_id_captain_id_fkey"
+  expect write([name_captain(1, bowler_id: 11), move_to(2, bowler_id: 10)]) == "saved"
+
+  game = TestGame { id: 2, sheet_id: 2, bowler_id: 10, is_current: true }
+  expect write(add_sheet(2, 2, 1, by: 10)) == "captain_submits_for_own_match"
+  expect write(add_sheet(2, 2, 1, by: 99)) == "author_is_a_bowler"
+  expect write(add_sheet(2, 2, 1, by: 11) + game.add()) == "game_fits_its_sheet"
+  expect write(add_sheet(2, 2, 2, by: 20) + game.add()) == "saved"
 }
 
 test "a pending sheet can't change after the opposing captain may have read it" {

@@ -42,6 +42,10 @@ fn name_captain(team_id: Int, bowler: Person) -> Reply {
   secretary().put("/teams/{team_id}/captain", json.object().put("bowler_id", bowler.id).finish())
 }
 
+fn move_to(team_id: Int, bowler: Person) -> Reply {
+  secretary().put("/bowlers/{bowler.id}/team", json.object().put("team_id", team_id).finish())
+}
+
 fn add_team(name: Str) -> TestTeam {
   id = secretary().post("/teams", named(name)).int_at("id")
   (captain, mate) = (add_bowler(id, "{name} captain"), add_bowler(id, "{name} mate"))
@@ -1071,6 +1075,77 @@ test "a league from before absences keeps its results, but two forfeits are now 
   )
 }
 
+// ## Changing teams
+
+// The names of each team's bowlers.
+fn rosters() -> List<Text> {
+  shown = secretary().get("/teams")
+  List.filled_by(shown.int_at("teams.size"), team => {
+    size = shown.int_at("teams.{team}.bowlers.size")
+    List.filled_by(size, at => shown.text_at("teams.{team}.bowlers.{at}.name")).join(", ")
+  })
+}
+
+test "a bowler who moves keeps their token, and is listed and entered by the new team alone" {
+  with_server(() => {
+    (owls, foxes, match_id) = first_match()
+    for _ in 0..2 { expect move_to(foxes.id, owls.mate).status() == 204 }
+    expect rosters() == ["Owls captain", "Owls mate, Foxes captain, Foxes mate"]
+    expect owls.mate.client.get("/teams").status() == 200
+
+    entries = [game(owls.mate, 1, game_90)]
+    expect submit(owls.captain, match_id, entries).text_at("code") == "not_on_team"
+    expect submit(foxes.captain, match_id, entries).status() == 201
+    expect name_captain(owls.id, owls.mate).text_at("code") == "not_on_team"
+  })
+}
+
+test "a captain moves once another is named, and the sheet that they sent can still be answered" {
+  with_server(() => {
+    (owls, foxes, match_id) = first_match()
+    id = submit(owls.captain, match_id, [game(owls.captain, 1, game_90)]).int_at("id")
+    expect move_to(owls.id, owls.captain).status() == 204
+    expect move_to(99, owls.captain).text_at("code") == "no_such_team"
+    expect move_to(foxes.id, owls.captain).text_at("code") == "is_captain"
+
+    _ = name_captain(owls.id, owls.mate)
+    expect move_to(foxes.id, owls.captain).status() == 204
+    expect confirm(foxes.captain, id).int_at("games.0.bowler_id") == owls.captain.id
+  })
+}
+
+test "a bowler who's moved and named captain at once is only one or the other" {
+  with_server(() => {
+    (owls, foxes) = (add_team("Owls"), add_team("Foxes"))
+    replies = simulate(only: [], () => tasks.map_index(2, i => {
+      if i == 0 { move_to(foxes.id, owls.mate) } else { name_captain(owls.id, owls.mate) }
+    }))
+
+    if replies[0].status() == 204 {
+      expect replies[1].text_at("code") == "not_on_team"
+    } else {
+      expect replies[0].text_at("code") == "is_captain" and replies[1].status() == 204
+    }
+  })
+}
+
+test "once the secretary is told that a bowler has moved, their old team can't enter them" {
+  with_server(() => {
+    (owls, foxes, match_id) = first_match()
+    seen = simulate(only: [], () => tasks.map_index(2, i => {
+      reply = if i == 0 {
+        submit(owls.captain, match_id, [game(owls.mate, 1, game_90)])
+      } else {
+        move_to(foxes.id, owls.mate)
+      }
+
+      (reply.status(), test_db.rows("select id from game").size)
+    }))
+
+    expect seen == [(201, 1), (204, 1)] or seen == [(400, 0), (204, 0)]
+  })
+}
+
 // ## Who may call what
 
 // Two teams that have used each route, and left something for each to act on.
@@ -1086,6 +1161,7 @@ fn set_up_league(name: Str) -> Customer {
     _ = submit(theirs.captain, id, [game(theirs.mate, 1, game_90)])
   }
 
+  _ = move_to(theirs.id, add_bowler(ours.id, "{name} leaver"))
   _ = ours.mate.client.get("/handicaps?week=2")
 
   Customer {

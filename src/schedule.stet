@@ -11,7 +11,7 @@ import ./access { Member, Secretary }
 import ./handicaps { Percent, Settings }
 import ./league { GameCount, LineupSize, MatchId, TeamId, Week }
 import ./scoring { Score }
-import ./teams { Team }
+import ./teams
 
 pub fn add_routes(edit router: http.Router<access.Identity>) {
   router.query("GET /settings", list_settings)
@@ -87,11 +87,7 @@ data NewMatch is Json {
 // The database refuses a team's second match of a week, and a week that has no settings.
 fn add_match(secretary: Secretary, edit tx: Tx, new: NewMatch) -> Created<Match> {
   if new.home_id == new.away_id { fail error.bad_request("a team can't play itself") }
-  for id in [new.home_id, new.away_id] {
-    if tx.find<Team>(access.teams(), id) is none {
-      fail error.bad_request("there's no team {Int(id)}", code: "no_such_team")
-    }
-  }
+  for id in [new.home_id, new.away_id] { teams.check_exists(edit tx, id) }
 
   Created(row.required(tx.execute_one<Match>("""
     insert into {access.matches_for(secretary)}

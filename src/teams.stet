@@ -1,4 +1,4 @@
-// The secretary enters the teams and their bowlers, names the captains, and hands out tokens.
+// The secretary enters the teams, enters and moves bowlers, names captains, and hands out tokens.
 import error
 import json { Json }
 import sql { Row }
@@ -15,6 +15,7 @@ pub fn add_routes(edit router: http.Router<access.Identity>) {
   router.change("POST /teams", add_team)
   router.change("POST /teams/:id/bowlers", add_bowler)
   router.change("PUT /teams/:id/captain", name_captain)
+  router.change("PUT /bowlers/:id/team", move_bowler)
 
   // A token is never stored, so a retry can't be sent the same one. It gets a new one.
   router.change("POST /bowlers/:id/token", replace_token, key: :ignored)
@@ -77,6 +78,27 @@ fn name_captain(secretary: Secretary, edit tx: Tx, id: Int, new: NewCaptain) {
   tx.must_change(
     "update {access.teams_for(secretary)} set captain_id = {new.bowler_id} where id = {team.id}"
   )
+}
+
+data NewTeam is Json { team_id: TeamId }
+
+fn move_bowler(secretary: Secretary, edit tx: Tx, id: Int, new: NewTeam) {
+  bowler = error.found(tx.find<Bowler>(access.bowlers(), id))
+  check_exists(edit tx, new.team_id)
+  if new.team_id == bowler.team_id { return }
+  if row.required(tx.find<Team>(access.teams(), bowler.team_id)).captain_id == bowler.id {
+    fail error.conflict("a captain can't move until another is named", code: "is_captain")
+  }
+
+  tx.must_change(
+    "update {access.bowlers_for(secretary)} set team_id = {new.team_id} where id = {bowler.id}"
+  )
+}
+
+pub fn check_exists(edit tx: Tx, team_id: TeamId) {
+  if tx.find<Team>(access.teams(), team_id) is none {
+    fail error.bad_request("there's no team {Int(team_id)}", code: "no_such_team")
+  }
 }
 
 pub fn check_on_team(edit tx: Tx, team_id: TeamId, bowler_ids: [BowlerId]) {
