@@ -1,7 +1,7 @@
 # Notes
 
 ## Open questions
-- A bowler can send a sheet, move, and be named captain of that match's other team. The ticket on moves gives them "all of a captain's rights", but rule 3 outranks it, so confirming that sheet gets 403 `not_opponent`, as it always has for its author. They may dispute it, since no rule forbids that. The match is finished when their old team's captain sends the sheet again, or when another captain is named. Should the dispute be refused too?
+- A bowler can send a sheet, move, and be named captain of that match's other team. The ticket on moves gives them "all of a captain's rights", but rule 3 outranks it, so confirming that sheet gets 403 `not_opponent`, as it always has for its author. They may dispute it, since no rule forbids that. The match is finished when their old team's captain sends another sheet, or when their new team has another captain. Should the dispute be refused too?
 - If a bowler moves before their old team's sheet is sent, or if it's then disputed, the new sheet can't have their games, and no correction can add them. The secretary has to move them back until it's sent. Is that enough?
 
 ## Rules that must always hold

@@ -387,5 +387,17 @@ pub Migrations is db.Schema {
 
     // An older build would lose track of what a bowler scored for a former team.
     db_rules.drop("bowler_stays_on_team").block_rollback(),
+
+    // A sheet's author may now come to captain its opponents, with every right but confirming it.
+    db.step(
+      "author_may_only_dispute",
+      """
+        alter table sheet
+          drop constraint never_own_sheet,
+          add constraint never_own_sheet
+            check (answered_by <> submitted_by or status = 'disputed') not valid
+        """,
+    ),
+    db.step("check_saved_answers", "alter table sheet validate constraint never_own_sheet"),
   ]
 }

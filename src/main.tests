@@ -370,7 +370,7 @@ test "only the opposing captain confirms a sheet" {
       expect person.client.post("/sheets/{id}/dispute", "").status() == 403
     }
 
-    // Nor can its team's next captain, and its author can't become the opposing one.
+    // Nor can its team's next captain, and its author can't become the opposing one without moving.
     expect name_captain(owls.id, owls.mate).status() == 204
     expect confirm(owls.mate, id).status() == 403
     expect name_captain(foxes.id, owls.captain).status() == 400
@@ -1111,6 +1111,42 @@ test "a captain moves once another is named, and the sheet that they sent can st
     _ = name_captain(owls.id, owls.mate)
     expect move_to(foxes.id, owls.captain).status() == 204
     expect confirm(foxes.captain, id).int_at("games.0.bowler_id") == owls.captain.id
+  })
+}
+
+// The Owls' captain sends a sheet, and then goes to captain the Foxes. Returns the sheet's id.
+fn send_and_cross_over(match_id: Int, owls: TestTeam, foxes: TestTeam) -> Int {
+  id = submit(owls.captain, match_id, [game(owls.captain, 1, game_90)]).int_at("id")
+  expect name_captain(owls.id, owls.mate).status() == 204
+  expect move_to(foxes.id, owls.captain).status() == 204
+  expect name_captain(foxes.id, owls.captain).status() == 204
+  id
+}
+
+test "a sheet's author can't confirm it, even after moving to captain its opponents" {
+  with_server(() => {
+    (owls, foxes, match_id) = first_match()
+    id = send_and_cross_over(match_id, owls, foxes)
+    refusal = confirm(owls.captain, id)
+    expect refusal.status() == 403 and refusal.text_at("code") == "not_opponent"
+    expect not database_accepts("update sheet set status = 'confirmed', answered_by = submitted_by")
+
+    _ = name_captain(foxes.id, foxes.mate)
+    expect confirm(foxes.mate, id).status() == 200
+  })
+}
+
+test "a sheet's author who now captains its opponents may dispute it, and confirm the next" {
+  is_disputed = each(true, false)
+  with_server(() => {
+    (owls, foxes, match_id) = first_match()
+    id = send_and_cross_over(match_id, owls, foxes)
+    if is_disputed {
+      expect dispute(owls.captain, id).text_at("status") == "disputed"
+    }
+
+    next = submit(owls.mate, match_id, [game(owls.mate, 1, game_90)]).int_at("id")
+    expect confirm(owls.captain, next).status() == 200
   })
 }
 

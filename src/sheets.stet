@@ -121,6 +121,11 @@ fn answer(edit tx: Tx, captain: Captain, id: Int, status: Status) -> SheetView {
     fail error.forbidden("only the opposing captain may answer a sheet", code: "not_opponent")
   }
 
+  // Its author may have moved since, and been named the opposing captain.
+  if status is :confirmed and sheet.submitted_by == captain.bowler_id {
+    fail error.forbidden("you can't confirm a sheet that you sent", code: "not_opponent")
+  }
+
   if sheet.status is not :pending {
     fail error.conflict("that sheet is no longer pending", code: "not_pending")
   }
