@@ -399,5 +399,9 @@ pub Migrations is db.Schema {
         """,
     ),
     db.step("check_saved_answers", "alter table sheet validate constraint never_own_sheet"),
+    db.step(
+      "index_game_by_bowler",
+      "create index concurrently if not exists game_by_bowler on game (bowler_id)",
+    ),
   ]
 }

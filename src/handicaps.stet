@@ -69,7 +69,8 @@ pub fn Settings.absence_score(self, average: Score?) -> Int {
 
 // ## Averages
 
-// One bowler's confirmed games and absences on one night. `games` and `pins` are of those bowled.
+// One bowler's confirmed games and absences for one team on one night. `games` and `pins` are of
+// those bowled.
 pub data Series {
   week: Week,
   team_id: TeamId,

@@ -1150,6 +1150,31 @@ test "a sheet's author who now captains its opponents may dispute it, and confir
   })
 }
 
+test "a match's handicaps count games for teams that aren't in it, wherever the bowler is now" {
+  with_server(() => {
+    (owls, foxes, first) = first_match()
+    (al, bears) = (owls.mate, add_team("Bears"))
+    _ = confirmed(first, owls, foxes, [(al, [100])])
+    _ = move_to(foxes.id, al)
+    second = add_match(2, foxes, bears).int_at("id")
+    _ = (confirmed(second, foxes, bears, [(al, [140])]), bowl(second, bears, foxes, game_150))
+    for team in [foxes, bears, owls] {
+      expect move_to(team.id, al).status() == 204 and outcome(second) == ("home", 140 + 90, 150)
+    }
+  })
+}
+
+test "a bowler may be on both sheets of a match, and both count toward later averages" {
+  with_server(() => {
+    (owls, foxes, match_id) = first_match()
+    _ = confirmed(match_id, owls, foxes, [(owls.mate, [100])])
+    _ = move_to(foxes.id, owls.mate)
+    _ = confirmed(match_id, foxes, owls, [(owls.mate, [140])])
+    expect outcome(match_id) == ("away", 100, 140)
+    expect fields("/handicaps?week=2", "bowlers.1", "bowler_id team_id average") == "2 2 120"
+  })
+}
+
 test "a bowler who's moved and named captain at once is only one or the other" {
   with_server(() => {
     (owls, foxes) = (add_team("Owls"), add_team("Foxes"))

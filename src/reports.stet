@@ -23,10 +23,10 @@ pub fn add_routes(edit router: http.Router<access.Identity>) {
   router.read("GET /standings", show_standings)
 }
 
-// The only place where games are read for an average or a result. A bowler never changes teams, so
-// these teams' games are all that their bowlers' averages need. An absence's score is null.
-fn confirmed_series(edit tx: Tx, team_ids: [TeamId], through: Week) -> List<Series> {
-  ids = team_ids.map(id => Int(id))
+// The only place where games are read for an average or a result. It has these bowlers' games for
+// every team that they've been on. An absence's score is null.
+fn confirmed_series(edit tx: Tx, bowler_ids: [BowlerId], through: Week) -> List<Series> {
+  ids = bowler_ids.map(id => Int(id))
   tx.all<Series>("""
     select match.week, sheet.team_id, game.bowler_id,
       count(game.score) as games, coalesce(sum(game.score::int), 0) as pins,
@@ -36,7 +36,7 @@ fn confirmed_series(edit tx: Tx, team_ids: [TeamId], through: Week) -> List<Seri
     join {access.sheets()} on sheet.match_id = match.id
     join {access.games()} on game.sheet_id = sheet.id
     where sheet.status = 'confirmed' and game.is_current
-      and sheet.team_id = any({ids}) and match.week <= {through}
+      and game.bowler_id = any({ids}) and match.week <= {through}
     group by match.week, sheet.team_id, game.bowler_id
     order by match.week, game.bowler_id
     """)
@@ -79,7 +79,12 @@ fn show_match(_: Member, edit tx: Tx, id: Int) -> MatchView {
 
 fn result_if_decided(edit tx: Tx, fixture: Match) -> MatchResult? {
   if tx.find<Match>(decided_matches(), fixture.id) is none { return none }
-  history = History(confirmed_series(edit tx, [fixture.home_id, fixture.away_id], fixture.week))
+  bowler_ids = tx.all<BowlerId>("""
+    select distinct game.bowler_id
+    from {access.sheets()} join {access.games()} on game.sheet_id = sheet.id
+    where sheet.match_id = {fixture.id} and sheet.status = 'confirmed' and game.is_current
+    """)
+  history = History(confirmed_series(edit tx, bowler_ids, fixture.week))
   results.result_of(history, pairing_of(fixture, schedule.all_settings(edit tx)))
 }
 
@@ -93,10 +98,10 @@ data HandicapList is Json { week: Week, settings: Settings, bowlers: List<Handic
 fn list_handicaps(_: Member, edit tx: Tx, night: Night) -> HandicapList {
   settings = handicaps.settings_for(schedule.all_settings(edit tx), night.week)
     else fail error.conflict("that week has no handicap settings yet")
-  rosters = teams.rosters(edit tx)
-  history = History(confirmed_series(edit tx, rosters.map(roster => roster.team.id), night.week))
+  bowlers = teams.rosters(edit tx).flat_map(roster => roster.bowlers)
+  history = History(confirmed_series(edit tx, bowlers.map(bowler => bowler.id), night.week))
 
-  handicap_list(rosters.flat_map(roster => roster.bowlers), history, settings, night.week)
+  handicap_list(bowlers, history, settings, night.week)
 }
 
 fn handicap_list(
@@ -180,11 +185,12 @@ fn show_standings(_: Member, request: http.Request, as_of: AsOf) -> Table {
 
 fn read_season(edit tx: Tx, through: Week) -> Season {
   rosters = teams.rosters(edit tx)
+  bowlers = rosters.flat_map(roster => roster.bowlers)
   Season {
     through,
     settings: schedule.all_settings(edit tx),
     decided: tx.all<Match>("select * from {decided_matches()} decided where week <= {through}"),
-    series: confirmed_series(edit tx, rosters.map(roster => roster.team.id), through),
+    series: confirmed_series(edit tx, bowlers.map(bowler => bowler.id), through),
     rosters,
   }
 }
