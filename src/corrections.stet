@@ -15,6 +15,7 @@ import ./league { BowlerId, GameCount, GameId, SheetId }
 import ./schedule { Match }
 import ./scoring { Frame, Game }
 import ./sheets { Sheet }
+import ./teams
 
 pub fn add_routes(edit router: http.Router<access.Identity>) {
   router.change("POST /sheets/:id/corrections", propose)
@@ -115,7 +116,11 @@ fn propose(captain: Captain, edit tx: Tx, id: Int, new: NewCorrection) -> Create
   }
 
   slot = Slot { bowler_id: new.bowler_id, number: new.number }
-  sheets.check_lineup(edit tx, fixture, sheet.team_id, [slot])
+  slot.check_in(fixture)
+  if not has_been_on(edit tx, sheet.id, slot.bowler_id) {
+    teams.check_on_team(edit tx, sheet.team_id, [slot.bowler_id])
+  }
+
   check_quota(edit tx, captain, sheet.id)
 
   old_game_id = games.current_in(edit tx, sheet.id, slot)
@@ -135,6 +140,19 @@ fn propose(captain: Captain, edit tx: Tx, id: Int, new: NewCorrection) -> Create
     returning *
     """))
   Created(view(edit tx, correction))
+}
+
+// Whether the sheet has, or once had, a game or absence of the bowler's. One leaves a sheet only by
+// an approved correction. The new game of a pending or rejected correction was never on it.
+fn has_been_on(edit tx: Tx, sheet_id: SheetId, bowler_id: BowlerId) -> Bool {
+  row.required(tx.one<Bool>("""
+    select exists (
+      select 1 from {access.games()}
+      where game.sheet_id = {sheet_id} and game.bowler_id = {bowler_id}
+        and (game.is_current or exists (
+          select 1 from {access.corrections()}
+          where correction.old_game_id = game.id and correction.status = 'approved')))
+    """))
 }
 
 fn check_quota(edit tx: Tx, captain: Captain, sheet_id: SheetId) {

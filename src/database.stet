@@ -403,5 +403,27 @@ pub Migrations is db.Schema {
       "index_game_by_bowler",
       "create index concurrently if not exists game_by_bowler on game (bowler_id)",
     ),
+
+    // A correction may name a bowler who has left, if the sheet has or once had a game of theirs.
+    // That has to be an earlier one, or two games could vouch for each other.
+    db_rules.on_insert(
+      "game_belongs_on_its_sheet",
+      "game",
+      """
+        exists (
+          select 1 from sheet
+          join match on match.id = sheet.match_id
+          join bowler on bowler.id = new.bowler_id
+          where sheet.id = new.sheet_id and new.number <= match.games_per_bowler
+            and (bowler.team_id = sheet.team_id or exists (
+              select 1 from game earlier
+              where earlier.sheet_id = new.sheet_id and earlier.bowler_id = new.bowler_id
+                and earlier.id < new.id
+                and (earlier.is_current or exists (
+                  select 1 from correction
+                  where correction.old_game_id = earlier.id and correction.status = 'approved')))))
+        """,
+    ),
+    db_rules.drop("game_fits_its_sheet"),
   ]
 }

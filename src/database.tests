@@ -208,8 +208,8 @@ test "a sheet is sent by its team's captain, for a match that the team is in" {
 
 test "a sheet's games are its own team's, and are among the match's" {
   set_up()
-  expect write(TestGame { id: 2, bowler_id: 21 }.add()) == "game_fits_its_sheet"
-  expect write(TestGame { id: 2, number: 3 }.add()) == "game_fits_its_sheet"
+  expect write(TestGame { id: 2, bowler_id: 21 }.add()) == "game_belongs_on_its_sheet"
+  expect write(TestGame { id: 2, number: 3 }.add()) == "game_belongs_on_its_sheet"
   expect write(TestGame { id: 2, bowler_id: 11, number: 2 }.add()) == "saved"
 }
 
@@ -229,7 +229,7 @@ test "anyone but a captain may move, and is then on the new team's sheets alone"
   game = TestGame { id: 2, sheet_id: 2, bowler_id: 10, is_current: true }
   expect write(add_sheet(2, 2, 1, by: 10)) == "captain_submits_for_own_match"
   expect write(add_sheet(2, 2, 1, by: 99)) == "author_is_a_bowler"
-  expect write(add_sheet(2, 2, 1, by: 11) + game.add()) == "game_fits_its_sheet"
+  expect write(add_sheet(2, 2, 1, by: 11) + game.add()) == "game_belongs_on_its_sheet"
   expect write(add_sheet(2, 2, 2, by: 20) + game.add()) == "saved"
 }
 
@@ -257,8 +257,8 @@ test "an absence is held to the rules of its sheet, as a game is" {
   set_up()
   sheet = add_sheet(2, 2, 2, by: 20)
   missed = absence(TestGame { id: 2, sheet_id: 2, bowler_id: 20, is_current: true })
-  expect write(sheet + TestGame { ..missed, bowler_id: 11 }.add()) == "game_fits_its_sheet"
-  expect write(sheet + TestGame { ..missed, number: 3 }.add()) == "game_fits_its_sheet"
+  expect write(sheet + TestGame { ..missed, bowler_id: 11 }.add()) == "game_belongs_on_its_sheet"
+  expect write(sheet + TestGame { ..missed, number: 3 }.add()) == "game_belongs_on_its_sheet"
   also_bowled = TestGame { id: 3, sheet_id: 2, bowler_id: 20, is_current: true }
   expect write(sheet + missed.add() + also_bowled.add()) == "one_current_game"
   expect write(sheet + missed.add()) == "saved"
@@ -361,4 +361,25 @@ test "a game is swapped exactly when its correction is approved" {
   expect write([set_current(2, false), set_current(1, true)])
     == "game_or_absence_changes_by_approval"
   expect write([decide(2, "approved")]) == "approval_takes_effect"
+}
+
+test "a bowler who has left gets a new game only on a sheet that has, or once had, one of theirs" {
+  set_up()
+  asked = TestGame { id: 2, bowler_id: 11 }
+  expect write(asked.add() + TestCorrection { bowler_id: 11, new_game: 2 }.add()) == "saved"
+  expect write([move_to(1, bowler_id: 31), name_captain(1, bowler_id: 31)]) == "saved"
+  expect write([move_to(3, bowler_id: 10), move_to(3, bowler_id: 11)]) == "saved"
+
+  expect write(TestGame { ..asked, id: 3 }.add()) == "game_belongs_on_its_sheet"
+  expect write(TestGame { id: 3, number: 3 }.add()) == "game_belongs_on_its_sheet"
+  expect write(TestGame { id: 3, number: 2 }.add()) == "saved"
+
+  expect write(TestCorrection { id: 2, by: 31, old_game: 1 }.add()) == "saved"
+  expect write([decide(2, "approved"), set_current(1, false)]) == "saved"
+  expect write(TestGame { id: 4 }.add()) == "saved"
+
+  first = TestGame { id: 5, sheet_id: 2, is_current: true }
+  second = TestGame { ..first, id: 6, number: 2 }
+  expect write(add_sheet(2, 2, 1, by: 31) + first.add() + second.add())
+    == "game_belongs_on_its_sheet"
 }

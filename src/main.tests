@@ -1175,6 +1175,36 @@ test "a bowler may be on both sheets of a match, and both count toward later ave
   })
 }
 
+test "a correction may name a bowler who has left, on a sheet that has or once had them" {
+  score: Int? = each(some(100), none)
+  with_server(() => {
+    (owls, foxes, match_id) = first_match()
+    (ann, al) = (owls.captain, owls.mate)
+    id = confirmed(match_id, owls, foxes, [(al, [score])])
+    _ = move_to(foxes.id, al)
+    expect propose(ann, id, al, 3, game_90).text_at("code") == "no_such_game"
+    expect approve(propose(foxes.captain, id, al, 1, "null").int_at("id")).status() == 200
+    expect approve(propose(ann, id, al, 2, game_90).int_at("id")).status() == 200
+    expect approve(propose_absence(ann, id, al, 1).int_at("id")).status() == 200
+  })
+}
+
+test "a replaced sheet, or a correction that isn't approved, doesn't put a bowler on a sheet" {
+  with_server(() => {
+    (owls, foxes, match_id) = first_match()
+    (ann, al) = (owls.captain, owls.mate)
+    _ = submit(ann, match_id, [game(al, 1, game_90)])
+    id = bowl(match_id, owls, foxes, game_90)
+    _ = reject(propose(ann, id, al, 1, game_300).int_at("id"))
+    pending = propose(ann, id, al, 1, game_150).int_at("id")
+    _ = move_to(foxes.id, al)
+    expect propose(ann, id, al, 1, game_167).text_at("code") == "not_on_team"
+
+    expect approve(pending).status() == 200
+    expect propose(ann, id, al, 1, game_167).int_at("before.score") == 150
+  })
+}
+
 test "a bowler who's moved and named captain at once is only one or the other" {
   with_server(() => {
     (owls, foxes) = (add_team("Owls"), add_team("Foxes"))

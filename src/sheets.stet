@@ -73,7 +73,7 @@ fn submit(captain: Captain, edit tx: Tx, id: Int, new: NewSheet) -> Created<Shee
 }
 
 // The database checks how many bowlers each game has, counting the absent ones.
-pub fn check_lineup(edit tx: Tx, fixture: Match, team_id: TeamId, slots: [Slot]) {
+fn check_lineup(edit tx: Tx, fixture: Match, team_id: TeamId, slots: [Slot]) {
   for slot in slots { slot.check_in(fixture) }
   if Set.of(slots).size != slots.size {
     fail error.bad_request("a bowler has the same game twice", code: "repeated_game")
