@@ -71,11 +71,10 @@ fn put_absence_settings(
   secretary().put("/settings/{from_week}", body.put("min_bowlers", min_bowlers).finish())
 }
 
-// Each match has two games.
-fn add_match(week: Int, home: TestTeam, away: TestTeam, places: Int = 2) -> Reply {
+fn add_match(week: Int, home: TestTeam, away: TestTeam, places: Int = 2, games: Int = 2) -> Reply {
   body = json.object().put("week", week).put("home_id", home.id).put("away_id", away.id)
   secretary()
-    .post("/matches", body.put("bowlers_per_team", places).put("games_per_bowler", 2).finish())
+    .post("/matches", body.put("bowlers_per_team", places).put("games_per_bowler", games).finish())
 }
 
 // The frames of four games, whose scores are in their names.
@@ -917,8 +916,10 @@ test "the database itself keeps a confirmed game from changing without approval"
 // ## Absences, empty places and forfeits, week by week
 // These are the cases of the ticket that brought them in.
 
-// Some strikes, a frame of gutter balls, and then open frames for the rest.
+// Some strikes, a frame of gutter balls, and then open frames for the rest. That can't make 200,
+// which is strikes and spares by turns.
 fn frames_for(score: Int) -> Text {
+  if score == 200 { return "[{"[10],[5,5],".repeat(4)}[10],[5,5,10]]" }
   var frames: List<List<Int>> = List.filled(score / 30 + 1, [10]), rest = score % 30
   frames.push([0, 0])
   while frames.size < 10 {
@@ -1234,6 +1235,118 @@ test "once the secretary is told that a bowler has moved, their old team can't e
     }))
 
     expect seen == [(201, 1), (204, 1)] or seen == [(400, 0), (204, 0)]
+  })
+}
+
+// Some fields of each of a bowler's rows in the standings, after its team's name, sorted.
+fn rows_of(bowler: Person, week: Int, names: Str) -> List<Text> {
+  path = "/standings?week={week}"
+  shown = secretary().get(path)
+  var rows = List<Text>()
+  for team in 0..shown.int_at("teams.size") {
+    for at in 0..shown.int_at("teams.{team}.bowlers.size") {
+      row = "teams.{team}.bowlers.{at}"
+      if shown.int_at("{row}.bowler_id") != bowler.id { continue }
+      rows.push("{shown.text_at("teams.{team}.name")} {fields(path, row, names)}")
+    }
+  }
+
+  rows.sorted()
+}
+
+// Cases 1 to 7 of the ticket on changing teams.
+test "four weeks in which bowlers change teams" {
+  with_server(() => {
+    (owls, foxes) = (add_team("Owls"), add_team("Foxes"))
+    (ann, al, bo, bea) = (owls.captain, owls.mate, foxes.captain, foxes.mate)
+    cats_id = secretary().post("/teams", named("Cats")).int_at("id")
+    cy = add_bowler(cats_id, "Cy")
+    cats = TestTeam { id: cats_id, captain: cy, mate: cy }
+    _ = (name_captain(cats.id, cy), put_settings(1, 200, 90))
+    for at, pair in [(owls, foxes), (foxes, cats), (owls, foxes), (owls, cats)] {
+      expect add_match(at + 1, pair.0, pair.1, games: 1).int_at("id") == at + 1
+    }
+
+    // 1. A move.
+    first = confirmed(1, owls, foxes, [(ann, [150]), (al, [100])])
+    _ = confirmed(1, foxes, owls, [(bo, [120]), (bea, [110])])
+    expect move_to(foxes.id, al).status() == 204 and outcome(1) == ("home", 250, 230)
+    expect rosters() == ["Owls captain", "Owls mate, Foxes captain, Foxes mate", "Cy"]
+    night = al.client.get("/handicaps?week=2")
+    expect night.int_at("bowlers.size") == 5
+    expect night.json_at("bowlers.1")
+      == `{"bowler_id":2,"team_id":2,"name":"Owls mate","average":100,"handicap":90}`
+
+    // 2. His average follows him.
+    _ = confirmed(2, foxes, cats, [(bo, [120]), (al, [140])])
+    _ = confirmed(2, cats, foxes, [(cy, [200])])
+    expect fields("/matches/2", "result.home.lines.0", "average handicap total") == "100 90 230"
+    expect outcome(2) == ("home", 422, 200)
+    expect table_as_of(2)[..2] == ["1. Foxes 1-0-1, 2 points, 652", "2. Owls 1-0-0, 2 points, 250"]
+    expect rows_of(al, 2, "games pins handicap_points total average")
+      == ["Foxes 1 140 90 230 120", "Owls 1 100 0 100 120"]
+
+    // 3. His old game is corrected.
+    _ = approve(propose(ann, first, al, 1, "null").int_at("id"))
+    expect rows_of(al, 2, "total") == ["Foxes 140"]
+    _ = approve(propose(ann, first, al, 1, frames_for(70)).int_at("id"))
+    expect [1, 2].map(outcome) == [("away", 220, 230), ("home", 449, 200)]
+    expect fields("/matches/2", "result.home.lines.0", "handicap") == "117"
+
+    // 4. A sheet that was already sent.
+    expect submit(ann, 3, [game(al, 1, game_90)]).text_at("code") == "not_on_team"
+    expect submit(ann, 3, [], [absence(al, 1)]).text_at("code") == "not_on_team"
+    third = confirmed(3, owls, foxes, [(ann, [150])])
+    expect propose(ann, third, al, 1, game_90).text_at("code") == "not_on_team"
+    sent = submit(bo, 3, [game(bo, 1, frames_for(120))], [absence(al, 1)]).int_at("id")
+    expect move_to(cats.id, al).status() == 204 and confirm(ann, sent).status() == 200
+    expect fields("/matches/3", "result.away.lines.0", "absent_points") == "180"
+    expect outcome(3) == ("away", 195, 372)
+
+    // 5. Rows.
+    expect rows_of(al, 3, "total average") == ["Cats 0 105", "Foxes 437 105", "Owls 70 105"]
+    expect rows_of(al, 1, "total") == ["Cats 0", "Owls 70"]
+    expect move_to(owls.id, al).status() == 204
+    expect rows_of(al, 3, "total") == ["Foxes 437", "Owls 70"]
+    expect fields("/standings?week=3", "teams", "0.total 1.total 2.total") == "1051 415 200"
+
+    // 6. A captain.
+    expect move_to(foxes.id, bo).status() == 204
+    expect secretary().get("/teams").int_at("teams.1.captain_id") == bo.id
+    refusal = move_to(owls.id, bo)
+    expect refusal.status() == 409 and refusal.text_at("code") == "is_captain"
+    expect name_captain(foxes.id, bea).status() == 204 and move_to(owls.id, bo).status() == 204
+    expect name_captain(owls.id, bo).status() == 204
+    bos_owls = TestTeam { ..owls, captain: bo }
+    _ = (confirmed(4, bos_owls, cats, [(bo, [130])]), confirmed(4, cats, bos_owls, [(cy, [200])]))
+    expect outcome(4) == ("home", 202, 200)
+
+    // 7. Refusals.
+    before = rosters()
+    for (client, status) in [(bo.client, 403), (al.client, 403), (anonymous(), 401)] {
+      expect client.put("/bowlers/{al.id}/team", `{"team_id":2}`).status() == status
+    }
+
+    expect move_to(foxes.id, Person { ..al, id: 999 }).status() == 404
+    unknown = move_to(999, al)
+    expect unknown.status() == 400 and unknown.text_at("code") == "no_such_team"
+    expect rosters() == before
+  })
+}
+
+const steps_before_moves = 44
+
+// Case 8 of that ticket.
+test "a league from before moves keeps its standings, and its bowlers can move" {
+  test_db.run(main, database.Migrations.steps[..steps_before_moves], inserts: older_league, () => {
+    table: List<Text> = ["1. Foxes 1-0-1, 2 points, 180", "2. Owls 0-0-2, 0 points, 90"]
+    expect table_as_of(2) == table
+
+    // Bo sent the Foxes' sheets.
+    (bo, bea) = (Person { id: 2, client: anonymous() }, Person { id: 3, client: anonymous() })
+    expect name_captain(2, bea).status() == 204 and move_to(1, bo).status() == 204
+    expect rosters() == ["Ann, Bo", "Bea"] and table_as_of(2) == table
+    expect rows_of(bo, 2, "total average") == ["Foxes 90 90", "Owls 0 90"]
   })
 }
 

@@ -15,7 +15,7 @@ import ./schedule { Match }
 import ./scoring { Score }
 import ./sheets { Sheet }
 import ./standings { Contribution, Ranked, lines_of, own_lines }
-import ./teams { Roster }
+import ./teams { Team }
 
 pub fn add_routes(edit router: http.Router<access.Identity>) {
   router.query("GET /matches/:id", show_match)
@@ -138,8 +138,8 @@ fn handicap_list(
 
 data AsOf is http.Query { week: Week? = none }
 
-// `total` is `pins`, `handicap_points` and `absent_points` together. `average` includes the week
-// that was asked for.
+// What a bowler scored for one team. `total` is `pins`, `handicap_points` and `absent_points`
+// together. `average` is of their games for every team, and includes the week that was asked for.
 data BowlerRow {
   bowler_id: BowlerId,
   name: Text,
@@ -172,7 +172,8 @@ data Table is Json { teams: List<TeamRow> }
 // All that the standings depend on, as it was at one moment.
 data Season {
   through: Week,
-  rosters: List<Roster>,
+  teams: List<Team>,
+  bowlers: List<Bowler>,
   settings: List<Settings>,
   decided: List<Match>,
   series: List<Series>,
@@ -184,20 +185,20 @@ fn show_standings(_: Member, request: http.Request, as_of: AsOf) -> Table {
 }
 
 fn read_season(edit tx: Tx, through: Week) -> Season {
-  rosters = teams.rosters(edit tx)
-  bowlers = rosters.flat_map(roster => roster.bowlers)
+  bowlers = teams.all_bowlers(edit tx)
   Season {
     through,
     settings: schedule.all_settings(edit tx),
     decided: tx.all<Match>("select * from {decided_matches()} decided where week <= {through}"),
     series: confirmed_series(edit tx, bowlers.map(bowler => bowler.id), through),
-    rosters,
+    teams: teams.all_teams(edit tx),
+    bowlers,
   }
 }
 
 fn Season.table(self) -> Table {
   // Each team has one row, which agrees with the matches' results.
-  claim is_permutation(result.teams.map(row => row.team_id), @rosters.map(roster => roster.team.id))
+  claim is_permutation(result.teams.map(row => row.team_id), @teams.map(team => team.id))
   claim every row in result.teams { row.is_right(self, @results(History(@series))) }
 
   // The bowlers' totals and the empty places add up to the team's total, if it lists each bowler
@@ -222,7 +223,7 @@ fn Season.table(self) -> Table {
 
   history = History(@series)
   decided = @results(history)
-  ranked = standings.rank(@rosters.map(roster => roster.team.id), decided)
+  ranked = standings.rank(@teams.map(team => team.id), decided)
   Table { teams: ranked.map(row => @team_row(history, row)) }
 }
 
@@ -245,22 +246,30 @@ fn Season.team_row(self, history: History, row: Ranked) -> TeamRow {
   }
 
   standing = row.standing
-  roster = @rosters.first_where(each => each.team.id == standing.team_id)
+  team = @teams.first_where(each => each.id == standing.team_id)
     else panic("only the season's own teams are ranked")
+  listed = listed_under(team.id, @bowlers, standing.contributions)
   TeamRow {
     rank: row.rank,
     team_id: standing.team_id,
-    name: roster.team.name,
+    name: team.name,
     points: standing.points,
     wins: standing.wins,
     ties: standing.ties,
     losses: standing.losses,
     total: standing.total,
     vacancy_points: standing.vacancy_points,
-    bowlers: roster.bowlers.map(bowler => {
+    bowlers: listed.map(bowler => {
       bowler_row(bowler, standing.contributions, history.average_before(bowler.id, @through + 1))
     }),
   }
+}
+
+// A team's present bowlers, and any others who have a game or an absence in its decided matches.
+fn listed_under(team_id: TeamId, bowlers: [Bowler], contributions: [Contribution]) -> List<Bowler> {
+  bowlers.filter(bowler => {
+    bowler.team_id == team_id or contributions.any(one => one.bowler_id == bowler.id)
+  })
 }
 
 fn bowler_row(bowler: Bowler, contributions: [Contribution], average: Score?) -> BowlerRow {
@@ -295,16 +304,23 @@ spec fn TeamRow.is_right(self, season: Season, decided: [MatchResult]) -> Bool {
     and @points == 2 * @wins + @ties
     and @total == standings.total_of(decided, @team_id)
     and @vacancy_points == standings.vacancy_points_of(decided, @team_id)
-    and any roster in season.rosters { @lists(roster, season, lines_of(decided, @team_id)) }
+    and any team in season.teams { @lists(team, season, lines_of(decided, @team_id)) }
 }
 
-// Each of the team's bowlers has one row, whose average includes the week that was asked for.
-spec fn TeamRow.lists(self, roster: Roster, season: Season, lines: [Line]) -> Bool {
-  @team_id == roster.team.id
-    and @name == roster.team.name
-    and @bowlers.size == roster.bowlers.size
+spec fn owed_a_row(bowlers: [Bowler], team_id: TeamId, lines: [Line]) -> [Bowler] {
+  bowlers.filter(
+    bowler => bowler.team_id == team_id or lines.any(line => line.bowler_id == bowler.id)
+  )
+}
+
+// Each bowler who's owed a row has one, whose average includes the week that was asked for.
+spec fn TeamRow.lists(self, team: Team, season: Season, lines: [Line]) -> Bool {
+  owed = owed_a_row(season.bowlers, team.id, lines)
+  @team_id == team.id
+    and @name == team.name
+    and @bowlers.size == owed.size
     and every at, row in @bowlers {
-      row.adds_up(roster.bowlers[at], lines)
+      row.adds_up(owed[at], lines)
         and row.average == average_of(earlier(season.series, row.bowler_id, season.through + 1))
     }
 }

@@ -23,14 +23,20 @@ pub fn add_routes(edit router: http.Router<access.Identity>) {
 
 pub data Team is Row { id: TeamId, name: Text, captain_id: BowlerId? }
 
-// A team and its bowlers, in the order in which they were entered.
+pub fn all_teams(edit tx: Tx) -> List<Team> {
+  tx.all<Team>("select * from {access.teams()} order by id")
+}
+
+pub fn all_bowlers(edit tx: Tx) -> List<Bowler> {
+  tx.all<Bowler>("select * from {access.bowlers()} bowler order by id")
+}
+
+// A team and its present bowlers, in the order in which they were entered.
 pub data Roster { team: Team, bowlers: List<Bowler> }
 
 pub fn rosters(edit tx: Tx) -> List<Roster> {
-  bowlers = tx.all<Bowler>("select * from {access.bowlers()} bowler order by id")
-  by_team = bowlers.group_by(bowler => bowler.team_id)
-  teams = tx.all<Team>("select * from {access.teams()} order by id")
-  teams.map(team => Roster { team, bowlers: by_team.get(team.id) else [] })
+  by_team = all_bowlers(edit tx).group_by(bowler => bowler.team_id)
+  all_teams(edit tx).map(team => Roster { team, bowlers: by_team.get(team.id) else [] })
 }
 
 data BowlerView { id: BowlerId, name: Text }
