@@ -1590,29 +1590,38 @@ fn expect_games(right: Model, sheet: model.Sheet) {
 }
 
 // What a sheet or a correction has for one bowler's game.
-type Entry = bowled(model.Game) | missed(model.Absence) | nothing
-
-fn Model.enter(edit self, entry: Entry) {
-  match entry {
-    :bowled(one) => @games.push(one)
-    :missed(one) => @absences.push(one)
-    :nothing => {}
-  }
-}
+type Entry = bowled(model.Game) | missed(model.Slot) | nothing
 
 // A correction that's waiting for the secretary.
-data Asked { id: Int, slot: (Int, Int, Int), entry: Entry, is_stale: Bool = false }
+data Asked { id: Int, slot: model.Slot, entry: Entry, is_stale: Bool = false }
 
 // A season on the server, beside the model of what it should show. In a close one, all games score
-// the same, so that matches are tied and teams are level.
+// the same, so that matches are tied and teams are level. `ever_filled` has each slot of a
+// confirmed sheet that has, or once had, a game or an absence.
 type Season {
   rng: Rng,
   is_close: Bool,
+  has_moves: Bool,
   places: Int,
   clubs: List<TestTeam> = [],
-  lineups: Map<Int, List<Person>> = Map(),
+  people: List<Person> = [],
+  ever_filled: List<model.Slot> = [],
   asked: List<Asked> = [],
   right: Model = Model {},
+}
+
+fn Season.enter(edit self, entry: Entry) {
+  match entry {
+    :bowled(one) => {
+      @right.games.push(one)
+      @ever_filled.push(one.slot())
+    }
+    :missed(slot) => {
+      @right.absences.push(slot)
+      @ever_filled.push(slot)
+    }
+    :nothing => {}
+  }
 }
 
 // A sheet that a team has to send.
@@ -1628,7 +1637,7 @@ fn Season.add_club(edit self, name: Str) {
     @right.bowlers.push(model.Bowler { id: person.id, team: club.id, name: "{name} {role}" })
   }
 
-  @lineups[club.id] = lineup
+  @people.append(lineup)
   @clubs.push(club)
 }
 
@@ -1644,8 +1653,29 @@ fn Season.set(edit self, settings: model.Settings) {
   @right.settings.push(settings)
 }
 
-fn Season.lineup(self, team: TestTeam) -> List<Person> {
-  @lineups.get(team.id) else panic("no such team")
+fn Season.roster(self, team_id: Int) -> List<Person> {
+  @people.filter(person => @right.bowlers_of(team_id).any(each => each.id == person.id))
+}
+
+// As many of the team's present bowlers as there are places for.
+fn Season.lineup(edit self, team_id: Int) -> List<Person> {
+  var lineup = @roster(team_id)
+  @rng.shuffle(edit lineup)
+  lineup.truncate(@places)
+  lineup
+}
+
+// Any bowler is sent to any team, which may be their own.
+fn Season.move_at_random(edit self) {
+  (at, team_id) = (@rng.below(@people.size), @clubs[@rng.below(@clubs.size)].id)
+  reply = move_to(team_id, @people[at])
+  is_captain = @clubs.any(club => club.captain.id == @people[at].id)
+  if is_captain and team_id != @right.bowlers[at].team {
+    expect reply.text_at("code") == "is_captain"
+  } else {
+    expect reply.status() == 204
+    @right.bowlers[at].team = team_id
+  }
 }
 
 fn Season.set_at_random(edit self, from_week: Int) {
@@ -1696,7 +1726,7 @@ fn Season.schedule(edit self) -> List<Owed> {
 }
 
 // One game in eight is none, as when a bowler sits it out.
-fn Season.random_game(edit self, week: Int, bowler: Person, number: Int) -> model.Game? {
+fn Season.random_game(edit self, slot: model.Slot) -> model.Game? {
   pins = @rng.below(10)
   (frames, score): (Text, Int) = match @rng.below(8) {
     0 => return none
@@ -1707,25 +1737,24 @@ fn Season.random_game(edit self, week: Int, bowler: Person, number: Int) -> mode
     else => (game_90.replace("9", "{pins}"), 10 * pins)
   }
 
-  model.Game { week, bowler: bowler.id, number, score, frames }
+  model.Slot { week, team, bowler, number } = slot
+  model.Game { week, team, bowler, number, score, frames }
 }
 
 // Absences are rarer in a close season, since they part teams that would be level.
-fn Season.random_entry(edit self, week: Int, bowler: Person, number: Int) -> Entry {
-  if @rng.below(if @is_close { 16 } else { 5 }) == 0 {
-    return :missed(model.Absence { week, bowler: bowler.id, number })
-  }
-
-  :bowled(@random_game(week, bowler, number) else return :nothing)
+fn Season.random_entry(edit self, slot: model.Slot) -> Entry {
+  if @rng.below(if @is_close { 16 } else { 5 }) == 0 { return :missed(slot) }
+  :bowled(@random_game(slot) else return :nothing)
 }
 
 // Returns the sheet's id and its entries. One sheet in ten is a forfeit, which may have absences.
 fn Season.submit_sheet(edit self, owed: Owed) -> (Int, List<Entry>) {
   var games = List<Text>(), absences = List<Text>(), entries = List<Entry>()
   is_forfeit = @rng.below(10) == 0
-  for bowler in copy @lineup(owed.team) {
+  for bowler in @lineup(owed.team.id) {
     for number in 1..=2 {
-      entry = @random_entry(owed.week, bowler, number)
+      slot = model.Slot { week: owed.week, team: owed.team.id, bowler: bowler.id, number }
+      entry = @random_entry(slot)
       match entry {
         :bowled(one) if not is_forfeit => games.push(game(bowler, number, one.frames))
         :missed(_) => absences.push(absence(bowler, number))
@@ -1740,29 +1769,42 @@ fn Season.submit_sheet(edit self, owed: Owed) -> (Int, List<Entry>) {
 }
 
 // Up to two wrong sheets come first, and are disputed or replaced. Of the last ones, one in five is
-// never confirmed.
+// never confirmed. A bowler may move while any of them is pending.
 fn Season.enter_sheet(edit self, owed: Owed) {
   for tries_left in reverse 0..=@rng.below(3) {
     (id, entries) = @submit_sheet(owed)
+    if @has_moves { @move_at_random() }
     if tries_left == 0 and @rng.below(5) > 0 {
       expect confirm(owed.opponents.captain, id).status() == 200
       @right.sheets.push(model.Sheet { id, week: owed.week, team: owed.team.id })
-      for entry in entries { @right.enter(entry) }
+      for entry in entries { @enter(entry) }
     } else if @rng.below(2) == 0 {
       expect dispute(owed.opponents.captain, id).status() == 200
     }
   }
 }
 
+fn Season.may_name(self, bowler: Person, sheet: model.Sheet) -> Bool {
+  @roster(sheet.team).any(each => each.id == bowler.id)
+    or @ever_filled.any(
+      slot => (slot.week, slot.team, slot.bowler) == (sheet.week, sheet.team, bowler.id)
+    )
+}
+
 fn Season.ask_for_correction(edit self) {
   sheet = @rng.choice(@right.sheets) else return
   team = @clubs.first_where(each => each.id == sheet.team) else panic("no such team")
-  (bowler, number) = (@lineup(team)[@rng.below(@places)], 1 + @rng.below(2))
-  slot = (sheet.week, bowler.id, number)
+  allowed = @people.filter(person => @may_name(person, sheet))
+  if @rng.choice(@people) is some(anyone) and not @may_name(anyone, sheet) {
+    expect propose_absence(team.captain, sheet.id, anyone, 1).text_at("code") == "not_on_team"
+  }
+
+  (bowler, number) = (allowed[@rng.below(allowed.size)], 1 + @rng.below(2))
+  slot = model.Slot { week: sheet.week, team: sheet.team, bowler: bowler.id, number }
 
   // One time in three, it's asked for twice, so that one of the two may go stale.
   for _ in 0..1 + Int(@rng.below(3) == 0) {
-    entry = @random_entry(sheet.week, bowler, number)
+    entry = @random_entry(slot)
     reply = match entry {
       :bowled(one) => propose(team.captain, sheet.id, bowler, number, one.frames)
       :missed(_) => propose_absence(team.captain, sheet.id, bowler, number)
@@ -1777,6 +1819,10 @@ fn Season.ask_for_correction(edit self) {
   }
 }
 
+fn Season.would_crowd(self, slot: model.Slot) -> Bool {
+  not @right.is_taken(slot) and @right.places_taken(slot.team, slot.week, slot.number) == @places
+}
+
 // The secretary takes any waiting correction, and rejects one in four.
 fn Season.decide_correction(edit self) {
   if @asked.is_empty() { return }
@@ -1785,11 +1831,13 @@ fn Season.decide_correction(edit self) {
     expect reject(asked.id).text_at("status") == "rejected"
   } else if asked.is_stale {
     expect approve(asked.id).text_at("code") == "stale"
+  } else if @would_crowd(asked.slot) {
+    expect approve(asked.id).contains("more bowlers than this match allows")
   } else {
     expect approve(asked.id).text_at("status") == "approved"
     @right.games.retain(each => each.slot() != asked.slot)
-    @right.absences.retain(each => each.slot() != asked.slot)
-    @right.enter(asked.entry)
+    @right.absences.retain(each => each != asked.slot)
+    @enter(asked.entry)
     for edit other in @asked {
       if other.slot == asked.slot { other.is_stale = true }
     }
@@ -1798,12 +1846,13 @@ fn Season.decide_correction(edit self) {
 
 test "a season that's entered in any order and corrected is as if it had been right all along" {
   set_time_limit(5m)
-  seed = each(0..16)
+  seed = each(0..24)
   with_server(() => {
     var season = Season {
       rng: random.new(seed),
-      is_close: seed >= 12,
-      places: if seed < 8 { 3 } else { 2 },
+      is_close: seed is 12..=15,
+      has_moves: seed >= 16,
+      places: if seed < 8 or seed >= 20 { 3 } else { 2 },
     }
 
     for owed in season.schedule() {

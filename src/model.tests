@@ -1,13 +1,14 @@
 // A plain model of the league, which says what each report should hold. It's written from the spec,
 // and calls none of the server's code. It keeps only the confirmed games and absences as they
-// should be, and knows nothing of disputes, of corrections or of the order of entry.
+// should be, and knows nothing of disputes, of corrections or of the order of entry. Each is for
+// the team that it was scored for, and a bowler's own `team` is their present one.
 import json { Json }
 
 pub data Team { id: Int, name: Text }
 pub data Bowler { id: Int, team: Int, name: Text }
 pub data Match { id: Int, week: Int, home: Int, away: Int, places: Int, games: Int }
 pub data Sheet { id: Int, week: Int, team: Int }
-pub data Game { week: Int, bowler: Int, number: Int, score: Int, frames: Text }
+pub data Game { week: Int, team: Int, bowler: Int, number: Int, score: Int, frames: Text }
 
 pub data Settings {
   from_week: Int,
@@ -18,7 +19,8 @@ pub data Settings {
   min_bowlers: Int = 1,
 }
 
-pub data Absence { week: Int, bowler: Int, number: Int }
+// A place on a sheet. An absence is nothing more.
+pub data Slot { week: Int, team: Int, bowler: Int, number: Int }
 
 pub data Model {
   teams: List<Team> = [],
@@ -27,18 +29,32 @@ pub data Model {
   matches: List<Match> = [],
   sheets: List<Sheet> = [],
   games: List<Game> = [],
-  absences: List<Absence> = [],
+  absences: List<Slot> = [],
 }
 
-pub fn Game.slot(self) -> (Int, Int, Int) { (@week, @bowler, @number) }
-
-pub fn Absence.slot(self) -> (Int, Int, Int) { (@week, @bowler, @number) }
-
-pub fn Model.is_taken(self, slot: (Int, Int, Int)) -> Bool {
-  @games.any(each => each.slot() == slot) or @absences.any(each => each.slot() == slot)
+pub fn Game.slot(self) -> Slot {
+  Slot { week: @week, team: @team, bowler: @bowler, number: @number }
 }
 
-fn Model.bowlers_of(self, team: Int) -> List<Bowler> { @bowlers.filter(each => each.team == team) }
+pub fn Model.is_taken(self, slot: Slot) -> Bool {
+  @games.any(each => each.slot() == slot) or @absences.has(slot)
+}
+
+pub fn Model.places_taken(self, team: Int, week: Int, number: Int) -> Int {
+  @bowlers.count(bowler => @is_taken(Slot { week, team, bowler: bowler.id, number }))
+}
+
+fn Model.games_for(self, team: Int, bowler: Int, weeks: [Int]) -> List<Game> {
+  @games.filter(each => each.team == team and each.bowler == bowler and weeks.has(each.week))
+}
+
+fn Model.absences_for(self, team: Int, bowler: Int, weeks: [Int]) -> List<Slot> {
+  @absences.filter(each => each.team == team and each.bowler == bowler and weeks.has(each.week))
+}
+
+pub fn Model.bowlers_of(self, team: Int) -> List<Bowler> {
+  @bowlers.filter(each => each.team == team)
+}
 
 // ## Handicaps
 
@@ -83,18 +99,14 @@ pub fn Model.handicaps_json(self, week: Int) -> Text {
 
 // ## Missing bowlers
 
-fn Model.team_of(self, bowler: Int) -> Int {
-  (@bowlers.first_where(each => each.id == bowler) else panic("no such bowler")).team
-}
-
 fn Model.has_too_few(self, team: Int, week: Int, number: Int) -> Bool {
   bowled = @games.filter(each => each.week == week and each.number == number)
-  bowled.count(each => @team_of(each.bowler) == team) < @settings_in(week).min_bowlers
+  bowled.count(each => each.team == team) < @settings_in(week).min_bowlers
 }
 
-fn Model.absence_points(self, absence: Absence) -> Int {
-  Absence { week, bowler, number } = absence
-  if @has_too_few(@team_of(bowler), week, number) { return 0 }
+fn Model.absence_points(self, absence: Slot) -> Int {
+  Slot { week, team, bowler, number } = absence
+  if @has_too_few(team, week, number) { return 0 }
   settings = @settings_in(week)
   average = @average(bowler, week) else return settings.vacancy_score
   max(0, average - settings.absent_penalty) + @handicap(bowler, week)
@@ -104,7 +116,7 @@ fn Model.vacancy_points(self, team: Int, fixture: Match) -> Int {
   var points = 0
   for number in 1..=fixture.games {
     if @has_too_few(team, fixture.week, number) { continue }
-    taken = @bowlers_of(team).count(bowler => @is_taken((fixture.week, bowler.id, number)))
+    taken = @places_taken(team, fixture.week, number)
     for _ in taken..fixture.places { points += @settings_in(fixture.week).vacancy_score }
   }
 
@@ -137,9 +149,9 @@ fn Model.is_decided(self, fixture: Match) -> Bool {
 fn Model.side(self, team: Int, fixture: Match) -> Side {
   (week, vacancy_points) = (fixture.week, @vacancy_points(team, fixture))
   var side = Side { team_id: team, forfeit: true, total: vacancy_points, vacancy_points, lines: [] }
-  for bowler in @bowlers_of(team) {
-    bowled = @games.filter(each => each.bowler == bowler.id and each.week == week)
-    missed = @absences.filter(each => each.bowler == bowler.id and each.week == week)
+  for bowler in @bowlers {
+    bowled = @games_for(team, bowler.id, [week])
+    missed = @absences_for(team, bowler.id, [week])
     if bowled.is_empty() and missed.is_empty() { continue }
     if not bowled.is_empty() { side.forfeit = false }
     absent_points = missed.sum(each => @absence_points(each))
@@ -182,8 +194,8 @@ pub fn Model.result_json(self, fixture: Match) -> Text {
 
 // The games that a confirmed sheet shows.
 pub fn Model.games_json(self, sheet: Sheet) -> Text {
-  shown = @bowlers_of(sheet.team).flat_map(bowler => {
-    own = @games.filter(each => each.bowler == bowler.id and each.week == sheet.week)
+  shown = @bowlers.flat_map(bowler => {
+    own = @games_for(sheet.team, bowler.id, [sheet.week])
     own.sorted_by(each => each.number).map(each => {
       "\{\"bowler_id\":{bowler.id},\"number\":{each.number},\"score\":{each.score},"
         + "\"frames\":{each.frames}}"
@@ -194,8 +206,8 @@ pub fn Model.games_json(self, sheet: Sheet) -> Text {
 }
 
 pub fn Model.absences_json(self, sheet: Sheet) -> Text {
-  shown = @bowlers_of(sheet.team).flat_map(bowler => {
-    own = @absences.filter(each => each.bowler == bowler.id and each.week == sheet.week)
+  shown = @bowlers.flat_map(bowler => {
+    own = @absences_for(sheet.team, bowler.id, [sheet.week])
     own
       .sorted_by(each => each.number)
       .map(each => { "\{\"bowler_id\":{bowler.id},\"number\":{each.number}}" })
@@ -258,9 +270,10 @@ fn Model.team_row(self, team: Team, through: Int) -> TeamRow {
     weeks.push(fixture.week)
   }
 
-  for bowler in @bowlers_of(team.id) {
-    counted = @games.filter(each => each.bowler == bowler.id and weeks.has(each.week))
-    missed = @absences.filter(each => each.bowler == bowler.id and weeks.has(each.week))
+  for bowler in @bowlers.sorted_by(each => each.id) {
+    counted = @games_for(team.id, bowler.id, weeks)
+    missed = @absences_for(team.id, bowler.id, weeks)
+    if bowler.team != team.id and counted.is_empty() and missed.is_empty() { continue }
     absent_points = missed.sum(each => @absence_points(each))
     row.bowlers.push(BowlerRow {
       bowler_id: bowler.id,

@@ -137,6 +137,34 @@ def miss_games():
     assert totals()["Bees"] == 100 * 300
 
 
+def change_teams():
+    """A whole lineup moves, and fills both sheets of a match."""
+    moles, voles = add_team("Moles"), add_team("Voles", 1)
+    first, second = schedule(1, moles, voles), schedule(2, moles, voles)
+    bowl(first, moles, voles, GAME_90, PORTS[0])
+    games = {"games": games_of(moles, GAME_90)}
+    sheet = call(moles["token"], "POST", f"/matches/{second}/sheets", games)["id"]
+
+    stayer = call(SECRETARY, "POST", f"/teams/{moles['id']}/bowlers", {"name": "Stayer"})["id"]
+    call(SECRETARY, "PUT", f"/teams/{moles['id']}/captain", {"bowler_id": stayer})
+    moles["token"] = call(SECRETARY, "POST", f"/bowlers/{stayer}/token")["token"]
+    with ThreadPoolExecutor(BOWLERS) as pool:
+        list(pool.map(lambda bowler: move(bowler, voles["id"], PORTS[bowler % 2]), moles["bowlers"]))
+
+    call(voles["token"], "POST", f"/sheets/{sheet}/confirm")
+    bowl(second, {**voles, "bowlers": moles["bowlers"]}, moles, GAME_150, PORTS[1])
+    after = totals()
+    assert (after["Moles"], after["Voles"]) == (100 * (90 + 99), 100 * (150 + 99)), after
+
+
+def move(bowler, team_id, port=PORTS[0]):
+    call(SECRETARY, "PUT", f"/bowlers/{bowler}/team", {"team_id": team_id}, port)
+
+
+def move_bowler_away(team, _matches):
+    move(team["bowlers"][1], add_team("Refuge", 1)["id"])
+
+
 def end_token(team, _matches):
     call(SECRETARY, "POST", f"/bowlers/{team['bowlers'][0]}/token")
 
@@ -187,6 +215,8 @@ try:
         wait_until_up(port)
     play_season()
     miss_games()
+    change_teams()
+    stop_flood(move_bowler_away, 400)
     stop_flood(replace_captain, 403)
     stop_flood(cancel_matches, 404)
     stop_flood(end_token, 401)
