@@ -23,10 +23,9 @@ pub fn add_routes(edit router: http.Router<access.Identity>) {
   router.read("GET /standings", show_standings)
 }
 
-// The only place where games are read for an average or a result. It has these bowlers' games for
-// every team that they've been on. An absence's score is null.
-fn confirmed_series(edit tx: Tx, bowler_ids: [BowlerId], through: Week) -> List<Series> {
-  ids = bowler_ids.map(id => Int(id))
+// The only place where games are read for an average or a result. For a bowler's average, `games`
+// needs theirs for every team that they've been on. An absence's score is null.
+fn confirmed_series(edit tx: Tx, games: sql.Rows<access.Games>, through: Week) -> List<Series> {
   tx.all<Series>("""
     select match.week, sheet.team_id, game.bowler_id,
       count(game.score) as games, coalesce(sum(game.score::int), 0) as pins,
@@ -34,9 +33,8 @@ fn confirmed_series(edit tx: Tx, bowler_ids: [BowlerId], through: Week) -> List<
       coalesce(bit_or(1 << game.number::int) filter (where game.score is null), 0) as missed
     from {access.matches()}
     join {access.sheets()} on sheet.match_id = match.id
-    join {access.games()} on game.sheet_id = sheet.id
-    where sheet.status = 'confirmed' and game.is_current
-      and game.bowler_id = any({ids}) and match.week <= {through}
+    join {games} on game.sheet_id = sheet.id
+    where sheet.status = 'confirmed' and game.is_current and match.week <= {through}
     group by match.week, sheet.team_id, game.bowler_id
     order by match.week, game.bowler_id
     """)
@@ -79,12 +77,13 @@ fn show_match(_: Member, edit tx: Tx, id: Int) -> MatchView {
 
 fn result_if_decided(edit tx: Tx, fixture: Match) -> MatchResult? {
   if tx.find<Match>(decided_matches(), fixture.id) is none { return none }
-  bowler_ids = tx.all<BowlerId>("""
+  bowler_ids = tx.all<Int>("""
     select distinct game.bowler_id
     from {access.sheets()} join {access.games()} on game.sheet_id = sheet.id
     where sheet.match_id = {fixture.id} and sheet.status = 'confirmed' and game.is_current
     """)
-  history = History(confirmed_series(edit tx, bowler_ids, fixture.week))
+  their_games = access.games().where("bowler_id = any({bowler_ids})")
+  history = History(confirmed_series(edit tx, their_games, fixture.week))
   results.result_of(history, pairing_of(fixture, schedule.all_settings(edit tx)))
 }
 
@@ -99,7 +98,7 @@ fn list_handicaps(_: Member, edit tx: Tx, night: Night) -> HandicapList {
   settings = handicaps.settings_for(schedule.all_settings(edit tx), night.week)
     else fail error.conflict("that week has no handicap settings yet")
   bowlers = teams.rosters(edit tx).flat_map(roster => roster.bowlers)
-  history = History(confirmed_series(edit tx, bowlers.map(bowler => bowler.id), night.week))
+  history = History(confirmed_series(edit tx, access.games(), night.week))
 
   handicap_list(bowlers, history, settings, night.week)
 }
@@ -185,14 +184,13 @@ fn show_standings(_: Member, request: http.Request, as_of: AsOf) -> Table {
 }
 
 fn read_season(edit tx: Tx, through: Week) -> Season {
-  bowlers = teams.all_bowlers(edit tx)
   Season {
     through,
+    teams: teams.all_teams(edit tx),
+    bowlers: teams.all_bowlers(edit tx),
     settings: schedule.all_settings(edit tx),
     decided: tx.all<Match>("select * from {decided_matches()} decided where week <= {through}"),
-    series: confirmed_series(edit tx, bowlers.map(bowler => bowler.id), through),
-    teams: teams.all_teams(edit tx),
-    bowlers,
+    series: confirmed_series(edit tx, access.games(), through),
   }
 }
 
