@@ -199,10 +199,10 @@ fn Season.table(self) -> Table {
   claim is_permutation(result.teams.map(row => row.team_id), @teams.map(team => team.id))
   claim every row in result.teams { row.is_right(self, @results(History(@series))) }
 
-  // The bowlers' totals and the empty places add up to the team's total, if it lists each bowler
-  // who has a line once.
+  // The bowlers' totals and the empty places add up to the team's total, whichever teams its
+  // bowlers are on now.
   claim every row in result.teams {
-    if lists_once(row.bowlers, lines_of(@results(History(@series)), row.team_id)) {
+    if are_in_league(@bowlers, lines_of(@results(History(@series)), row.team_id)) {
       row.total == row.bowlers.sum(bowler => bowler.total) + row.vacancy_points
     }
   } by {
@@ -247,7 +247,7 @@ fn Season.team_row(self, history: History, row: Ranked) -> TeamRow {
   team = @teams.first_where(each => each.id == standing.team_id)
     else panic("only the season's own teams are ranked")
   listed = listed_under(team.id, @bowlers, standing.contributions)
-  TeamRow {
+  shown = TeamRow {
     rank: row.rank,
     team_id: standing.team_id,
     name: team.name,
@@ -261,10 +261,37 @@ fn Season.team_row(self, history: History, row: Ranked) -> TeamRow {
       bowler_row(bowler, standing.contributions, history.average_before(bowler.id, @through + 1))
     }),
   }
+
+  prove every at, bowler in listed {
+    every lines: [Line] {
+      if standings.accounts_for(standing.contributions, lines) {
+        shown.bowlers[at].adds_up(bowler, lines)
+      }
+    }
+  }
+
+  prove every decided: [MatchResult] {
+    if standings.accounts_for(standing.contributions, lines_of(decided, standing.team_id))
+        and identical(history.series, @series) {
+      shown.lists(self, lines_of(decided, standing.team_id))
+    }
+  } by {
+    spec lines = lines_of(decided, standing.team_id)
+    prove identical(listed, owed_a_row(@bowlers, standing.team_id, lines))
+    prove every at, one in shown.bowlers { one.adds_up(listed[at], lines) }
+  }
+
+  shown
 }
 
 // A team's present bowlers, and any others who have a game or an absence in its decided matches.
 fn listed_under(team_id: TeamId, bowlers: [Bowler], contributions: [Contribution]) -> List<Bowler> {
+  claim every lines: [Line] {
+    if standings.accounts_for(contributions, lines) {
+      identical(result, owed_a_row(bowlers, team_id, lines))
+    }
+  }
+
   bowlers.filter(bowler => {
     bowler.team_id == team_id or contributions.any(one => one.bowler_id == bowler.id)
   })
@@ -292,6 +319,22 @@ fn bowler_row(bowler: Bowler, contributions: [Contribution], average: Score?) ->
   }
 }
 
+// Whoever is on each team now, every match has the same result, and every team the same record.
+pub proof fn moves_are_ignored(before: Season, after: Season, was: Table, now: Table) {
+  require identical(after, Season { ..before, bowlers: after.bowlers })
+  require identical(was, before.table()) and identical(now, after.table())
+  claim after.results(History(after.series)) == before.results(History(before.series))
+  claim every a in was.teams {
+    every b in now.teams {
+      if a.team_id == b.team_id { a.points == b.points and a.total == b.total }
+    }
+  }
+
+  prove every row in was.teams { row.is_right(before, before.results(History(before.series))) }
+  prove every row in now.teams { row.is_right(after, after.results(History(after.series))) }
+  prove identical(after.results(History(after.series)), before.results(History(before.series)))
+}
+
 // ## What the standings should say
 
 spec fn TeamRow.is_right(self, season: Season, decided: [MatchResult]) -> Bool {
@@ -302,7 +345,8 @@ spec fn TeamRow.is_right(self, season: Season, decided: [MatchResult]) -> Bool {
     and @points == 2 * @wins + @ties
     and @total == standings.total_of(decided, @team_id)
     and @vacancy_points == standings.vacancy_points_of(decided, @team_id)
-    and any team in season.teams { @lists(team, season, lines_of(decided, @team_id)) }
+    and season.teams.any(team => team.id == @team_id and team.name == @name)
+    and @lists(season, lines_of(decided, @team_id))
 }
 
 spec fn owed_a_row(bowlers: [Bowler], team_id: TeamId, lines: [Line]) -> [Bowler] {
@@ -312,18 +356,17 @@ spec fn owed_a_row(bowlers: [Bowler], team_id: TeamId, lines: [Line]) -> [Bowler
 }
 
 // Each bowler who's owed a row has one, whose average includes the week that was asked for.
-spec fn TeamRow.lists(self, team: Team, season: Season, lines: [Line]) -> Bool {
-  owed = owed_a_row(season.bowlers, team.id, lines)
-  @team_id == team.id
-    and @name == team.name
-    and @bowlers.size == owed.size
-    and every at, row in @bowlers {
-      row.adds_up(owed[at], lines)
-        and row.average == average_of(earlier(season.series, row.bowler_id, season.through + 1))
-    }
+spec fn TeamRow.lists(self, season: Season, lines: [Line]) -> Bool {
+  opaque
+  owed = owed_a_row(season.bowlers, @team_id, lines)
+  @bowlers.size == owed.size and every at, row in @bowlers {
+    row.adds_up(owed[at], lines)
+      and row.average == average_of(earlier(season.series, row.bowler_id, season.through + 1))
+  }
 }
 
 spec fn BowlerRow.adds_up(self, bowler: Bowler, lines: [Line]) -> Bool {
+  opaque
   @bowler_id == bowler.id
     and @name == bowler.name
     and @games == own_lines(lines, bowler.id).sum(line => line.games)
@@ -338,20 +381,44 @@ spec fn TeamRow.outranks(self, other: TeamRow) -> Bool {
   @points > other.points or (@points == other.points and @total > other.total)
 }
 
+spec fn are_in_league(bowlers: [Bowler], lines: [Line]) -> Bool {
+  every line in lines { bowlers.count(bowler => bowler.id == line.bowler_id) == 1 }
+}
+
 spec fn lists_once(rows: [BowlerRow], lines: [Line]) -> Bool {
   every line in lines { rows.count(row => row.bowler_id == line.bowler_id) == 1 }
 }
 
 proof fn bowlers_add_up(team: TeamRow, season: Season, decided: [MatchResult]) {
   require team.is_right(season, decided)
-  claim if lists_once(team.bowlers, lines_of(decided, team.team_id)) {
+  claim if are_in_league(season.bowlers, lines_of(decided, team.team_id)) {
     team.total == team.bowlers.sum(row => row.total) + team.vacancy_points
   }
 
   lines = lines_of(decided, team.team_id)
   standings.lines_add_up(decided, team.team_id)
   prove every row in team.bowlers { row.total == own_total(lines, row) }
-  if lists_once(team.bowlers, lines) { each_line_counts_once(team.bowlers, lines) }
+  if are_in_league(season.bowlers, lines) {
+    owed = owed_a_row(season.bowlers, team.team_id, lines)
+    prove identical(team.bowlers.map(row => row.bowler_id), owed.map(bowler => bowler.id))
+    prove every line in lines {
+      team.bowlers.count(row => row.bowler_id == line.bowler_id) == 1
+    } by {
+      scorer_is_owed_a_row(season.bowlers, team.team_id, lines, line)
+    }
+
+    each_line_counts_once(team.bowlers, lines)
+  }
+}
+
+proof fn scorer_is_owed_a_row(bowlers: [Bowler], team_id: TeamId, lines: [Line], line: Line) {
+  require lines.has(line)
+  claim owed_a_row(bowlers, team_id, lines).count(bowler => bowler.id == line.bowler_id)
+    == bowlers.count(bowler => bowler.id == line.bowler_id)
+
+  if bowlers.size > 0 {
+    scorer_is_owed_a_row(bowlers[..bowlers.size - 1], team_id, lines, line)
+  }
 }
 
 spec fn own_total(lines: [Line], row: BowlerRow) -> Int {

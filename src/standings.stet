@@ -193,10 +193,11 @@ pub spec fn own_lines(lines: [Line], bowler_id: BowlerId) -> [Line] {
   lines.filter(line => line.bowler_id == bowler_id)
 }
 
-// Each bowler who has a line has just one contribution, which adds up all of their lines.
+// Each bowler who has a line, and nobody else, has one contribution, which adds up their lines.
 pub spec fn accounts_for(contributions: [Contribution], lines: [Line]) -> Bool {
   opaque
   (every line in lines { contributions.any(one => one.bowler_id == line.bowler_id) })
+    and (every one in contributions { lines.any(line => line.bowler_id == one.bowler_id) })
     and (every i, one in contributions {
       every j, other in contributions { i == j or one.bowler_id != other.bowler_id }
     })
