@@ -329,10 +329,6 @@ pub proof fn moves_are_ignored(before: Season, after: Season, was: Table, now: T
       if a.team_id == b.team_id { a.points == b.points and a.total == b.total }
     }
   }
-
-  prove every row in was.teams { row.is_right(before, before.results(History(before.series))) }
-  prove every row in now.teams { row.is_right(after, after.results(History(after.series))) }
-  prove identical(after.results(History(after.series)), before.results(History(before.series)))
 }
 
 // ## What the standings should say
