@@ -9,7 +9,7 @@ Postgres 14 or later has to be installed. This serves http://127.0.0.1:8080, on 
     export SECRETARY_TOKEN=$(openssl rand -hex 16)
     stet run
 
-`stet release` writes a build to out/, which runs on the database that DATABASE_URL names. HOST and PORT say where it listens, and HOSTS lists its public names. One database holds one league. A build from before absences won't start on a database that this one has opened, since it would count them in averages. Stop any that's still serving before captains send absences.
+`stet release` writes a build to out/, which runs on the database that DATABASE_URL names. HOST and PORT say where it listens, and HOSTS lists its public names. One database holds one league. A build from before bowlers could change teams won't start on a database that this one has opened, since it would get their results wrong. Stop any that's still serving before anyone is moved.
 
 In a second shell with the same SECRETARY_TOKEN, this plays a match on a new database, and corrects it:
 
@@ -52,6 +52,7 @@ Every route but `/healthz` needs a bearer token. A *sheet* is one team's games a
 | Secretary | `PUT /settings/:from_week` | Sets the handicap's `base` and `percent`, and `absent_penalty`, `vacancy_score` and `min_bowlers`, from that week on |
 | | `POST /teams`, `POST /teams/:id/bowlers` | Adds a team or a bowler |
 | | `PUT /teams/:id/captain` | Names one of the team's bowlers its captain |
+| | `PUT /bowlers/:id/team` | Moves a bowler to the team in `team_id`, at once. A captain gets 409 `is_captain` until another is named |
 | | `POST /bowlers/:id/token` | Issues a bowler's token, and ends their last one |
 | | `POST /matches`, `DELETE /matches/:id` | Schedules a match, or cancels one that has no confirmed sheet |
 | | `POST /corrections/:id/approve`, `/reject` | Decides a correction |
@@ -75,6 +76,12 @@ A write that's sent again with the same `Idempotency-Key` header gets its first 
 - A team that bowled no game has `forfeit` true, and loses whatever the totals. If both forfeit, `winner` is `"none"`, and both lose.
 - Teams are ranked by points, and then by total with handicaps. Teams that are level on both share a rank.
 
+## Changing teams
+
+- A bowler who moves keeps their id, token and average. `/teams` and `/handicaps` list them under the new team alone, and only it can put them on a new sheet.
+- Sheets and corrections that were already sent can still be answered and decided, but nobody ever confirms a sheet that they sent. A correction may still name the bowler on any sheet that has, or once had, a game or absence of theirs.
+- What they scored stays with the team that they scored it for. The standings give them a row under their present team, and under any other for which they have a game or absence in a decided match, up to the week asked for. A row covers that team's matches alone, but its `average` covers their games for every team. Rows go by bowler id.
+
 NOTES.md has the finer rules.
 
 ## What's proved and what's tested
@@ -89,7 +96,8 @@ The numbers are those of the rules in NOTES.md.
 - A team's total in a match is its bowlers' pins, handicaps and absences, plus its empty places. Unless a team forfeits, the higher total wins, at home or away (6).
 - A team forfeits exactly if it bowled no game. Its total is then 0, and it takes a loss. Its opponent wins, unless it forfeits too.
 - The standings have one row for each team, whose wins, ties, losses, points, total and vacancy points agree with the matches' results. Its rank is one more than the number of teams that are ahead on points and then on total, and it's listed below those.
-- Each of a team's bowlers has one row there, with their own games, pins, handicap points, absences, absent points, total and average. Those totals and the vacancy points add up to the team's, provided that everyone who bowled or was absent for it is on its roster once (6).
+- A team has one row there for each of its present bowlers, one for each other bowler who has a game or absence in its decided matches, and no more. A row has their games, pins, handicap points, absences, absent points and total for that team, and their average for every team. Those totals and the vacancy points add up to the team's, provided that everyone who bowled or was absent for it is among the league's bowlers once (6, 11).
+- Given the same games, no match's result and no team's points or total depends on which team anyone is on now (10). A present team is no input to an average or a handicap. That the same games are read after a move is only tested.
 - Every route but `/healthz` requires a signed-in caller (7). Every route that writes is for staff only, apart from submitting, confirming, disputing and asking for a correction (4). That the secretary alone counts as staff is only tested.
 
 **Where the proofs stop.** They begin with the rows that a handler has read, and end with the record that's turned into JSON. They don't see the SQL, the week or the rows that a handler passes on, the JSON, or whose token a request has. They don't rule out a panic, except in checking and scoring a game.
@@ -97,20 +105,21 @@ The numbers are those of the rules in NOTES.md.
 **Checked by the database** at each commit, whichever route or program writes, and tested:
 - A game has ten frames that can be bowled, its score is the one that they give, and neither changes (1). Scores that were saved before this check was added weren't checked again.
 - An absence is saved with no score and no frames, and never gains a score. The rules below hold for it as for a game, and nobody has both in one game.
-- A sheet comes from its team's captain, for one of the team's matches. It has only that team's bowlers and that match's games, and no more bowlers in a game than the match allows.
+- A sheet comes from its team's captain, for one of the team's matches. It has only that match's games, and no more bowlers in a game than the match allows. When a game is saved, its bowler is on that team, or the sheet already has or once had a game of theirs.
 - A sheet's games are saved with it, and none is added or removed while it's pending. Only the opposing captain confirms it, and never the bowler who submitted it (3).
 - A correction comes from a captain of the match, and its old and new games are of the sheet, the bowler and the game number that it names. It's never edited or deleted, and is decided once (4).
 - A confirmed game changes only by an approved correction, and an approval always makes its change (4). The database doesn't know who approved.
-- A team has one match a week, and a bowler stays on one team.
+- A team has one match a week, and its captain is one of its present bowlers.
 
 **Only tested:**
-- Finding the confirmed games, the absences and the decided matches in SQL, and telling a game from an absence there, and so that a correction is as if the game had been right all along (2, 5, 8, 9). Sixteen random seasons are entered in any order, with disputed and replaced sheets, absences, empty places, forfeits, and approved, rejected and stale corrections. After each sheet, every field of the standings, the handicaps and the matches' results is compared with the plain model in src/model.tests.
+- Finding the confirmed games, the absences and the decided matches in SQL, and telling a game from an absence there, and so that a correction is as if the game had been right all along (2, 5, 8, 9). Twenty-four random seasons are entered in any order, with disputed and replaced sheets, absences, empty places, forfeits, and approved, rejected and stale corrections. In eight of them, bowlers keep changing teams (10, 11). After each sheet, every field of the standings, the handicaps and the matches' results is compared with the plain model in src/model.tests.
 - That the frames which are saved are the ones that were sent, and that a stale correction is refused.
-- That a database from before absences opens, with the same totals.
+- That a team's rows go by bowler id.
+- That a database from before absences, or from before moves, opens with the same totals.
 - Telling whose token a request has and what their role is, and which captain may call each of the captains' routes.
 - That a token which has ended, or a captain who has been replaced, can't finish a request that had begun, and can't hold the secretary off with a flood of requests (7).
 - That a new captain can finish a match, even if the last one used up their quotas.
 - That no reply to an outsider depends on the league's games (7), and that no reply to one bowler depends on another's token.
-- Requests that race, and an approval whose reply is lost.
+- Requests that race, including a move against a sheet or a new captain, and an approval whose reply is lost.
 
 With 40 teams of five, the standings took about 60 ms after 52 weeks, and about a second after 520.
