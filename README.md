@@ -88,19 +88,25 @@ NOTES.md has the finer rules.
 
 The numbers are those of the rules in NOTES.md.
 
-**Proved,** for every input on which the code returns:
+**Proved,** within the limits under "Where the proofs stop":
 - The scorer accepts a game exactly if it can be bowled, and its score is the one that the ball-by-ball rules give (1).
-- Among the games that it's given, a night's average uses just that bowler's, from earlier weeks, in whatever order they come (2). Adding, moving or striking off absences changes no average, and empty places are no input to one (8).
-- A handicap is the rounded-down share of the gap, and never lifts an average above a better bowler's with their handicap. Of the settings, the latest that have begun are chosen. A night's list shows each bowler with that average and handicap.
-- Absences and empty places score as described above, from that night's settings and games and the bowler's earlier games (9). An absence never scores below 0, or more than bowling one's average would. Telling which game numbers a bowler bowled or missed is only tested.
+- A bowler's average for a night comes from just their own games of earlier weeks, in whatever order those come (2). Absences and empty places never change it (8).
+- A week uses the latest settings that have begun. A handicap is the rounded-down share of the gap, and never puts a lower average ahead of a higher one. Each bowler in a night's list is shown with that average and handicap.
+- Absences and empty places score as described above, from that night's settings and games and the bowler's earlier games (9). An absence never scores below 0. If the bowler has an average, it never scores more than bowling that average would.
 - A team's total in a match is its bowlers' pins, handicaps and absences, plus its empty places. Unless a team forfeits, the higher total wins, at home or away (6).
 - A team forfeits exactly if it bowled no game. Its total is then 0, and it takes a loss. Its opponent wins, unless it forfeits too.
-- The standings have one row for each team, whose wins, ties, losses, points, total and vacancy points agree with the matches' results. Its rank is one more than the number of teams that are ahead on points and then on total, and it's listed below those.
-- A team has one row there for each of its present bowlers, one for each other bowler who has a game or absence in its decided matches, and no more. A row has their games, pins, handicap points, absences, absent points and total for that team, and their average for every team. Those totals and the vacancy points add up to the team's, provided that everyone who bowled or was absent for it is among the league's bowlers once (6, 11).
-- Given the same games, no match's result and no team's points or total depends on which team anyone is on now (10). A present team is no input to an average or a handicap. That the same games are read after a move is only tested.
-- Every route but `/healthz` requires a signed-in caller (7). Every route that writes is for staff only, apart from submitting, confirming, disputing and asking for a correction (4). That the secretary alone counts as staff is only tested.
+- The standings list each team once, with the wins, ties, losses, points, total and vacancy points that its results give. Its rank is one more than the number of teams that are ahead on points and then on total, and it's listed below those.
+- Under a team, there's one row for each present bowler, one for each other bowler who has a game or absence in its decided matches, and no more. A row adds up what they scored for that team, and shows their average over all teams.
+- A team's rows and its vacancy points add up to its total (11). This assumes that the league's list of bowlers has each of them once, which the database's keys see to.
+- In working out results, points and totals, it makes no difference which team a bowler is on now (part of 10).
+- Every route but `/healthz` requires a signed-in caller (part of 7). Every route that writes requires the secretary's role, apart from submitting, confirming, disputing and asking for a correction (part of 4).
 
-**Where the proofs stop.** They begin with the rows that a handler has read, and end with the record that's turned into JSON. They don't see the SQL, the week or the rows that a handler passes on, the JSON, or whose token a request has. They don't rule out a panic, except in checking and scoring a game.
+**Where the proofs stop.**
+- They take what's read from the database as right. SQL picks the confirmed games, adds up each bowler's games and pins for a night, leaves absences out of those sums, credits them to a team, and picks the matches that were decided by the week asked for. All of that is only tested. So it isn't proved that unconfirmed games never count (2), that a correction reaches every later week (5), or that scores stay with the old team after a move (10).
+- Telling which of a night's games a bowler bowled or missed is only tested. What absences and empty places score depends on it.
+- They don't cover who is calling. That the secretary alone gets the secretary's role is only tested. That captains never confirm their own sheets (3), and can't change a confirmed game (4), is checked by the database.
+- They don't see which week or rows a route passes to the proved code, or the JSON that's read and sent.
+- They don't rule out a request that fails with a panic, except in checking and scoring a game.
 
 **Checked by the database** at each commit, whichever route or program writes, and tested:
 - A game has ten frames that can be bowled, its score is the one that they give, and neither changes (1). Scores that were saved before this check was added weren't checked again.
@@ -112,7 +118,7 @@ The numbers are those of the rules in NOTES.md.
 - A team has one match a week, and its captain is one of its present bowlers.
 
 **Only tested:**
-- Finding the confirmed games, the absences and the decided matches in SQL, and telling a game from an absence there, and so that a correction is as if the game had been right all along (2, 5, 8, 9). Twenty-four random seasons are entered in any order, with disputed and replaced sheets, absences, empty places, forfeits, and approved, rejected and stale corrections. In eight of them, bowlers keep changing teams (10, 11). After each sheet, every field of the standings, the handicaps and the matches' results is compared with the plain model in src/model.tests.
+- The SQL described above, and that a correction is as if the game had been right all along (2, 5, 8, 9). Twenty-four random seasons are entered in any order, with disputed and replaced sheets, absences, empty places, forfeits, and approved, rejected and stale corrections. In eight of them, bowlers keep changing teams (10, 11). After each sheet, every field of the standings, the handicaps and the matches' results is compared with the plain model in src/model.tests.
 - That the frames which are saved are the ones that were sent, and that a stale correction is refused.
 - That a team's rows go by bowler id.
 - That a database from before absences, or from before moves, opens with the same totals.
