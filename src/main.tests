@@ -1334,6 +1334,61 @@ test "four weeks in which bowlers change teams" {
   })
 }
 
+// The Owls meet the Foxes in week 1, for one game.
+fn one_game_match() -> (TestTeam, TestTeam, Int) {
+  (owls, foxes) = (add_team("Owls"), add_team("Foxes"))
+  expect put_settings(1, 200, 90).status() == 204
+  (owls, foxes, add_match(1, owls, foxes, games: 1).int_at("id"))
+}
+
+test "games are sent again, or added by a correction, after their bowler moves and disputes them" {
+  is_corrected = each(false, true)
+  with_server(() => {
+    (owls, foxes, match_id) = one_game_match()
+    (ann, al, bea) = (owls.captain, owls.mate, foxes.mate)
+    theirs = [game(foxes.captain, 1, game_300), game(bea, 1, game_90)]
+    expect confirm(ann, submit(foxes.captain, match_id, theirs).int_at("id")).status() == 200
+    games = [game(ann, 1, game_300), game(al, 1, game_300)]
+    first = submit(ann, match_id, games).int_at("id")
+    _ = (name_captain(owls.id, al), move_to(foxes.id, ann), name_captain(foxes.id, ann))
+    refusal = confirm(ann, first)
+    expect refusal.status() == 403 and refusal.text_at("code") == "not_opponent"
+    expect dispute(ann, first).status() == 200
+
+    again = submit(al, match_id, if is_corrected { games[1..] } else { games[..] })
+    expect again.status() == 201 and confirm(ann, again.int_at("id")).status() == 200
+    if is_corrected {
+      expect outcome(match_id) == ("away", 300, 390)
+      stranger = propose(al, again.int_at("id"), bea, 1, game_90)
+      expect stranger.status() == 400 and stranger.text_at("code") == "not_on_team"
+      asked = propose(al, again.int_at("id"), ann, 1, game_300)
+      expect asked.status() == 201 and approve(asked.int_at("id")).status() == 200
+    }
+
+    expect outcome(match_id) == ("home", 600, 390)
+    expect rows_of(ann, 1, "total") == ["Foxes 0", "Owls 300"]
+  })
+}
+
+test "a bowler who has left may be named again, but only by that team and for that match" {
+  with_server(() => {
+    (owls, foxes, match_id) = one_game_match()
+    (ann, al) = (owls.captain, owls.mate)
+    (anns, als) = (game(ann, 1, game_150), game(al, 1, game_150))
+    expect submit(ann, match_id, [anns, als]).status() == 201
+    expect move_to(add_team("Cats").id, al).status() == 204
+
+    expect submit(ann, match_id, [anns], [absence(al, 1)]).status() == 201
+    expect submit(ann, match_id, [anns]).status() == 201
+    expect submit(ann, match_id, [anns, als]).status() == 201
+
+    second = add_match(2, owls, foxes, games: 1).int_at("id")
+    for refusal in [submit(foxes.captain, match_id, [als]), submit(ann, second, [als])] {
+      expect refusal.status() == 400 and refusal.text_at("code") == "not_on_team"
+    }
+  })
+}
+
 const steps_before_moves = 44
 
 // Case 8 of that ticket.
