@@ -1389,6 +1389,52 @@ test "a bowler who has left may be named again, but only by that team and for th
   })
 }
 
+// One of the Owls' three bowlers, and one of the league's three teams.
+type OneOfThree = Int where 0 <= it <= 2
+
+// What may happen between one sheet and the next.
+type Upheaval = moves(bowler: OneOfThree, team: OneOfThree) | takes_over(OneOfThree) | disputes
+
+// A sheet has one bowler's game 1, and an absence from game 2.
+data Round { bowled: OneOfThree, missed: OneOfThree, then: [Upheaval; 3] }
+
+test "no move stops a team from sending again any sheet that it has sent" (rounds: [Round; 3]) {
+  set_time_limit(2m)
+  with_server(() => {
+    (owls, foxes, match_id) = first_match()
+    team_ids = [owls.id, foxes.id, add_team("Cats").id]
+    people = [owls.captain, owls.mate, add_bowler(owls.id, "Amy")]
+    var captain = owls.captain, last_id = 0, sent = List<(Text, Text)>()
+    for round in rounds {
+      bowled = game(people[round.bowled], 1, game_90)
+      missed = absence(people[round.missed], 2)
+      reply = submit(captain, match_id, [bowled], [missed])
+      if reply.status() == 201 {
+        sent.push((bowled, missed))
+        last_id = reply.int_at("id")
+      }
+
+      // The server may refuse any of these, as it does a captain's move.
+      for upheaval in round.then {
+        match upheaval {
+          :moves(bowler, team) => _ = move_to(team_ids[team], people[bowler])
+          :takes_over(at) => if name_captain(owls.id, people[at]).status() == 204 {
+            captain = people[at]
+          }
+          :disputes => _ = dispute(foxes.captain, last_id)
+        }
+      }
+
+      expect not sent.is_empty()
+      for (games, absences) in sent {
+        again = submit(captain, match_id, [games], [absences])
+        expect again.status() == 201
+        last_id = again.int_at("id")
+      }
+    }
+  })
+}
+
 const steps_before_moves = 44
 
 // Case 8 of that ticket.
@@ -1651,8 +1697,8 @@ type Entry = bowled(model.Game) | missed(model.Slot) | nothing
 data Asked { id: Int, slot: model.Slot, entry: Entry, is_stale: Bool = false }
 
 // A season on the server, beside the model of what it should show. In a close one, all games score
-// the same, so that matches are tied and teams are level. `ever_filled` has each slot of a
-// confirmed sheet that has, or once had, a game or an absence.
+// the same, so that matches are tied and teams are level. `ever_filled` has each slot that has, or
+// once had, a game or an absence on any sheet, whatever became of it.
 type Season {
   rng: Rng,
   is_close: Bool,
@@ -1712,9 +1758,15 @@ fn Season.roster(self, team_id: Int) -> List<Person> {
   @people.filter(person => @right.bowlers_of(team_id).any(each => each.id == person.id))
 }
 
-// As many of the team's present bowlers as there are places for.
-fn Season.lineup(edit self, team_id: Int) -> List<Person> {
-  var lineup = @roster(team_id)
+// A team has one match a week, so the week says which.
+fn Season.may_name(self, bowler: Person, team_id: Int, week: Int) -> Bool {
+  @roster(team_id).any(each => each.id == bowler.id)
+    or @ever_filled.any(slot => (slot.week, slot.team, slot.bowler) == (week, team_id, bowler.id))
+}
+
+// As many of the bowlers whom the team may name as there are places for.
+fn Season.lineup(edit self, team_id: Int, week: Int) -> List<Person> {
+  var lineup = @people.filter(person => @may_name(person, team_id, week))
   @rng.shuffle(edit lineup)
   lineup.truncate(@places)
   lineup
@@ -1806,7 +1858,7 @@ fn Season.random_entry(edit self, slot: model.Slot) -> Entry {
 fn Season.submit_sheet(edit self, owed: Owed) -> (Int, List<Entry>) {
   var games = List<Text>(), absences = List<Text>(), entries = List<Entry>()
   is_forfeit = @rng.below(10) == 0
-  for bowler in @lineup(owed.team.id) {
+  for bowler in @lineup(owed.team.id, owed.week) {
     for number in 1..=2 {
       slot = model.Slot { week: owed.week, team: owed.team.id, bowler: bowler.id, number }
       entry = @random_entry(slot)
@@ -1817,16 +1869,25 @@ fn Season.submit_sheet(edit self, owed: Owed) -> (Int, List<Entry>) {
       }
 
       entries.push(entry)
+      @ever_filled.push(slot)
     }
   }
 
   (submit(owed.team.captain, owed.match_id, games, absences).int_at("id"), entries)
 }
 
+fn Season.name_a_stranger(edit self, owed: Owed) {
+  strangers = @people.filter(person => not @may_name(person, owed.team.id, owed.week))
+  stranger = @rng.choice(strangers) else return
+  refusal = submit(owed.team.captain, owed.match_id, [], [absence(stranger, 1)])
+  expect refusal.text_at("code") == "not_on_team"
+}
+
 // Up to two wrong sheets come first, and are disputed or replaced. Of the last ones, one in five is
 // never confirmed. A bowler may move while any of them is pending.
 fn Season.enter_sheet(edit self, owed: Owed) {
   for tries_left in reverse 0..=@rng.below(3) {
+    if @has_moves { @name_a_stranger(owed) }
     (id, entries) = @submit_sheet(owed)
     if @has_moves { @move_at_random() }
     if tries_left == 0 and @rng.below(5) > 0 {
@@ -1839,18 +1900,11 @@ fn Season.enter_sheet(edit self, owed: Owed) {
   }
 }
 
-fn Season.may_name(self, bowler: Person, sheet: model.Sheet) -> Bool {
-  @roster(sheet.team).any(each => each.id == bowler.id)
-    or @ever_filled.any(
-      slot => (slot.week, slot.team, slot.bowler) == (sheet.week, sheet.team, bowler.id)
-    )
-}
-
 fn Season.ask_for_correction(edit self) {
   sheet = @rng.choice(@right.sheets) else return
   team = @clubs.first_where(each => each.id == sheet.team) else panic("no such team")
-  allowed = @people.filter(person => @may_name(person, sheet))
-  if @rng.choice(@people) is some(anyone) and not @may_name(anyone, sheet) {
+  allowed = @people.filter(person => @may_name(person, sheet.team, sheet.week))
+  if @rng.choice(@people) is some(anyone) and not @may_name(anyone, sheet.team, sheet.week) {
     expect propose_absence(team.captain, sheet.id, anyone, 1).text_at("code") == "not_on_team"
   }
 
