@@ -1,8 +1,7 @@
 # Notes
 
 ## Open questions
-- A bowler can send a sheet, move, and be named captain of that match's other team. The ticket on moves gives them "all of a captain's rights", but rule 3 outranks it, so confirming that sheet gets 403 `not_opponent`, as it always has for its author. They may dispute it, since no rule forbids that. The match is finished when their old team's captain sends another sheet, or when their new team has another captain. Should the dispute be refused too?
-- If a bowler moves before their old team's sheet is sent, or if it's then disputed, the new sheet can't have their games, and no correction can add them. The secretary has to move them back until it's sent. Is that enough?
+None.
 
 ## Rules that must always hold
 1. My game is scored by the ordinary ten-pin rules, and a game that can't be bowled is refused.
@@ -16,6 +15,7 @@
 9. My absence's score comes only from that night's settings and confirmed games, and my confirmed games of earlier nights.
 10. A move changes no average, handicap or result, and no team's points or total. What I scored stays with the team that I scored it for.
 11. In the standings, a team's total is its rows' totals plus its `vacancy_points`.
+12. Once my team has sent a sheet, no move stops us from sending the same games for that match again.
 
 ## Other rules
 - A night is a numbered week, from 1 to 520. A postponed match keeps its week, so its games count as that week's, whenever they were bowled.
@@ -32,14 +32,15 @@
 - A team whose confirmed sheet has no bowled game forfeits and takes a loss, and its opponent wins, even with a total of 0. If both forfeit, both take a loss. That goes for matches that were played before this rule too.
 - A confirmed sheet counts toward averages at once, even while the other team's is pending. It counts toward the standings only when the match is decided.
 - In the standings, a bowler's average includes the week that was asked for. Today's teams and bowlers are all listed, with zeros if they hadn't bowled by then. A bowler whose games and absences for a former team have all been struck off has no row under it.
-- A move has no week. Only a bowler's present team can put them on a new sheet, and it can for any week, so they may be on both sheets of one match. Neither of a week's series counts toward the other's handicap.
+- A move has no week. A bowler's present team can put them on a new sheet for any week, so they may be on both sheets of one match. Neither of a week's series counts toward the other's handicap.
 - A move is checked for an unknown bowler, then an unknown team, and then for a captain.
-- A captain may confirm a sheet that has games of their own for a former team, if someone else sent it.
+- A captain may confirm a sheet that has games of their own for a former team, if someone else sent it. If they sent it themselves, they may dispute it, and confirming it gets 403 `not_opponent`.
+- If a bowler moves before any of their team's sheets for a match has named them, the secretary has to move them back until one is sent.
 - A captain who's replaced loses a captain's rights at once. The secretary isn't a bowler.
 - The secretary is trusted not to act as a captain, though they issue every token.
 - A match stays undecided while a captain won't submit or confirm. The secretary can name another captain, but can't confirm a sheet or declare a forfeit.
 - Either captain of a match may ask for a correction, and the secretary only approves or rejects it. It sends either `frames` or `"absent": true`, and never both, even with one of them null.
-- A correction may name a bowler who has left the team, for any game number, if that sheet has or once had a game or absence of theirs. One that was only asked for, in a pending or rejected correction, doesn't count, and nor does one on a replaced or disputed sheet.
+- A bowler who has left may be named for any game number, as a game or an absence, wherever README.md lets their old team name them. A game or absence that was only asked for, in a pending or rejected correction, gives no such right.
 - A correction can't be approved if its game or absence has been corrected since it was asked for, or if it would put too many bowlers in a game, counting the absent ones. So to credit a game to another bowler, strike it off first.
 - A captain may send 100 of a team's sheets for a match, and ask for 200 corrections to a sheet. Each captain has their own count, so naming another always lets a match be finished.
 - Everyone in the league can read every sheet and correction, including pending ones.

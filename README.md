@@ -78,8 +78,9 @@ A write that's sent again with the same `Idempotency-Key` header gets its first 
 
 ## Changing teams
 
-- A bowler who moves keeps their id, token and average. `/teams` and `/handicaps` list them under the new team alone, and only it can put them on a new sheet.
-- Sheets and corrections that were already sent can still be answered and decided, but nobody ever confirms a sheet that they sent. A correction may still name the bowler on any sheet that has, or once had, a game or absence of theirs.
+- A bowler who moves keeps their id, token and average. `/teams` and `/handicaps` list them under the new team alone.
+- Their old team can put them on a new sheet only if they have a game or absence on one of its pending, disputed or replaced sheets for that match.
+- Sheets and corrections that were already sent can still be answered and decided, but nobody ever confirms a sheet that they sent. A correction may still name the bowler if its sheet has or once had a game or absence of theirs, or if one of that team's earlier sheets for the match has.
 - What they scored stays with the team that they scored it for. The standings give them a row under their present team, and under any other for which they have a game or absence in a decided match, up to the week asked for. A row covers that team's matches alone, but its `average` covers their games for every team. Rows go by bowler id.
 
 NOTES.md has the finer rules.
@@ -111,7 +112,7 @@ The numbers are those of the rules in NOTES.md.
 **Checked by the database** at each commit, whichever route or program writes, and tested:
 - A game has ten frames that can be bowled, its score is the one that they give, and neither changes (1). Scores that were saved before this check was added weren't checked again.
 - An absence is saved with no score and no frames, and never gains a score. The rules below hold for it as for a game, and nobody has both in one game.
-- A sheet comes from its team's captain, for one of the team's matches. It has only that match's games, and no more bowlers in a game than the match allows. When a game is saved, its bowler is on that team, or the sheet already has or once had a game of theirs.
+- A sheet comes from its team's captain, for one of the team's matches. It has only that match's games, and no more bowlers in a game than the match allows. When a game is saved, its bowler is on that team, or one of the team's sheets for that match already has or once had a game of theirs.
 - A sheet's games are saved with it, and none is added or removed while it's pending. Only the opposing captain confirms it, and never the bowler who submitted it (3).
 - A correction comes from a captain of the match, and its old and new games are of the sheet, the bowler and the game number that it names. It's never edited or deleted, and is decided once (4).
 - A confirmed game changes only by an approved correction, and an approval always makes its change (4). The database doesn't know who approved.
@@ -119,6 +120,7 @@ The numbers are those of the rules in NOTES.md.
 
 **Only tested:**
 - The SQL described above, and that a correction is as if the game had been right all along (2, 5, 8, 9). Twenty-four random seasons are entered in any order, with disputed and replaced sheets, absences, empty places, forfeits, and approved, rejected and stale corrections. In eight of them, bowlers keep changing teams (10, 11). After each sheet, every field of the standings, the handicaps and the matches' results is compared with the plain model in src/model.tests.
+- That a team can send any of its sheets again, after random moves, new captains and disputes (12).
 - That the frames which are saved are the ones that were sent, and that a stale correction is refused.
 - That a team's rows go by bowler id.
 - That a database from before absences, or from before moves, opens with the same totals.

@@ -15,7 +15,6 @@ import ./league { BowlerId, GameCount, GameId, SheetId }
 import ./schedule { Match }
 import ./scoring { Frame, Game }
 import ./sheets { Sheet }
-import ./teams
 
 pub fn add_routes(edit router: http.Router<access.Identity>) {
   router.change("POST /sheets/:id/corrections", propose)
@@ -118,7 +117,7 @@ fn propose(captain: Captain, edit tx: Tx, id: Int, new: NewCorrection) -> Create
   slot = Slot { bowler_id: new.bowler_id, number: new.number }
   slot.check_in(fixture)
   if not has_been_on(edit tx, sheet.id, slot.bowler_id) {
-    teams.check_on_team(edit tx, sheet.team_id, [slot.bowler_id])
+    sheets.check_may_name(edit tx, sheet.match_id, sheet.team_id, [slot.bowler_id])
   }
 
   check_quota(edit tx, captain, sheet.id)

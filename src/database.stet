@@ -425,5 +425,28 @@ pub Migrations is db.Schema {
         """,
     ),
     db_rules.drop("game_fits_its_sheet"),
+
+    // That earlier game may be on any of the team's sheets for the match, so a new sheet may name
+    // a bowler who has left too.
+    db_rules.on_insert(
+      "game_belongs_to_its_team",
+      "game",
+      """
+        exists (
+          select 1 from sheet
+          join match on match.id = sheet.match_id
+          join bowler on bowler.id = new.bowler_id
+          where sheet.id = new.sheet_id and new.number <= match.games_per_bowler
+            and (bowler.team_id = sheet.team_id or exists (
+              select 1 from sheet sent
+              join game earlier on earlier.sheet_id = sent.id
+              where sent.match_id = sheet.match_id and sent.team_id = sheet.team_id
+                and earlier.bowler_id = new.bowler_id and earlier.id < new.id
+                and (earlier.is_current or exists (
+                  select 1 from correction
+                  where correction.old_game_id = earlier.id and correction.status = 'approved')))))
+        """,
+    ),
+    db_rules.drop("game_belongs_on_its_sheet"),
   ]
 }

@@ -208,8 +208,8 @@ test "a sheet is sent by its team's captain, for a match that the team is in" {
 
 test "a sheet's games are its own team's, and are among the match's" {
   set_up()
-  expect write(TestGame { id: 2, bowler_id: 21 }.add()) == "game_belongs_on_its_sheet"
-  expect write(TestGame { id: 2, number: 3 }.add()) == "game_belongs_on_its_sheet"
+  expect write(TestGame { id: 2, bowler_id: 21 }.add()) == "game_belongs_to_its_team"
+  expect write(TestGame { id: 2, number: 3 }.add()) == "game_belongs_to_its_team"
   expect write(TestGame { id: 2, bowler_id: 11, number: 2 }.add()) == "saved"
 }
 
@@ -229,8 +229,21 @@ test "anyone but a captain may move, and is then on the new team's sheets alone"
   game = TestGame { id: 2, sheet_id: 2, bowler_id: 10, is_current: true }
   expect write(add_sheet(2, 2, 1, by: 10)) == "captain_submits_for_own_match"
   expect write(add_sheet(2, 2, 1, by: 99)) == "author_is_a_bowler"
-  expect write(add_sheet(2, 2, 1, by: 11) + game.add()) == "game_belongs_on_its_sheet"
+  expect write(add_sheet(2, 2, 1, by: 11) + game.add()) == "game_belongs_to_its_team"
   expect write(add_sheet(2, 2, 2, by: 20) + game.add()) == "saved"
+}
+
+test "a bowler who has left goes on a new sheet only after one of that team's for that match" {
+  set_up()
+  game = TestGame { id: 2, sheet_id: 2, bowler_id: 21, is_current: true }
+  expect write(add_sheet(2, 2, 2, by: 20) + game.add()) == "saved"
+  expect write([move_to(3, bowler_id: 21), "update sheet set status = 'replaced' where id = 2"])
+    == "saved"
+
+  again = TestGame { ..game, id: 3, sheet_id: 3, number: 2 }.add()
+  expect write(add_sheet(3, 1, 2, by: 20) + again) == "game_belongs_to_its_team"
+  expect write(add_sheet(3, 2, 1, by: 10) + again) == "game_belongs_to_its_team"
+  expect write(add_sheet(3, 2, 2, by: 20) + again) == "saved"
 }
 
 test "a pending sheet can't change after the opposing captain may have read it" {
@@ -257,8 +270,8 @@ test "an absence is held to the rules of its sheet, as a game is" {
   set_up()
   sheet = add_sheet(2, 2, 2, by: 20)
   missed = absence(TestGame { id: 2, sheet_id: 2, bowler_id: 20, is_current: true })
-  expect write(sheet + TestGame { ..missed, bowler_id: 11 }.add()) == "game_belongs_on_its_sheet"
-  expect write(sheet + TestGame { ..missed, number: 3 }.add()) == "game_belongs_on_its_sheet"
+  expect write(sheet + TestGame { ..missed, bowler_id: 11 }.add()) == "game_belongs_to_its_team"
+  expect write(sheet + TestGame { ..missed, number: 3 }.add()) == "game_belongs_to_its_team"
   also_bowled = TestGame { id: 3, sheet_id: 2, bowler_id: 20, is_current: true }
   expect write(sheet + missed.add() + also_bowled.add()) == "one_current_game"
   expect write(sheet + missed.add()) == "saved"
@@ -363,15 +376,15 @@ test "a game is swapped exactly when its correction is approved" {
   expect write([decide(2, "approved")]) == "approval_takes_effect"
 }
 
-test "a bowler who has left gets a new game only on a sheet that has, or once had, one of theirs" {
+test "a bowler who has left gets a new game on a sheet that has, or once had, one of theirs" {
   set_up()
   asked = TestGame { id: 2, bowler_id: 11 }
   expect write(asked.add() + TestCorrection { bowler_id: 11, new_game: 2 }.add()) == "saved"
   expect write([move_to(1, bowler_id: 31), name_captain(1, bowler_id: 31)]) == "saved"
   expect write([move_to(3, bowler_id: 10), move_to(3, bowler_id: 11)]) == "saved"
 
-  expect write(TestGame { ..asked, id: 3 }.add()) == "game_belongs_on_its_sheet"
-  expect write(TestGame { id: 3, number: 3 }.add()) == "game_belongs_on_its_sheet"
+  expect write(TestGame { ..asked, id: 3 }.add()) == "game_belongs_to_its_team"
+  expect write(TestGame { id: 3, number: 3 }.add()) == "game_belongs_to_its_team"
   expect write(TestGame { id: 3, number: 2 }.add()) == "saved"
 
   expect write(TestCorrection { id: 2, by: 31, old_game: 1 }.add()) == "saved"
@@ -381,5 +394,5 @@ test "a bowler who has left gets a new game only on a sheet that has, or once ha
   first = TestGame { id: 5, sheet_id: 2, is_current: true }
   second = TestGame { ..first, id: 6, number: 2 }
   expect write(add_sheet(2, 2, 1, by: 31) + first.add() + second.add())
-    == "game_belongs_on_its_sheet"
+    == "game_belongs_to_its_team"
 }

@@ -1190,11 +1190,22 @@ test "a correction may name a bowler who has left, on a sheet that has or once h
   })
 }
 
-test "a replaced sheet, or a correction that isn't approved, doesn't put a bowler on a sheet" {
+test "a correction may name a bowler who has left, if a replaced sheet had them" {
   with_server(() => {
     (owls, foxes, match_id) = first_match()
     (ann, al) = (owls.captain, owls.mate)
-    _ = submit(ann, match_id, [game(al, 1, game_90)])
+    _ = submit(ann, match_id, [], [absence(al, 1)])
+    id = bowl(match_id, owls, foxes, game_90)
+    _ = move_to(foxes.id, al)
+    expect propose(ann, id, al, 3, game_90).text_at("code") == "no_such_game"
+    expect approve(propose(foxes.captain, id, al, 2, game_90).int_at("id")).status() == 200
+  })
+}
+
+test "a correction that isn't approved doesn't put a bowler on a sheet" {
+  with_server(() => {
+    (owls, foxes, match_id) = first_match()
+    (ann, al) = (owls.captain, owls.mate)
     id = bowl(match_id, owls, foxes, game_90)
     _ = reject(propose(ann, id, al, 1, game_300).int_at("id"))
     pending = propose(ann, id, al, 1, game_150).int_at("id")

@@ -79,7 +79,19 @@ fn check_lineup(edit tx: Tx, fixture: Match, team_id: TeamId, slots: [Slot]) {
     fail error.bad_request("a bowler has the same game twice", code: "repeated_game")
   }
 
-  teams.check_on_team(edit tx, team_id, slots.map(slot => slot.bowler_id))
+  check_may_name(edit tx, fixture.id, team_id, slots.map(slot => slot.bowler_id))
+}
+
+// A team may name its present bowlers, and anyone on its pending, disputed or replaced sheets for
+// the match. So a move can't cost it games that it has already sent.
+pub fn check_may_name(edit tx: Tx, match_id: MatchId, team_id: TeamId, bowler_ids: [BowlerId]) {
+  named = tx.all<BowlerId>("""
+    select distinct game.bowler_id
+    from {access.sheets()} join {access.games()} on game.sheet_id = sheet.id
+    where sheet.match_id = {match_id} and sheet.team_id = {team_id}
+      and sheet.status <> 'confirmed' and game.is_current
+    """)
+  teams.check_on_team(edit tx, team_id, bowler_ids.filter(id => not named.has(id)))
 }
 
 fn start_sheet(edit tx: Tx, captain: Captain, match_id: MatchId) -> Sheet {
