@@ -443,6 +443,45 @@ test "a match can be canceled until it has confirmed games" {
   })
 }
 
+test "a match with a pending sheet is canceled only if the secretary asks to discard it" {
+  with_server(() => {
+    (owls, foxes, first) = one_game_match()
+    (ann, bo) = (owls.captain, foxes.captain)
+    ids = [ann, bo].map(by => submit(by, first, [game(by, 1, game_90)]).int_at("id"))
+    for query in ["", "?discard=false"] {
+      refusal = secretary().delete("/matches/{first}{query}")
+      expect refusal.status() == 409 and refusal.text_at("code") == "has_pending_sheet"
+    }
+
+    for id in ids {
+      expect secretary().get("/sheets/{id}").text_at("status") == "pending"
+    }
+
+    expect dispute(bo, ids[0]).status() == 200
+    expect secretary().delete("/matches/{first}").text_at("code") == "has_pending_sheet"
+    expect ann.client.delete("/matches/{first}?discard=true").status() == 403
+    expect secretary().delete("/matches/{first}?discard=true").status() == 204
+    expect secretary().get("/matches/{first}").status() == 404
+    expect secretary().delete("/matches/{first}?discard=true").status() == 404
+
+    second = add_match(2, owls, foxes, games: 1).int_at("id")
+    _ = dispute(bo, submit(ann, second, []).int_at("id"))
+    expect secretary().delete("/matches/{second}").status() == 204
+  })
+}
+
+test "a match with a confirmed sheet and a pending one is refused for its confirmed games" {
+  with_server(() => {
+    (owls, foxes, match_id) = one_game_match()
+    _ = (bowl(match_id, owls, foxes, game_90), submit(foxes.captain, match_id, []))
+    for query in ["", "?discard=true"] {
+      refusal = secretary().delete("/matches/{match_id}{query}")
+      expect refusal.status() == 409
+      expect refusal.body == `{"error":"that match has confirmed games"}`
+    }
+  })
+}
+
 test "a sheet that's confirmed as its match is canceled is never lost" {
   with_server(() => {
     (owls, foxes, match_id) = first_match()
