@@ -448,5 +448,13 @@ pub Migrations is db.Schema {
         """,
     ),
     db_rules.drop("game_belongs_on_its_sheet"),
+
+    // A pending sheet can't go along with its match by accident. It has to be withdrawn first.
+    db_rules.on_delete(
+      "pending_sheet_stays",
+      "sheet",
+      "old.status <> 'pending'",
+      message: "that match has a pending sheet",
+    ),
   ]
 }

@@ -11,7 +11,7 @@ with fake_net.Network = test_db.network(),
   test_db.TestDb = test_db.new(Migrations.steps)
 
 // Sends the statements as one transaction. Returns "saved", or the name of the rule that they
-// broke.
+// broke, or its message if it has one.
 fn write(statements: [sql.Statement]) -> Text { write_each([statements])[0] }
 
 fn write_each(transactions: [List<sql.Statement>]) -> List<Text> {
@@ -264,6 +264,21 @@ test "a pending sheet can't change after the opposing captain may have read it" 
     "update sheet set status = 'confirmed', answered_by = 10, match_id = 1 where id = 2",
   ]) == "sheet_is_only_answered"
   expect write([confirm]) == "saved"
+}
+
+test "a pending or confirmed sheet can't be erased, by itself or with its match" {
+  set_up()
+  expect write(add_sheet(2, 2, 2, by: 20)) == "saved"
+  for (id, refusal) in [
+    (1, "that match has confirmed games"),
+    (2, "that match has a pending sheet"),
+  ] {
+    expect write(["delete from sheet where id = {id}"]) == refusal
+    expect write(["delete from match where id = {id}"]) == refusal
+  }
+
+  withdraw: sql.Statement = "update sheet set status = 'replaced' where id = 2"
+  expect write([withdraw, "delete from match where id = 2"]) == "saved"
 }
 
 test "an absence is held to the rules of its sheet, as a game is" {
