@@ -16,6 +16,7 @@ None.
 10. A move changes no average, handicap or result, and no team's points or total. What I scored stays with the team that I scored it for.
 11. In the standings, a team's total is its rows' totals plus its `vacancy_points`.
 12. Once my team has sent a sheet, no move stops us from sending the same games for that match again.
+13. A pending sheet is never erased unless the secretary asks to discard it.
 
 ## Other rules
 - A night is a numbered week, from 1 to 520. A postponed match keeps its week, so its games count as that week's, whenever they were bowled.
@@ -23,7 +24,8 @@ None.
 - If `absent_penalty`, `vacancy_score` and `min_bowlers` are left out, they're 10, 0 and 1, whatever that week or an earlier one had. So are those of settings that were saved before there were any.
 - A match can't be scheduled in a week that has no settings. Settings for a week that has been played recalculate its results.
 - A match says how many bowlers a team may have in each game, and how many games there are, up to 10 of each. A substitute may take over for later games.
-- A match that has a confirmed sheet stays as it was scheduled, and can't be canceled. Only its games and absences can be corrected.
+- A match that has a confirmed sheet stays as it was scheduled, and can't be canceled, even with `discard`. Only its games and absences can be corrected.
+- Canceling a match erases its disputed and replaced sheets, with no need for `discard`. Any value of that but `true` is the same as leaving it out.
 - An absence takes a place in its game, and is refused wherever a game would be, with the same status and code. Nobody both bowls and misses a game on one sheet. Absences are confirmed, disputed and replaced with their sheet.
 - An absence scores the bowler's average for that night less `absent_penalty`, but not below 0, plus their handicap. With no average, it scores `vacancy_score` and no handicap.
 - A place with neither a bowled game nor an absence is empty, and scores `vacancy_score` and no handicap.

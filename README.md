@@ -54,7 +54,7 @@ Every route but `/healthz` needs a bearer token. A *sheet* is one team's games a
 | | `PUT /teams/:id/captain` | Names one of the team's bowlers its captain |
 | | `PUT /bowlers/:id/team` | Moves a bowler to the team in `team_id`, at once. A captain gets 409 `is_captain` until another is named |
 | | `POST /bowlers/:id/token` | Issues a bowler's token, and ends their last one |
-| | `POST /matches`, `DELETE /matches/:id` | Schedules a match, or cancels one that has no confirmed sheet |
+| | `POST /matches`, `DELETE /matches/:id` | Schedules a match, or cancels one that has no confirmed sheet. While it has a pending sheet, that gets 409 `has_pending_sheet`, unless you add `?discard=true` |
 | | `POST /corrections/:id/approve`, `/reject` | Decides a correction |
 | Captain | `POST /matches/:id/sheets` | Submits the team's sheet, in place of a pending or disputed one. Beside `games`, it may have `"absences": [{"bowler_id": 3, "number": 1}]` |
 | Opposing captain | `POST /sheets/:id/confirm`, `/dispute` | Answers a pending sheet |
@@ -114,6 +114,7 @@ The numbers are those of the rules in NOTES.md.
 - An absence is saved with no score and no frames, and never gains a score. The rules below hold for it as for a game, and nobody has both in one game.
 - A sheet comes from its team's captain, for one of the team's matches. It has only that match's games, and no more bowlers in a game than the match allows. When a game is saved, its bowler is on that team, or one of the team's sheets for that match already has or once had a game of theirs.
 - A sheet's games are saved with it, and none is added or removed while it's pending. Only the opposing captain confirms it, and never the bowler who submitted it (3).
+- A pending or confirmed sheet is never deleted, by itself or with its match (13). Discarding one marks it as replaced first, and it's only tested that this happens just when the secretary asks.
 - A correction comes from a captain of the match, and its old and new games are of the sheet, the bowler and the game number that it names. It's never edited or deleted, and is decided once (4).
 - A confirmed game changes only by an approved correction, and an approval always makes its change (4). The database doesn't know who approved.
 - A team has one match a week, and its captain is one of its present bowlers.
@@ -128,6 +129,6 @@ The numbers are those of the rules in NOTES.md.
 - That a token which has ended, or a captain who has been replaced, can't finish a request that had begun, and can't hold the secretary off with a flood of requests (7).
 - That a new captain can finish a match, even if the last one used up their quotas.
 - That no reply to an outsider depends on the league's games (7), and that no reply to one bowler depends on another's token.
-- Requests that race, including a move against a sheet or a new captain, and an approval whose reply is lost.
+- Requests that race, including a move against a sheet or a new captain, a cancellation against a sheet, and an approval whose reply is lost.
 
 With 40 teams of five, the standings took about 60 ms after 52 weeks, and about a second after 520.

@@ -139,6 +139,10 @@ pub fn own_sheets(captain: Captain) -> sql.Writable<Sheets, sql.Everyone> {
   Sheets.rows().restrict_to("team_id = {captain.team_id}")
 }
 
+pub fn sheets_to_discard(_: Secretary) -> sql.Writable<Sheets, sql.Everyone> {
+  Sheets.rows().where("status = 'pending'")
+}
+
 // The sheets of the other team in each of the captain's matches.
 pub fn opposing_sheets(captain: Captain) -> sql.Writable<Sheets, sql.Everyone> {
   Sheets.rows().where("""

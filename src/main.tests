@@ -435,7 +435,7 @@ test "a match can be canceled until it has confirmed games" {
   with_server(() => {
     (owls, foxes, mistaken) = first_match()
     _ = submit(owls.captain, mistaken, [game(owls.mate, 1, game_90)])
-    expect secretary().delete("/matches/{mistaken}").status() == 204
+    expect secretary().delete("/matches/{mistaken}?discard=true").status() == 204
 
     match_id = add_match(1, foxes, owls).int_at("id")
     _ = confirm(foxes.captain, submit(owls.captain, match_id, []).int_at("id"))
@@ -448,7 +448,7 @@ test "a match with a pending sheet is canceled only if the secretary asks to dis
     (owls, foxes, first) = one_game_match()
     (ann, bo) = (owls.captain, foxes.captain)
     ids = [ann, bo].map(by => submit(by, first, [game(by, 1, game_90)]).int_at("id"))
-    for query in ["", "?discard=false"] {
+    for query in ["", "?discard=false", "?discard", "?discard=", "?discard=1", "?discard=junk"] {
       refusal = secretary().delete("/matches/{first}{query}")
       expect refusal.status() == 409 and refusal.text_at("code") == "has_pending_sheet"
     }
@@ -488,12 +488,32 @@ test "a sheet that's confirmed as its match is canceled is never lost" {
     id = submit(owls.captain, match_id, [game(owls.captain, 1, game_90)]).int_at("id")
     statuses = simulate(only: [], () => tasks.map_index(2, i => {
       if i == 0 { return confirm(foxes.captain, id).status() }
-      secretary().delete("/matches/{match_id}").status()
+      secretary().delete("/matches/{match_id}?discard=true").status()
     }))
 
     expect statuses == [200, 409] or statuses == [404, 204]
     expect secretary().get("/handicaps?week=2").json_at("bowlers.0.average")
       == if statuses[0] == 200 { "90" } else { "null" }
+  })
+}
+
+test "a sheet that's sent as its match is canceled is either refused or kept" {
+  with_server(() => {
+    (owls, _, match_id) = first_match()
+    replies = simulate(only: [], () => tasks.map_index(2, i => {
+      if i == 0 {
+        return submit(owls.captain, match_id, [game(owls.captain, 1, game_90)])
+      }
+
+      secretary().delete("/matches/{match_id}")
+    }))
+
+    if replies[0].status() == 201 {
+      expect replies[1].text_at("code") == "has_pending_sheet"
+      expect secretary().get("/sheets/{replies[0].int_at("id")}").text_at("status") == "pending"
+    } else {
+      expect replies.map(reply => reply.status()) == [404, 204]
+    }
   })
 }
 

@@ -11,6 +11,7 @@ import ./access { Member, Secretary }
 import ./handicaps { Percent, Settings }
 import ./league { GameCount, LineupSize, MatchId, TeamId, Week }
 import ./scoring { Score }
+import ./sheets { Status }
 import ./teams
 
 pub fn add_routes(edit router: http.Router<access.Identity>) {
@@ -97,6 +98,25 @@ fn add_match(secretary: Secretary, edit tx: Tx, new: NewMatch) -> Created<Match>
     """)))
 }
 
-fn cancel_match(secretary: Secretary, edit tx: Tx, id: Int) {
+// Only "true" discards. A Bool would also take "1", "yes" and "on".
+data Cancellation is http.Query { discard: Text = "" }
+
+fn cancel_match(secretary: Secretary, edit tx: Tx, id: Int, asked: Cancellation) {
+  statuses = tx.all<Status>("select status from {access.sheets()} where match_id = {id}")
+  if statuses.has(:confirmed) { fail error.conflict("that match has confirmed games") }
+  if statuses.has(:pending) {
+    if asked.discard != "true" {
+      fail error.conflict(
+        "that match has a pending sheet, so add ?discard=true to erase it",
+        code: "has_pending_sheet",
+      )
+    }
+
+    // The database never erases a sheet that's still pending.
+    tx.execute(
+      "update {access.sheets_to_discard(secretary)} set status = 'replaced' where match_id = {id}"
+    )
+  }
+
   tx.must_change("delete from {access.matches_for(secretary)} where id = {id}")
 }
