@@ -1091,6 +1091,34 @@ test "five weeks with absences, empty places and forfeits" {
   })
 }
 
+// The numbers for missing bowlers in each of the listed settings, after its week.
+fn missing_bowler_settings() -> List<Text> {
+  List.filled_by(secretary().get("/settings").int_at("settings.size"), at => {
+    fields("/settings", "settings.{at}", "from_week absent_penalty vacancy_score min_bowlers")
+  })
+}
+
+test "numbers that are left out of a week's settings are kept, and saved as that week's own" {
+  with_server(() => {
+    (owls, foxes) = (add_team("Owls"), add_team("Foxes"))
+    _ = put_settings(1, 200, 90)
+    expect missing_bowler_settings() == ["1 10 0 1"]
+    body = usual_handicaps().put("absent_penalty", 20).put("vacancy_score", 120).finish()
+    expect secretary().put("/settings/5", body).status() == 204
+    id = add_match(5, owls, foxes, games: 1).int_at("id")
+    _ = confirmed(id, owls, foxes, [(owls.captain, [90])])
+    _ = confirmed(id, foxes, owls, [(foxes.captain, [90]), (foxes.mate, [90])])
+    expect outcome(id) == ("home", 210, 180)
+    expect put_settings(5, 200, 90).status() == 204 and outcome(id) == ("home", 210, 180)
+
+    _ = (put_settings(10, 200, 50), put_settings(3, 200, 50))
+    expect missing_bowler_settings() == ["1 10 0 1", "3 10 0 1", "5 20 120 1", "10 20 120 1"]
+    _ = secretary().put("/settings/5", usual_handicaps().put("vacancy_score", 0).finish())
+    expect missing_bowler_settings() == ["1 10 0 1", "3 10 0 1", "5 20 0 1", "10 20 120 1"]
+    expect outcome(id) == ("away", 90, 180)
+  })
+}
+
 const steps_before_absences = 38
 
 // The Owls were a bowler short in week 1, and both sheets were empty in week 2.
