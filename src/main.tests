@@ -10,6 +10,8 @@ import server/scenarios { Reply, TestClient, anonymous, as_user }
 import server/test_db
 import server/two_worlds
 import ./model { Model }
+import ./scoring
+import ./league
 
 with scenarios
 
@@ -1116,6 +1118,58 @@ test "numbers that are left out of a week's settings are kept, and saved as that
     _ = secretary().put("/settings/5", usual_handicaps().put("vacancy_score", 0).finish())
     expect missing_bowler_settings() == ["1 10 0 1", "3 10 0 1", "5 20 0 1", "10 20 120 1"]
     expect outcome(id) == ("away", 90, 180)
+  })
+}
+
+// Few weeks, so that settings often meet.
+type EarlyWeek = Int where 1 <= it <= 4
+
+data SentSettings {
+  from_week: EarlyWeek,
+  absent_penalty: scoring.Score?,
+  vacancy_score: scoring.Score?,
+  min_bowlers: league.LineupSize?,
+}
+
+// The settings that each of the first five weeks is played under, which is none before any begin.
+fn settings_in_force() -> List<Reply?> {
+  [1, 2, 3, 4, 5].map(week => {
+    night = secretary().get("/handicaps?week={week}")
+    if night.status() == 409 { none } else { some(night) }
+  })
+}
+
+test "a number that's left out changes for no week that had settings" (
+  all_sent: [SentSettings; 5],
+) {
+  set_time_limit(2m)
+  with_server(() => {
+    var before = settings_in_force()
+    for sent in all_sent {
+      numbers: List<(Str, Int?, Int)> = [
+        ("absent_penalty", sent.absent_penalty.map(n => Int(n)), 10),
+        ("vacancy_score", sent.vacancy_score.map(n => Int(n)), 0),
+        ("min_bowlers", sent.min_bowlers.map(n => Int(n)), 1),
+      ]
+      var body = usual_handicaps()
+      for (name, number, _) in numbers {
+        if number is some(given) { body = body.put(name, given) }
+      }
+
+      expect secretary().put("/settings/{sent.from_week}", body.finish()).status() == 204
+      after = settings_in_force()
+      for (name, number, at_first) in numbers {
+        for at, night in after {
+          now = night?.int_at("settings.{name}") else continue
+          was = before[at]?.int_at("settings.{name}") else at_first
+          is_reached = night?.int_at("settings.from_week") == sent.from_week
+          expect now == if is_reached { number else was } else { was }
+        }
+      }
+
+      expect after[sent.from_week - 1]?.int_at("settings.from_week") == sent.from_week
+      before = after
+    }
   })
 }
 
