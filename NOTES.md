@@ -17,11 +17,12 @@ None.
 11. In the standings, a team's total is its rows' totals plus its `vacancy_points`.
 12. Once my team has sent a sheet, no move stops us from sending the same games for that match again.
 13. A pending sheet is never erased unless the secretary asks to discard it.
+14. Leaving a number out of a week's settings never changes its value for any week that already had settings in force.
 
 ## Other rules
 - A night is a numbered week, from 1 to 520. A postponed match keeps its week, so its games count as that week's, whenever they were bowled.
 - Settings hold from the week that the secretary names, until the next week that has its own. They're whole numbers: `base`, `absent_penalty` and `vacancy_score` are 0 to 300, `percent` is 0 to 100, and `min_bowlers` is 1 to 10.
-- If `absent_penalty`, `vacancy_score` and `min_bowlers` are left out, they're 10, 0 and 1, whatever that week or an earlier one had. So are those of settings that were saved before there were any.
+- If `absent_penalty`, `vacancy_score` or `min_bowlers` is left out, the value that held for that week is saved as its own, so a later change to an earlier week doesn't reach it. If no settings held, they're 10, 0 and 1, as are those of settings that were saved before there were any. None of them may be null.
 - A match can't be scheduled in a week that has no settings. Settings for a week that has been played recalculate its results.
 - A match says how many bowlers a team may have in each game, and how many games there are, up to 10 of each. A substitute may take over for later games.
 - A match that has a confirmed sheet stays as it was scheduled, and can't be canceled, even with `discard`. Only its games and absences can be corrected.

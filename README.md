@@ -49,7 +49,7 @@ Every route but `/healthz` needs a bearer token. A *sheet* is one team's games a
 
 | Who | Route | What it does |
 |-|-|-|
-| Secretary | `PUT /settings/:from_week` | Sets the handicap's `base` and `percent`, and `absent_penalty`, `vacancy_score` and `min_bowlers`, from that week on |
+| Secretary | `PUT /settings/:from_week` | Sets the handicap's `base` and `percent`, and `absent_penalty`, `vacancy_score` and `min_bowlers`, from that week on. Any of the last three that's left out keeps the value that held for that week |
 | | `POST /teams`, `POST /teams/:id/bowlers` | Adds a team or a bowler |
 | | `PUT /teams/:id/captain` | Names one of the team's bowlers its captain |
 | | `PUT /bowlers/:id/team` | Moves a bowler to the team in `team_id`, at once. A captain gets 409 `is_captain` until another is named |
@@ -122,6 +122,7 @@ The numbers are those of the rules in NOTES.md.
 **Only tested:**
 - The SQL described above, and that a correction is as if the game had been right all along (2, 5, 8, 9). Twenty-four random seasons are entered in any order, with disputed and replaced sheets, absences, empty places, forfeits, and approved, rejected and stale corrections. In eight of them, bowlers keep changing teams (10, 11). After each sheet, every field of the standings, the handicaps and the matches' results is compared with the plain model in src/model.tests.
 - That a team can send any of its sheets again, after random moves, new captains and disputes (12).
+- That a number which is left out of a week's settings changes for no week, over random requests (14).
 - That the frames which are saved are the ones that were sent, and that a stale correction is refused.
 - That a team's rows go by bowler id.
 - That a database from before absences, or from before moves, opens with the same totals.

@@ -210,7 +210,7 @@ test "a match needs settings for its week" {
   })
 }
 
-test "the settings for missing bowlers have limits, and defaults whenever they're left out" {
+test "the settings for missing bowlers have limits, and can be left out but can't be null" {
   with_server(() => {
     expect put_absence_settings(1, 0, 300, 10).status() == 204
     for (penalty, vacancy_score, min_bowlers) in [
@@ -224,11 +224,21 @@ test "the settings for missing bowlers have limits, and defaults whenever they'r
       expect put_absence_settings(1, penalty, vacancy_score, min_bowlers).status() == 400
     }
 
+    for body in [
+      `{"base":200}`,
+      `{"percent":90}`,
+      `{"base":200,"percent":90,"absent_penalty":null}`,
+      `{"base":200,"percent":90,"vacancy_score":null}`,
+      `{"base":200,"percent":90,"min_bowlers":null}`,
+    ] {
+      expect secretary().put("/settings/1", body).status() == 400
+    }
+
     expect secretary().get("/handicaps?week=2").json_at("settings")
       == `{"from_week":1,"base":200,"percent":90,"absent_penalty":0,"vacancy_score":300,"min_bowlers":10}`
     expect put_settings(1, 200, 90).status() == 204
     expect secretary().get("/settings").json_at("settings")
-      == `[{"from_week":1,"base":200,"percent":90,"absent_penalty":10,"vacancy_score":0,"min_bowlers":1}]`
+      == `[{"from_week":1,"base":200,"percent":90,"absent_penalty":0,"vacancy_score":300,"min_bowlers":10}]`
   })
 }
 
@@ -1077,10 +1087,7 @@ test "five weeks with absences, empty places and forfeits" {
 
     // 6. New settings leave the earlier weeks alone.
     before = [1, 2, 3, 4].map(id => secretary().get("/matches/{id}").body)
-    expect secretary()
-        .put("/settings/5", usual_handicaps().put("absent_penalty", 300).finish())
-        .status()
-      == 204
+    expect put_absence_settings(5, 300, 0, 1).status() == 204
     expect fields("/settings", "settings.1", "absent_penalty vacancy_score min_bowlers")
       == "300 0 1"
     expect [1, 2, 3, 4].map(id => secretary().get("/matches/{id}").body) == before
@@ -1118,6 +1125,19 @@ test "numbers that are left out of a week's settings are kept, and saved as that
     _ = secretary().put("/settings/5", usual_handicaps().put("vacancy_score", 0).finish())
     expect missing_bowler_settings() == ["1 10 0 1", "3 10 0 1", "5 20 0 1", "10 20 120 1"]
     expect outcome(id) == ("away", 90, 180)
+  })
+}
+
+test "two numbers that are sent for one week at once are both kept" {
+  week = each(1, 2)
+  with_server(() => {
+    _ = put_settings(1, 200, 90)
+    statuses = simulate(only: [], () => tasks.map_index(2, i => {
+      body = usual_handicaps().put(["absent_penalty", "vacancy_score"][i], 50).finish()
+      secretary().put("/settings/{week}", body).status()
+    }))
+
+    expect statuses == [204, 204] and missing_bowler_settings()[week - 1] == "{week} 50 50 1"
   })
 }
 

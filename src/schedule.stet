@@ -34,20 +34,27 @@ fn list_settings(_: Member, edit tx: Tx) -> SettingsList {
   SettingsList { settings: all_settings(edit tx) }
 }
 
-data NewSettings is Json {
+data NewSettings {
   base: Score,
   percent: Percent,
-  absent_penalty: Score = 10,
-  vacancy_score: Score = 0,
-  min_bowlers: LineupSize = 1,
+  absent_penalty: Score?,
+  vacancy_score: Score?,
+  min_bowlers: LineupSize?,
 }
 
+NewSettings is Json { null_is_none = false }
+
+// A number that's left out keeps the value that held for the week, which is saved as its own.
 fn put_settings(secretary: Secretary, edit tx: Tx, from_week: Week, new: NewSettings) {
+  held = handicaps.settings_for(all_settings(edit tx), from_week)
+  absent_penalty = new.absent_penalty else held?.absent_penalty else 10
+  vacancy_score = new.vacancy_score else held?.vacancy_score else 0
+  min_bowlers = new.min_bowlers else held?.min_bowlers else 1
   tx.execute("""
     insert into {access.settings_for(secretary)}
       (from_week, base, percent, absent_penalty, vacancy_score, min_bowlers)
     values ({from_week}, {new.base}, {new.percent},
-      {new.absent_penalty}, {new.vacancy_score}, {new.min_bowlers})
+      {absent_penalty}, {vacancy_score}, {min_bowlers})
     on conflict (from_week) do update set base = excluded.base, percent = excluded.percent,
       absent_penalty = excluded.absent_penalty, vacancy_score = excluded.vacancy_score,
       min_bowlers = excluded.min_bowlers
