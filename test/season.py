@@ -1,60 +1,14 @@
 #!/usr/bin/env python3
 """Runs two copies of the built server on one database, with the largest sheets that it allows,
 and then with a captain who floods it."""
-import json
-import os
-import secrets
-import subprocess
 import time
-import urllib.error
-import urllib.request
 from concurrent.futures import ThreadPoolExecutor
 
-PORTS = [int(os.environ["PORT"]), int(os.environ["PORT"]) + 1]
-SECRETARY = secrets.token_hex(16)
+from client import GAME_90, GAME_150, GAME_300, PORT, SECRETARY, Refused, add_team, call, serving
+
+PORTS = [PORT, PORT + 1]
 WEEKS = [1, 2, 3, 4, 520]
 BOWLERS = GAMES = 10
-GAME_90 = [[9, 0]] * 10
-GAME_150 = [[5, 5]] * 9 + [[5, 5, 5]]
-GAME_300 = [[10]] * 9 + [[10, 10, 10]]
-
-
-class Refused(Exception):
-    def __init__(self, what, status, body):
-        super().__init__(f"{what}: {status} {body}")
-        self.status = status
-
-
-def call(token, method, path, body=None, port=PORTS[0], indent=4):
-    request = urllib.request.Request(
-        f"http://127.0.0.1:{port}{path}",
-        data=None if body is None else json.dumps(body, indent=indent).encode(),
-        headers={"Authorization": f"Bearer {token}", "Content-Type": "application/json"},
-        method=method,
-    )
-    try:
-        with urllib.request.urlopen(request, timeout=60) as reply:
-            return json.loads(reply.read() or "null")
-    except urllib.error.HTTPError as refusal:
-        raise Refused(f"{method} {path}", refusal.code, refusal.read()) from None
-
-
-def wait_until_up(port):
-    for _ in range(300):
-        try:
-            return call(SECRETARY, "GET", "/teams", port=port)
-        except OSError:
-            time.sleep(0.1)
-    raise AssertionError("the server didn't start")
-
-
-def add_team(name, size=BOWLERS):
-    team = call(SECRETARY, "POST", "/teams", {"name": name})["id"]
-    path = f"/teams/{team}/bowlers"
-    bowlers = [call(SECRETARY, "POST", path, {"name": f"{name} {n}"})["id"] for n in range(size)]
-    call(SECRETARY, "PUT", f"/teams/{team}/captain", {"bowler_id": bowlers[0]})
-    token = call(SECRETARY, "POST", f"/bowlers/{bowlers[0]}/token")["token"]
-    return {"id": team, "bowlers": bowlers, "token": token}
 
 
 def schedule(week, home, away):
@@ -204,15 +158,7 @@ def stop_flood(by, status):
     assert endings == {status}, (by.__name__, endings)
 
 
-servers = [
-    subprocess.Popen(
-        [os.environ["PROGRAM"]], env={**os.environ, "PORT": str(port), "SECRETARY_TOKEN": SECRETARY}
-    )
-    for port in PORTS
-]
-try:
-    for port in PORTS:
-        wait_until_up(port)
+with serving(PORTS[0]), serving(PORTS[1]):
     play_season()
     miss_games()
     change_teams()
@@ -220,7 +166,3 @@ try:
     stop_flood(replace_captain, 403)
     stop_flood(cancel_matches, 404)
     stop_flood(end_token, 401)
-finally:
-    for server in servers:
-        server.terminate()
-        server.wait()
