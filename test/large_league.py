@@ -9,6 +9,9 @@ from concurrent.futures import ThreadPoolExecutor
 from client import GAME_150, SECRETARY, Refused, add_team, call, serving
 
 HANDICAPS, STANDINGS = "/handicaps?week=520", "/standings"
+OTHER_READS = [
+    "/teams", "/settings", "/matches", "/matches/10400", "/sheets/1", "/corrections",
+]
 BUSY = {429, 503, 504}
 
 # The rules are off while these are added, and the frames are left out, since no report reads them.
@@ -79,3 +82,8 @@ if __name__ == "__main__":
         captains = enter_league()
         reports = ask_alone(captains[0], times=10)
         ask_at_once(captains, [HANDICAPS] * 20, reports, BUSY)
+
+    # Whatever a crowd reads, a server that's short of cores and of memory may only turn it away.
+    with serving(STET_CORES="1", STET_MEMORY="512M"):
+        right = {**reports, **{path: call(captains[0], "GET", path) for path in OTHER_READS}}
+        ask_at_once(captains, list(right) * 5, right, BUSY)
