@@ -85,6 +85,14 @@ A write that's sent again with the same `Idempotency-Key` header gets its first 
 
 NOTES.md has the finer rules.
 
+## Large leagues and crowds
+
+With 40 teams of ten after 520 weeks, `/standings` or `/handicaps` is always answered if it's asked alone. **On four cores with 1 GB of memory, a crowd of 10 at once is answered in full.** In a larger one, a request may get 429, 503 or 504, and can be sent again.
+
+Those two reports take turns. A server works on four at a time, or fewer if it hasn't a core and 256 MB for each. One that has waited 25 s gets 503 `busy`, and one that isn't finished after 30 s gets 504. Other routes don't wait for them.
+
+Under `stet run` on four cores, that league's standings took about 2 s alone, and its handicaps under 1 s. Twenty requests at once for the standings were all answered in about 14 s, and of 40, about 30 were. The server stayed under 450 MB. With 40 teams of five after 52 weeks, the standings took about 60 ms.
+
 ## What's proved and what's tested
 
 The numbers are those of the rules in NOTES.md.
@@ -127,9 +135,8 @@ The numbers are those of the rules in NOTES.md.
 - That a team's rows go by bowler id.
 - That a database from before absences, or from before moves, opens with the same totals.
 - Telling whose token a request has and what their role is, and which captain may call each of the captains' routes.
-- That a token which has ended, or a captain who has been replaced, can't finish a request that had begun, and can't hold the secretary off with a flood of requests (7).
+- That a token which has ended, or a captain who has been replaced, can't finish a request that had begun, or get a report that was waiting its turn, and can't hold the secretary off with a flood of requests (7).
 - That a new captain can finish a match, even if the last one used up their quotas.
 - That no reply to an outsider depends on the league's games (7), and that no reply to one bowler depends on another's token.
 - Requests that race, including a move against a sheet or a new captain, a cancellation against a sheet, and an approval whose reply is lost.
-
-With 40 teams of five, the standings took about 60 ms after 52 weeks, and about a second after 520.
+- That the league under "Large leagues and crowds" gets its reports, and that a crowd never gets 500, even from one core with 512 MB. test/large_league.py does that on the built server. slow/crowds.py has crowds of 20 and 40, and is run by hand.

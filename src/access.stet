@@ -60,18 +60,23 @@ pub fn sign_in(request: http.SignInRequest, secretary_token: keys.Key) -> auth.S
 fn token_has_ended() -> error.Error { error.new(401, "that token has ended") }
 
 // Anyone in the league, who may read.
-pub check Member {}
+pub check Member { identity: Identity }
 
 pub Member is verbs.Caller<Identity> {
   checks = ["current token"]
   may_write = false
   fn admit(take by: SignedIn<Identity>, _given: (), edit tx: Tx) -> Member {
-    if by.id is :bowler(_, hash) {
-      _ = tx.one<Int>("select id from {Bowlers.rows()} where token_hash = {hash}")
-        else fail token_has_ended()
-    }
+    member = Member { identity: by.id }
+    member.check_token(edit tx)
+    member
+  }
+}
 
-    Member {}
+// A handler that waits before it reads has to call this again.
+pub fn Member.check_token(self, edit tx: Tx) {
+  if @identity is :bowler(_, hash) {
+    _ = tx.one<Int>("select id from {Bowlers.rows()} where token_hash = {hash}")
+      else fail token_has_ended()
   }
 }
 

@@ -1800,6 +1800,35 @@ test "once the secretary is told that a captain's rights have ended, that captai
   })
 }
 
+// Six ask for a report at once, and no game can be read until `meanwhile` has returned. At most
+// four of them begin, and the rest wait their turn. Returns their statuses.
+fn ask_while_held_up(by: Person, path: Str, meanwhile: fn()) -> List<Int> {
+  (_, statuses) = tasks.all(
+    () => with db.Pool = db.new_pool(), db.Db = test_db.of_scene() {
+      db.transaction_no_retry(tx => {
+        _ = tx.execute_and_count("lock table game")
+        scenarios.wait(2s)
+        meanwhile()
+      })
+    },
+    () => {
+      scenarios.wait(1s)
+      tasks.map_index(6, _ => by.client.get(path).status())
+    },
+  )
+  statuses
+}
+
+test "a report waits its turn, and is refused if its token has ended by then" {
+  path = each("/standings", "/handicaps?week=1")
+  with_server(() => {
+    (owls, _, _) = first_match()
+    expect ask_while_held_up(owls.captain, path, () => {}) == List.filled(6, 200)
+    statuses = ask_while_held_up(owls.captain, path, () => Change.new_token.make(owls))
+    expect statuses.sorted() == [200, 200, 200, 200, 401, 401]
+  })
+}
+
 // How a captain may try to keep a match from being decided, or from being put right.
 type Mischief = sends_nothing | floods_sheets | floods_sheets_until_disputed | floods_corrections
 

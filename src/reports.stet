@@ -1,11 +1,14 @@
 // Results, handicaps and standings, worked out from the games that are confirmed when they're asked
 // for.
+import cores
 import error
 import format
 import json { Json }
+import runtime
 import sql
 import server/db { Tx }
 import server/http
+import server/slots
 import server/verbs { Verbs }
 import ./access { Bowler, Member }
 import ./handicaps { History, Series, Settings, average_of, earlier }
@@ -18,9 +21,27 @@ import ./standings { Contribution, Ranked, lines_of, own_lines }
 import ./teams { Team }
 
 pub fn add_routes(edit router: http.Router<access.Identity>) {
-  router.query("GET /matches/:id", show_match)
-  router.query("GET /handicaps", list_handicaps)
-  router.read("GET /standings", show_standings)
+  // These read every earlier week, so their work grows with the league. A request that runs out of
+  // CPU time gets 500, so they have more of it than they can use before they time out, with 504.
+  router.with(http.Options { time_limit: 30s, cpu: 60s }, group => {
+    group.query("GET /matches/:id", show_match)
+    group.read("GET /handicaps", list_handicaps)
+    group.read("GET /standings", show_standings)
+  })
+}
+
+// A report on the whole league holds all of its games in memory, and keeps a core busy. So a crowd
+// takes turns. All at once, it could use up the memory, and they'd all be late together.
+fn in_turn<R>(report: fn() -> R fails error.Error) -> R {
+  slots.run_when_free("reports", () => reports_at_once(), 25s, report)
+    else fail error.unavailable("too many reports are waiting", code: "busy")
+}
+
+// Each gets a core, and all the memory that a request may use. More than four would leave other
+// requests short of connections to the database.
+fn reports_at_once() -> Int {
+  memory = runtime.read(:memory_limit) else Int.max_value()
+  min(cores.count(), memory / http.Config {}.memory).clamp(1, 4)
 }
 
 // The only place where games are read for an average or a result. For a bowler's average, `games`
@@ -94,13 +115,22 @@ data Handicap { bowler_id: BowlerId, team_id: TeamId, name: Text, average: Score
 Handicap is Json { writes_null = true }
 data HandicapList is Json { week: Week, settings: Settings, bowlers: List<Handicap> }
 
-fn list_handicaps(_: Member, edit tx: Tx, night: Night) -> HandicapList {
-  settings = handicaps.settings_for(schedule.all_settings(edit tx), night.week)
+fn list_handicaps(member: Member, request: http.Request, night: Night) -> HandicapList {
+  in_turn(() => {
+    (settings, bowlers, series) = db.snapshot(tx => {
+      member.check_token(edit tx)
+      read_night(edit tx, night.week)
+    })
+
+    request.compute(() => handicap_list(bowlers, History(series), settings, night.week))
+  })
+}
+
+fn read_night(edit tx: Tx, week: Week) -> (Settings, List<Bowler>, List<Series>) {
+  settings = handicaps.settings_for(schedule.all_settings(edit tx), week)
     else fail error.conflict("that week has no handicap settings yet")
   bowlers = teams.rosters(edit tx).flat_map(roster => roster.bowlers)
-  history = History(confirmed_series(edit tx, access.games(), night.week))
-
-  handicap_list(bowlers, history, settings, night.week)
+  (settings, bowlers, confirmed_series(edit tx, access.games(), week))
 }
 
 fn handicap_list(
@@ -178,9 +208,15 @@ data Season {
   series: List<Series>,
 }
 
-fn show_standings(_: Member, request: http.Request, as_of: AsOf) -> Table {
-  season = db.snapshot(tx => read_season(edit tx, as_of.week else league.max_week))
-  request.compute(() => season.table())
+fn show_standings(member: Member, request: http.Request, as_of: AsOf) -> Table {
+  in_turn(() => {
+    season = db.snapshot(tx => {
+      member.check_token(edit tx)
+      read_season(edit tx, as_of.week else league.max_week)
+    })
+
+    request.compute(() => season.table())
+  })
 }
 
 fn read_season(edit tx: Tx, through: Week) -> Season {
