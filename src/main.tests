@@ -1868,6 +1868,24 @@ test "whatever a captain has done, the next one can finish the match and correct
   })
 }
 
+// ## Large bodies
+
+const max_body = 262_144
+
+test "a sheet may be as large as the limit, and a larger body gets 413 on the captains' routes" {
+  with_server(() => {
+    (owls, _, match_id) = one_game_match()
+    (ann, al, body) = (owls.captain.client, owls.mate.client, `{"games":[]}`)
+    for request in captains_writes {
+      too_large = Request { ..request, body: body.pad_end(max_body + 1) }
+      expect too_large.send(ann) == 413 and too_large.send(al) == 403
+    }
+
+    expect ann.get("/matches/{match_id}").json_at("sheets") == "[]"
+    expect ann.post("/matches/{match_id}/sheets", body.pad_end(max_body)).status() == 201
+  })
+}
+
 // ## A season against a plain model
 
 // Compares every report, whole, with the model's. Week 5 is the one after the season.
