@@ -1886,6 +1886,44 @@ test "a sheet may be as large as the limit, and a larger body gets 413 on the ca
   })
 }
 
+const secretarys_writes: List<Text> = [
+  "POST /teams",
+  "POST /teams/1/bowlers",
+  "PUT /teams/1/captain",
+  "PUT /bowlers/2/team",
+  "POST /bowlers/1/token",
+  "PUT /settings/1",
+  "POST /matches",
+  "DELETE /matches/2?discard=true",
+  "POST /corrections/1/approve",
+  "POST /corrections/1/reject",
+]
+
+test "on every route, too large a body gets 413 or the caller's usual refusal, and saves nothing" {
+  set_time_limit(2m)
+  pace = each(0s, 2s)
+  with_server(() => {
+    foxes = leave_work_for_captain()
+    callers = [secretary(), foxes.captain.client, foxes.mate.client, anonymous()]
+    before = members_reads.map(path => secretary().get(path).body)
+    body = `{}`.pad_end(max_body + 1)
+    for (routes, statuses) in [
+      (members_reads.map(path => "GET {path}"), [413, 413, 413, 401]),
+      (captains_writes.map(request => "POST {request.path}"), [403, 413, 403, 401]),
+      (secretarys_writes, [413, 403, 403, 401]),
+    ] {
+      for route in routes {
+        (method, path) = route.cut(' ')
+        request = Request { method, path: path else panic("a route has a path"), body }
+        expect (route, callers.map(by => request.send(by.with_slow_body(pace))))
+          == (route, statuses[..])
+      }
+    }
+
+    expect members_reads.map(path => secretary().get(path).body) == before
+  })
+}
+
 // ## A season against a plain model
 
 // Compares every report, whole, with the model's. Week 5 is the one after the season.
