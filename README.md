@@ -65,6 +65,8 @@ Every route but `/healthz` needs a bearer token. A *sheet* is one team's games a
 | | `GET /sheets/:id`, `GET /corrections/:id` | Games, frame by frame, and absences |
 | | `GET /teams`, `/settings`, `/matches`, `/corrections?status=pending` | Lists. For the last two, pass a page's `next` as `after` |
 
+A body may have up to 262,144 bytes. A larger one gets 413, unless its caller is refused first.
+
 A write that's sent again with the same `Idempotency-Key` header gets its first reply, unless it issues a token.
 
 ## Rounding, ties, newcomers and missing bowlers
@@ -136,6 +138,7 @@ The numbers are those of the rules in NOTES.md.
 - That a database from before absences, or from before moves, opens with the same totals.
 - Telling whose token a request has and what their role is, and which captain may call each of the captains' routes.
 - That a token which has ended, or a captain who has been replaced, can't finish a request that had begun, or get a report that was waiting its turn, and can't hold the secretary off with a flood of requests (7).
+- That too large a body is refused on every route, and saves nothing.
 - That a new captain can finish a match, even if the last one used up their quotas.
 - That no reply to an outsider depends on the league's games (7), and that no reply to one bowler depends on another's token.
 - Requests that race, including a move against a sheet or a new captain, a cancellation against a sheet, and an approval whose reply is lost.

@@ -7,6 +7,7 @@ import sql { Row }
 import server/auth
 import server/db { Tx }
 import server/http { SignedIn, Staff }
+import server/row
 import server/row_ids
 import server/tables
 import server/verbs
@@ -89,13 +90,22 @@ pub Captain is verbs.Caller<Identity> {
   checks = ["current token", "captain"]
   fn admit(take by: SignedIn<Identity>, _given: (), edit tx: Tx) -> Captain {
     :bowler(_, hash) = by.id else fail error.forbidden("only a captain may do that")
-    bowler_id = tx.one<BowlerId>(
-      "select id from {Bowlers.rows()} where token_hash = {hash} for no key update"
-    ) else fail token_has_ended()
+    lock = row_lock(edit tx)
+    bowler_id = tx.one<BowlerId>("select id from {Bowlers.rows()} where token_hash = {hash} {lock}")
+      else fail token_has_ended()
     team_id = tx.one<TeamId>("select id from {Teams.rows()} where captain_id = {bowler_id}")
       else fail error.forbidden("only a captain may do that")
     Captain { bowler_id, team_id }
   }
+}
+
+type RowLock {}
+
+// Before it refuses a body that's too large, the library admits the caller in a snapshot. That
+// saves nothing, so it needs no lock, and asking for one there is an error.
+fn row_lock(edit tx: Tx) -> sql.Fragment<RowLock> {
+  is_snapshot = row.required(tx.one<Bool>("select current_setting('transaction_read_only')::bool"))
+  if is_snapshot { "" } else { "for no key update" }
 }
 
 // ## Tables
