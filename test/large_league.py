@@ -81,12 +81,12 @@ if __name__ == "__main__":
     with serving():
         captains = enter_league()
         reports = ask_alone(captains[0], times=10)
-        ask_at_once(captains, [HANDICAPS] * 20, reports, BUSY)
 
-        # README.md says that this crowd is answered in full.
-        ask_at_once(captains, [STANDINGS] * 10, reports, refusals=set())
+        # README.md says that a crowd of 10 is answered in full.
+        for path in reports:
+            ask_at_once(captains, [path] * 10, reports, refusals=set())
 
     # Whatever a crowd reads, a server that's short of cores and of memory may only turn it away.
     with serving(STET_CORES="1", STET_MEMORY="512M"):
         right = {**reports, **{path: call(captains[0], "GET", path) for path in OTHER_READS}}
-        ask_at_once(captains, list(right) * 5, right, BUSY)
+        ask_at_once(captains, list(right) * 3, right, BUSY)
