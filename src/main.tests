@@ -510,6 +510,8 @@ test "a sheet that's confirmed as its match is canceled is never lost" {
 }
 
 test "a sheet that's sent as its match is canceled is either refused or kept" {
+  // Canceling is the shorter request, so it would always win if it didn't start late.
+  reads_first = each(0..3)
   with_server(() => {
     (owls, _, match_id) = first_match()
     replies = simulate(only: [], () => tasks.map_index(2, i => {
@@ -517,6 +519,7 @@ test "a sheet that's sent as its match is canceled is either refused or kept" {
         return submit(owls.captain, match_id, [game(owls.captain, 1, game_90)])
       }
 
+      for _ in 0..reads_first { _ = secretary().get("/settings") }
       secretary().delete("/matches/{match_id}")
     }))
 
