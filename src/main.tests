@@ -85,6 +85,28 @@ const game_150: Str = `[[5,5],[5,5],[5,5],[5,5],[5,5],[5,5],[5,5],[5,5],[5,5],[5
 const game_167: Str = `[[10],[7,3],[9,0],[10],[0,8],[8,2],[0,6],[10],[10],[10,8,1]]`
 const game_300: Str = `[[10],[10],[10],[10],[10],[10],[10],[10],[10],[10,10,10]]`
 
+// The frames of a game with that score. Any that isn't listed here is some strikes, a frame of
+// gutter balls, and then open frames for the rest, which can't make every score.
+fn frames_for(score: Int) -> Text {
+  match score {
+    90 => return game_90
+    150 => return game_150
+    167 => return game_167
+    200 => return "[{"[10],[5,5],".repeat(4)}[10],[5,5,10]]"
+    300 => return game_300
+    else => {}
+  }
+
+  var frames: List<List<Int>> = List.filled(score / 30 + 1, [10]), rest = score % 30
+  frames.push([0, 0])
+  while frames.size < 10 {
+    frames.push([min(rest, 9), 0])
+    rest -= min(rest, 9)
+  }
+
+  json.encode(frames)
+}
+
 fn game(bowler: Person, number: Int, frames: Str) -> Text {
   "\{\"bowler_id\":{bowler.id},\"number\":{number},\"frames\":{frames}}"
 }
@@ -102,11 +124,33 @@ fn confirm(by: Person, sheet_id: Int) -> Reply { by.client.post("/sheets/{sheet_
 
 fn dispute(by: Person, sheet_id: Int) -> Reply { by.client.post("/sheets/{sheet_id}/dispute", "") }
 
-// The team's captain bowls one game, and the opposing captain confirms it. Returns the sheet's id.
-fn bowl(match_id: Int, team: TestTeam, opponents: TestTeam, frames: Str) -> Int {
-  id = submit(team.captain, match_id, [game(team.captain, 1, frames)]).int_at("id")
+// The team sends a sheet, and its opponents confirm it. Each bowler has their scores from game 1
+// on, with a none for an absence. Returns the sheet's id.
+fn bowl_night(
+  match_id: Int,
+  team: TestTeam,
+  opponents: TestTeam,
+  night: [(Person, List<Int?>)],
+) -> Int {
+  var games = List<Text>(), absences = List<Text>()
+  for (bowler, scores) in night {
+    for at, score in scores {
+      if score is some(pins) {
+        games.push(game(bowler, at + 1, frames_for(pins)))
+      } else {
+        absences.push(absence(bowler, at + 1))
+      }
+    }
+  }
+
+  id = submit(team.captain, match_id, games, absences).int_at("id")
   expect confirm(opponents.captain, id).status() == 200
   id
+}
+
+// The same, for a night on which just the team's captain bowls, for one game.
+fn bowl(match_id: Int, team: TestTeam, opponents: TestTeam, score: Int) -> Int {
+  bowl_night(match_id, team, opponents, [(team.captain, [score])])
 }
 
 // `frames` is "null" to strike the game off.
@@ -145,6 +189,37 @@ fn table_as_of(week: Int) -> List<Text> {
   })
 }
 
+// The values of some fields of the object at `at` in a reply, with spaces between them.
+fn fields(path: Str, at: Str, names: Str) -> Text {
+  shown = secretary().get(path)
+  names.words().map(name => shown.json_at("{at}.{name}")).join(" ")
+}
+
+// The names of each team's bowlers.
+fn rosters() -> List<Text> {
+  shown = secretary().get("/teams")
+  List.filled_by(shown.int_at("teams.size"), team => {
+    size = shown.int_at("teams.{team}.bowlers.size")
+    List.filled_by(size, at => shown.text_at("teams.{team}.bowlers.{at}.name")).join(", ")
+  })
+}
+
+// Some fields of each of a bowler's rows in the standings, after its team's name, sorted.
+fn rows_of(bowler: Person, week: Int, names: Str) -> List<Text> {
+  path = "/standings?week={week}"
+  shown = secretary().get(path)
+  var rows = List<Text>()
+  for team in 0..shown.int_at("teams.size") {
+    for at in 0..shown.int_at("teams.{team}.bowlers.size") {
+      row = "teams.{team}.bowlers.{at}"
+      if shown.int_at("{row}.bowler_id") != bowler.id { continue }
+      rows.push("{shown.text_at("teams.{team}.name")} {fields(path, row, names)}")
+    }
+  }
+
+  rows.sorted()
+}
+
 // Sends a statement straight to the database, as a faulty route might.
 fn database_accepts(statement: sql.Statement) -> Bool {
   with db.Pool = db.new_pool(), db.Db = test_db.of_scene() {
@@ -155,10 +230,10 @@ fn database_accepts(statement: sql.Statement) -> Bool {
 }
 
 // Two teams, who meet in week 1, with handicaps at 90 percent of 200.
-fn first_match() -> (TestTeam, TestTeam, Int) {
+fn first_match(games: Int = 2) -> (TestTeam, TestTeam, Int) {
   (owls, foxes) = (add_team("Owls"), add_team("Foxes"))
   expect put_settings(1, 200, 90).status() == 204
-  (owls, foxes, add_match(1, owls, foxes).int_at("id"))
+  (owls, foxes, add_match(1, owls, foxes, games: games).int_at("id"))
 }
 
 // ## Teams
@@ -419,7 +494,7 @@ test "a disputed sheet can't be confirmed, and its captain sends another" {
 test "a new captain can send a sheet after the last one has used up their quota" {
   with_server(() => {
     (owls, foxes, match_id) = first_match()
-    _ = bowl(match_id, foxes, owls, game_150)
+    _ = bowl(match_id, foxes, owls, 150)
     ids = List.filled_by(100, _ => submit(owls.captain, match_id, []).int_at("id"))
     expect dispute(foxes.captain, ids[99]).status() == 200
 
@@ -457,7 +532,7 @@ test "a match can be canceled until it has confirmed games" {
 
 test "a match with a pending sheet is canceled only if the secretary asks to discard it" {
   with_server(() => {
-    (owls, foxes, first) = one_game_match()
+    (owls, foxes, first) = first_match(games: 1)
     (ann, bo) = (owls.captain, foxes.captain)
     ids = [ann, bo].map(by => submit(by, first, [game(by, 1, game_90)]).int_at("id"))
     for query in ["", "?discard=false", "?discard", "?discard=", "?discard=1", "?discard=junk"] {
@@ -484,8 +559,8 @@ test "a match with a pending sheet is canceled only if the secretary asks to dis
 
 test "a match with a confirmed sheet and a pending one is refused for its confirmed games" {
   with_server(() => {
-    (owls, foxes, match_id) = one_game_match()
-    _ = (bowl(match_id, owls, foxes, game_90), submit(foxes.captain, match_id, []))
+    (owls, foxes, match_id) = first_match(games: 1)
+    _ = (bowl(match_id, owls, foxes, 90), submit(foxes.captain, match_id, []))
     for query in ["", "?discard=true"] {
       refusal = secretary().delete("/matches/{match_id}{query}")
       expect refusal.status() == 409
@@ -556,7 +631,7 @@ test "a token that ends while its request is still arriving confirms nothing" {
 test "a match has a result once both sheets are confirmed" {
   with_server(() => {
     (owls, foxes, match_id) = first_match()
-    _ = bowl(match_id, owls, foxes, game_90)
+    _ = bowl(match_id, owls, foxes, 90)
     _ = submit(foxes.captain, match_id, [game(foxes.mate, 1, game_150)])
 
     shown = owls.captain.client.get("/matches/{match_id}")
@@ -586,9 +661,7 @@ test "empty places score by their own week's settings, and count in the standing
     (owls, foxes, first) = first_match()
     _ = put_absence_settings(2, 10, 120, 1)
     ids = [first, add_match(2, owls, foxes).int_at("id")]
-    for id in ids {
-      _ = (bowl(id, owls, foxes, game_300), bowl(id, foxes, owls, game_300))
-    }
+    for id in ids { _ = (bowl(id, owls, foxes, 300), bowl(id, foxes, owls, 300)) }
 
     // Game 1 has one empty place. Nobody bowled game 2, so its two score nothing.
     expect ids.map(outcome) == [("tie", 300, 300), ("tie", 420, 420)]
@@ -601,7 +674,7 @@ test "only the absences of a confirmed sheet score" {
   with_server(() => {
     (owls, foxes, first) = first_match()
     (ann, al, second) = (owls.captain, owls.mate, add_match(2, owls, foxes).int_at("id"))
-    _ = (bowl(first, owls, foxes, game_150), bowl(second, foxes, owls, game_300))
+    _ = (bowl(first, owls, foxes, 150), bowl(second, foxes, owls, 300))
     bowled = [game(al, 1, game_90), game(al, 2, game_90)]
     _ = dispute(foxes.captain, submit(ann, second, bowled, [absence(ann, 2)]).int_at("id"))
     _ = submit(ann, second, bowled, [absence(ann, 1), absence(ann, 2)])
@@ -617,7 +690,7 @@ test "a disputed or replaced sheet decides no match, and counts toward no averag
   is_disputed = each(true, false)
   with_server(() => {
     (owls, foxes, match_id) = first_match()
-    _ = bowl(match_id, foxes, owls, game_150)
+    _ = bowl(match_id, foxes, owls, 150)
     wrong = submit(owls.captain, match_id, [game(owls.captain, 1, game_300)]).int_at("id")
     if is_disputed {
       expect dispute(foxes.captain, wrong).status() == 200
@@ -629,7 +702,7 @@ test "a disputed or replaced sheet decides no match, and counts toward no averag
     expect secretary().get("/handicaps?week=2").json_at("bowlers.0.average") == "null"
     expect table_as_of(1) == ["1. Owls 0-0-0, 0 points, 0", "1. Foxes 0-0-0, 0 points, 0"]
 
-    _ = bowl(match_id, owls, foxes, game_90)
+    _ = bowl(match_id, owls, foxes, 90)
     expect outcome(match_id) == ("away", 90, 150)
     expect secretary().get("/handicaps?week=2").int_at("bowlers.0.average") == 90
     expect table_as_of(1) == ["1. Foxes 1-0-0, 2 points, 150", "2. Owls 0-0-1, 0 points, 90"]
@@ -640,7 +713,7 @@ test "an earlier night that's entered late counts from the moment it's confirmed
   with_server(() => {
     (owls, foxes, first) = first_match()
     second = add_match(2, owls, foxes).int_at("id")
-    _ = (bowl(second, owls, foxes, game_90), bowl(second, foxes, owls, game_150))
+    _ = (bowl(second, owls, foxes, 90), bowl(second, foxes, owls, 150))
     expect outcome(second) == ("away", 90, 150)
 
     late = submit(owls.captain, first, [game(owls.captain, 1, game_90)]).int_at("id")
@@ -653,7 +726,7 @@ test "an earlier night that's entered late counts from the moment it's confirmed
 test "a night's handicaps follow the settings of its own week" {
   with_server(() => {
     (owls, foxes, first) = first_match()
-    _ = bowl(first, owls, foxes, game_150)
+    _ = bowl(first, owls, foxes, 150)
     _ = put_settings(3, 220, 50)
 
     for (week, average, handicap) in [(1, "null", 0), (2, "150", 45), (3, "150", 35)] {
@@ -671,9 +744,9 @@ test "anyone in the league sees the standings as of any week" {
     (owls, foxes, first) = first_match()
     (second, third) =
       (add_match(2, foxes, owls).int_at("id"), add_match(3, owls, foxes).int_at("id"))
-    _ = (bowl(first, owls, foxes, game_90), bowl(first, foxes, owls, game_150))
-    _ = (bowl(second, owls, foxes, game_167), bowl(second, foxes, owls, game_150))
-    _ = bowl(third, owls, foxes, game_300)
+    _ = (bowl(first, owls, foxes, 90), bowl(first, foxes, owls, 150))
+    _ = (bowl(second, owls, foxes, 167), bowl(second, foxes, owls, 150))
+    _ = bowl(third, owls, foxes, 300)
 
     early = owls.mate.client.get("/standings?week=1")
     expect early.text_at("teams.0.name") == "Foxes" and early.int_at("teams.0.points") == 2
@@ -696,15 +769,15 @@ test "the table shows each team's record, and ranks by points and then by total"
     (owls, foxes) = (add_team("Owls"), add_team("Foxes"))
     (bears, hares) = (add_team("Bears"), add_team("Hares"))
     _ = put_settings(1, 200, 0)
-    for (week, home, home_frames, away, away_frames) in [
-      (1, owls, game_90, foxes, game_150),
-      (1, bears, game_167, hares, game_167),
-      (2, owls, game_300, bears, game_300),
-      (2, foxes, game_150, hares, game_90),
-      (3, hares, game_167, owls, game_167),
+    for (week, home, home_score, away, away_score) in [
+      (1, owls, 90, foxes, 150),
+      (1, bears, 167, hares, 167),
+      (2, owls, 300, bears, 300),
+      (2, foxes, 150, hares, 90),
+      (3, hares, 167, owls, 167),
     ] {
       match_id = add_match(week, home, away).int_at("id")
-      _ = (bowl(match_id, home, away, home_frames), bowl(match_id, away, home, away_frames))
+      _ = (bowl(match_id, home, away, home_score), bowl(match_id, away, home, away_score))
     }
 
     expect table_as_of(1) == [
@@ -727,7 +800,7 @@ test "the table shows each team's record, and ranks by points and then by total"
 test "either captain may ask for a correction, which changes nothing yet" {
   with_server(() => {
     (owls, foxes, match_id) = first_match()
-    (sheet_id, _) = (bowl(match_id, owls, foxes, game_90), bowl(match_id, foxes, owls, game_150))
+    (sheet_id, _) = (bowl(match_id, owls, foxes, 90), bowl(match_id, foxes, owls, 150))
     for person in [owls.mate, add_team("Bears").captain, Person { id: 0, client: secretary() }] {
       expect propose(person, sheet_id, owls.captain, 1, game_300).status() == 403
     }
@@ -764,7 +837,7 @@ test "a correction is checked as a submission is" {
 test "one captain can't use up the other's quota of corrections" {
   with_server(() => {
     (owls, foxes, match_id) = first_match()
-    id = bowl(match_id, owls, foxes, game_90)
+    id = bowl(match_id, owls, foxes, 90)
     for _ in 0..200 {
       expect propose(foxes.captain, id, owls.captain, 1, "null").status() == 201
     }
@@ -778,8 +851,8 @@ test "an approved correction reaches every later week" {
   with_server(() => {
     (owls, foxes, first) = first_match()
     ids = [first, add_match(2, owls, foxes).int_at("id"), add_match(3, owls, foxes).int_at("id")]
-    sheet_ids = ids.map(id => bowl(id, owls, foxes, game_150))
-    for id in ids { _ = bowl(id, foxes, owls, game_167) }
+    sheet_ids = ids.map(id => bowl(id, owls, foxes, 150))
+    for id in ids { _ = bowl(id, foxes, owls, 167) }
     expect ids.map(outcome) == [("away", 150, 167), ("away", 195, 196), ("away", 195, 196)]
 
     id = propose(foxes.captain, sheet_ids[0], owls.captain, 1, game_90).int_at("id")
@@ -795,7 +868,7 @@ test "an approved correction reaches every later week" {
 test "a rejected correction changes nothing, and can't be approved later" {
   with_server(() => {
     (owls, foxes, match_id) = first_match()
-    (sheet_id, _) = (bowl(match_id, owls, foxes, game_90), bowl(match_id, foxes, owls, game_150))
+    (sheet_id, _) = (bowl(match_id, owls, foxes, 90), bowl(match_id, foxes, owls, 150))
     id = propose(owls.captain, sheet_id, owls.captain, 1, game_300).int_at("id")
     expect foxes.captain.client.post("/corrections/{id}/reject", "").status() == 403
     expect reject(id).text_at("status") == "rejected"
@@ -806,7 +879,7 @@ test "a rejected correction changes nothing, and can't be approved later" {
 test "corrections add and strike off games, within the lineup's size" {
   with_server(() => {
     (owls, foxes, match_id) = first_match()
-    (sheet_id, _) = (bowl(match_id, owls, foxes, game_90), bowl(match_id, foxes, owls, game_150))
+    (sheet_id, _) = (bowl(match_id, owls, foxes, 90), bowl(match_id, foxes, owls, 150))
     left_out = propose(owls.captain, sheet_id, owls.mate, 1, game_167).int_at("id")
     third = propose(owls.captain, sheet_id, add_bowler(owls.id, "Sub"), 1, game_300).int_at("id")
     expect approve(left_out).status() == 200 and approve(third).status() == 409
@@ -820,7 +893,7 @@ test "corrections add and strike off games, within the lineup's size" {
 test "corrections turn a game into an absence and back, and add and strike off absences" {
   with_server(() => {
     (owls, foxes, match_id) = first_match()
-    (ann, sheet_id) = (owls.captain, bowl(match_id, owls, foxes, game_90))
+    (ann, sheet_id) = (owls.captain, bowl(match_id, owls, foxes, 90))
     missed = `{"bowler_id":1,"number":1,"absent":true}`
     bowled = "\{\"bowler_id\":1,\"number\":1,\"score\":90,\"frames\":{game_90}}"
 
@@ -845,8 +918,8 @@ test "corrections turn a game into an absence and back, and add and strike off a
 test "frames that are slipped under an absence are never shown or scored" {
   with_server(() => {
     (owls, foxes, match_id) = first_match()
-    id = confirmed(match_id, owls, foxes, [(owls.captain, [90, none])])
-    _ = (bowl(match_id, foxes, owls, game_90), propose(owls.captain, id, owls.captain, 2, "null"))
+    id = bowl_night(match_id, owls, foxes, [(owls.captain, [90, none])])
+    _ = (bowl(match_id, foxes, owls, 90), propose(owls.captain, id, owls.captain, 2, "null"))
     paths = ["/sheets/{id}", "/matches/{match_id}", "/corrections/1", "/standings"]
     before = paths.map(path => secretary().get(path).body)
     expect database_accepts(
@@ -859,7 +932,7 @@ test "frames that are slipped under an absence are never shown or scored" {
 test "a correction has either frames or an absent that's true" {
   with_server(() => {
     (owls, foxes, match_id) = first_match()
-    id = bowl(match_id, owls, foxes, game_90)
+    id = bowl(match_id, owls, foxes, 90)
     for frames in ["", `,"frames":null`, ",\"frames\":{game_150}"] {
       for absent in ["", `,"absent":true`, `,"absent":false`, `,"absent":null`] {
         body = absence(owls.captain, 1).replace("}", "{frames}{absent},\"reason\":\"x\"}")
@@ -903,7 +976,7 @@ test "the rules on corrections cover absences" {
 test "of two corrections to one game that are approved at once, one is stale" {
   with_server(() => {
     (owls, foxes, match_id) = first_match()
-    (sheet_id, _) = (bowl(match_id, owls, foxes, game_90), bowl(match_id, foxes, owls, game_150))
+    (sheet_id, _) = (bowl(match_id, owls, foxes, 90), bowl(match_id, foxes, owls, 150))
     ids = [game_167, game_300].map(frames => {
       propose(owls.captain, sheet_id, owls.captain, 1, frames).int_at("id")
     })
@@ -917,7 +990,7 @@ test "of two corrections to one game that are approved at once, one is stale" {
 test "a correction that's approved and rejected at once is only one or the other" {
   with_server(() => {
     (owls, foxes, match_id) = first_match()
-    sheet_id = bowl(match_id, owls, foxes, game_90)
+    sheet_id = bowl(match_id, owls, foxes, 90)
     id = propose(owls.captain, sheet_id, owls.captain, 1, game_300).int_at("id")
     statuses = simulate(only: [], () => tasks.map_index(2, i => {
       if i == 0 { approve(id).status() } else { reject(id).status() }
@@ -933,7 +1006,7 @@ test "a correction that's approved and rejected at once is only one or the other
 test "a correction is stale even if its game has since been added and struck off again" {
   with_server(() => {
     (owls, foxes, match_id) = first_match()
-    (sheet_id, _) = (bowl(match_id, owls, foxes, game_90), bowl(match_id, foxes, owls, game_150))
+    (sheet_id, _) = (bowl(match_id, owls, foxes, 90), bowl(match_id, foxes, owls, 150))
     ids = [0, 1, 2].map(_ => propose(owls.captain, sheet_id, owls.mate, 1, game_300).int_at("id"))
     expect approve(ids[1]).status() == 200
     struck = propose(foxes.captain, sheet_id, owls.mate, 1, "null").int_at("id")
@@ -952,7 +1025,7 @@ test "a correction is stale even if its game has since been added and struck off
 test "a lost reply doesn't leave a correction half made" {
   with_server(() => {
     (owls, foxes, match_id) = first_match()
-    (sheet_id, _) = (bowl(match_id, owls, foxes, game_90), bowl(match_id, foxes, owls, game_150))
+    (sheet_id, _) = (bowl(match_id, owls, foxes, 90), bowl(match_id, foxes, owls, 150))
     id = propose(owls.captain, sheet_id, owls.captain, 1, game_300).int_at("id")
     retrying = secretary().with_header("idempotency-key", "k")
     _ = simulate(only: [:lost_reply], () => retrying.post("/corrections/{id}/approve", ""))
@@ -967,7 +1040,7 @@ test "a lost reply doesn't leave a correction half made" {
 test "the database itself keeps a confirmed game from changing without approval" {
   with_server(() => {
     (owls, foxes, match_id) = first_match()
-    sheet_id = bowl(match_id, owls, foxes, game_90)
+    sheet_id = bowl(match_id, owls, foxes, 90)
     _ = propose(owls.captain, sheet_id, owls.mate, 1, game_300)
 
     expect not database_accepts("update game set score = 300")
@@ -990,44 +1063,6 @@ test "the database itself keeps a confirmed game from changing without approval"
 // ## Absences, empty places and forfeits, week by week
 // These are the cases of the ticket that brought them in.
 
-// Some strikes, a frame of gutter balls, and then open frames for the rest. That can't make 200,
-// which is strikes and spares by turns.
-fn frames_for(score: Int) -> Text {
-  if score == 200 { return "[{"[10],[5,5],".repeat(4)}[10],[5,5,10]]" }
-  var frames: List<List<Int>> = List.filled(score / 30 + 1, [10]), rest = score % 30
-  frames.push([0, 0])
-  while frames.size < 10 {
-    frames.push([min(rest, 9), 0])
-    rest -= min(rest, 9)
-  }
-
-  json.encode(frames)
-}
-
-// Each bowler has their scores from game 1 on, with a none for an absence. Returns the sheet's id.
-fn confirmed(match_id: Int, team: TestTeam, by: TestTeam, night: [(Person, List<Int?>)]) -> Int {
-  var games = List<Text>(), absences = List<Text>()
-  for (bowler, scores) in night {
-    for at, score in scores {
-      if score is some(pins) {
-        games.push(game(bowler, at + 1, frames_for(pins)))
-      } else {
-        absences.push(absence(bowler, at + 1))
-      }
-    }
-  }
-
-  id = submit(team.captain, match_id, games, absences).int_at("id")
-  expect confirm(by.captain, id).status() == 200
-  id
-}
-
-// The values of some fields of the object at `at` in a reply, with spaces between them.
-fn fields(path: Str, at: Str, names: Str) -> Text {
-  shown = secretary().get(path)
-  names.words().map(name => shown.json_at("{at}.{name}")).join(" ")
-}
-
 test "five weeks with absences, empty places and forfeits" {
   with_server(() => {
     (owls, foxes) = (add_team("Owls"), add_team("Foxes"))
@@ -1040,8 +1075,8 @@ test "five weeks with absences, empty places and forfeits" {
     }
 
     // 1. A newcomer's absence, and an empty place.
-    first = confirmed(1, owls, foxes, [(ann, [150, 150]), (al, [90, 90]), (amy, [none, none])])
-    _ = confirmed(1, foxes, owls, [(bo, [160, 160]), (bea, [100, 100]), (ben, [140])])
+    first = bowl_night(1, owls, foxes, [(ann, [150, 150]), (al, [90, 90]), (amy, [none, none])])
+    _ = bowl_night(1, foxes, owls, [(bo, [160, 160]), (bea, [100, 100]), (ben, [140])])
     expect fields(
       "/matches/1",
       "result.home.lines.2",
@@ -1052,8 +1087,8 @@ test "five weeks with absences, empty places and forfeits" {
     expect fields("/handicaps?week=2", "bowlers", "2.average 6.average") == "null 140"
 
     // 2. Absences that score from averages.
-    _ = confirmed(2, owls, foxes, [(ann, [none, none]), (al, [100, 100]), (amy, [130, 130])])
-    _ = confirmed(2, foxes, owls, [(bo, [150, 150]), (bea, [85, 85]), (ben, [70, none])])
+    _ = bowl_night(2, owls, foxes, [(ann, [none, none]), (al, [100, 100]), (amy, [130, 130])])
+    _ = bowl_night(2, foxes, owls, [(bo, [150, 150]), (bea, [85, 85]), (ben, [70, none])])
     expect fields("/matches/2", "result.home.lines.0", "absent_points") == "370"
     expect fields("/matches/2", "result.away.lines.2", "absent_points total") == "184 308"
     expect outcome(2) == ("away", 1028, 1030)
@@ -1069,8 +1104,8 @@ test "five weeks with absences, empty places and forfeits" {
     expect fields("/standings?week=2", "teams.0.bowlers.0", row) == "2 360 0 2 376 736 180"
 
     // 4. Too few bowlers.
-    third = confirmed(3, owls, foxes, [(ann, [180, 180]), (al, [95, none])])
-    _ = confirmed(3, foxes, owls, [])
+    third = bowl_night(3, owls, foxes, [(ann, [180, 180]), (al, [95, none])])
+    _ = bowl_night(3, foxes, owls, [])
     expect outcome(3) == ("home", 705, 0)
     expect fields("/matches/3", "result", "home.forfeit away.forfeit home.vacancy_points")
       == "false true 120"
@@ -1082,8 +1117,8 @@ test "five weeks with absences, empty places and forfeits" {
     expect fields("/matches/3", "result.home", "total vacancy_points") == "696 120"
 
     // 5. Two forfeits.
-    _ = confirmed(4, owls, foxes, [(ann, [none, none]), (al, [none, none]), (amy, [none, none])])
-    _ = confirmed(4, foxes, owls, [])
+    _ = bowl_night(4, owls, foxes, [(ann, [none, none]), (al, [none, none]), (amy, [none, none])])
+    _ = bowl_night(4, foxes, owls, [])
     expect outcome(4) == ("none", 0, 0)
     expect fields("/matches/4", "result", "home.forfeit away.forfeit") == "true true"
     expect table_as_of(4) == ["1. Owls 2-1-1, 5 points, 2510", "2. Foxes 0-1-3, 1 points, 1810"]
@@ -1094,7 +1129,7 @@ test "five weeks with absences, empty places and forfeits" {
     expect fields("/settings", "settings.1", "absent_penalty vacancy_score min_bowlers")
       == "300 0 1"
     expect [1, 2, 3, 4].map(id => secretary().get("/matches/{id}").body) == before
-    _ = (confirmed(5, owls, foxes, [(ann, [none]), (al, [95])]), confirmed(5, foxes, owls, []))
+    _ = (bowl_night(5, owls, foxes, [(ann, [none]), (al, [95])]), bowl_night(5, foxes, owls, []))
     expect fields("/matches/5", "result.home", "lines.0.absent_points total") == "18 207"
 
     // 7. An absence can't be added to a full game.
@@ -1118,8 +1153,8 @@ test "numbers that are left out of a week's settings are kept, and saved as that
     body = usual_handicaps().put("absent_penalty", 20).put("vacancy_score", 120).finish()
     expect secretary().put("/settings/5", body).status() == 204
     id = add_match(5, owls, foxes, games: 1).int_at("id")
-    _ = confirmed(id, owls, foxes, [(owls.captain, [90])])
-    _ = confirmed(id, foxes, owls, [(foxes.captain, [90]), (foxes.mate, [90])])
+    _ = bowl_night(id, owls, foxes, [(owls.captain, [90])])
+    _ = bowl_night(id, foxes, owls, [(foxes.captain, [90]), (foxes.mate, [90])])
     expect outcome(id) == ("home", 210, 180)
     expect put_settings(5, 200, 90).status() == 204 and outcome(id) == ("home", 210, 180)
 
@@ -1242,15 +1277,6 @@ test "a league from before absences keeps its results, but two forfeits are now 
 
 // ## Changing teams
 
-// The names of each team's bowlers.
-fn rosters() -> List<Text> {
-  shown = secretary().get("/teams")
-  List.filled_by(shown.int_at("teams.size"), team => {
-    size = shown.int_at("teams.{team}.bowlers.size")
-    List.filled_by(size, at => shown.text_at("teams.{team}.bowlers.{at}.name")).join(", ")
-  })
-}
-
 test "a bowler who moves keeps their token, and is listed and entered by the new team alone" {
   with_server(() => {
     (owls, foxes, match_id) = first_match()
@@ -1319,10 +1345,10 @@ test "a match's handicaps count games for teams that aren't in it, wherever the 
   with_server(() => {
     (owls, foxes, first) = first_match()
     (al, bears) = (owls.mate, add_team("Bears"))
-    _ = confirmed(first, owls, foxes, [(al, [100])])
+    _ = bowl_night(first, owls, foxes, [(al, [100])])
     _ = move_to(foxes.id, al)
     second = add_match(2, foxes, bears).int_at("id")
-    _ = (confirmed(second, foxes, bears, [(al, [140])]), bowl(second, bears, foxes, game_150))
+    _ = (bowl_night(second, foxes, bears, [(al, [140])]), bowl(second, bears, foxes, 150))
     for team in [foxes, bears, owls] {
       expect move_to(team.id, al).status() == 204 and outcome(second) == ("home", 140 + 90, 150)
     }
@@ -1332,9 +1358,9 @@ test "a match's handicaps count games for teams that aren't in it, wherever the 
 test "a bowler may be on both sheets of a match, and both count toward later averages" {
   with_server(() => {
     (owls, foxes, match_id) = first_match()
-    _ = confirmed(match_id, owls, foxes, [(owls.mate, [100])])
+    _ = bowl_night(match_id, owls, foxes, [(owls.mate, [100])])
     _ = move_to(foxes.id, owls.mate)
-    _ = confirmed(match_id, foxes, owls, [(owls.mate, [140])])
+    _ = bowl_night(match_id, foxes, owls, [(owls.mate, [140])])
     expect outcome(match_id) == ("away", 100, 140)
     expect fields("/handicaps?week=2", "bowlers.1", "bowler_id team_id average") == "2 2 120"
   })
@@ -1345,7 +1371,7 @@ test "a correction may name a bowler who has left, on a sheet that has or once h
   with_server(() => {
     (owls, foxes, match_id) = first_match()
     (ann, al) = (owls.captain, owls.mate)
-    id = confirmed(match_id, owls, foxes, [(al, [score])])
+    id = bowl_night(match_id, owls, foxes, [(al, [score])])
     _ = move_to(foxes.id, al)
     expect propose(ann, id, al, 3, game_90).text_at("code") == "no_such_game"
     expect approve(propose(foxes.captain, id, al, 1, "null").int_at("id")).status() == 200
@@ -1359,7 +1385,7 @@ test "a correction may name a bowler who has left, if a replaced sheet had them"
     (owls, foxes, match_id) = first_match()
     (ann, al) = (owls.captain, owls.mate)
     _ = submit(ann, match_id, [], [absence(al, 1)])
-    id = bowl(match_id, owls, foxes, game_90)
+    id = bowl(match_id, owls, foxes, 90)
     _ = move_to(foxes.id, al)
     expect propose(ann, id, al, 3, game_90).text_at("code") == "no_such_game"
     expect approve(propose(foxes.captain, id, al, 2, game_90).int_at("id")).status() == 200
@@ -1370,7 +1396,7 @@ test "a correction that isn't approved doesn't put a bowler on a sheet" {
   with_server(() => {
     (owls, foxes, match_id) = first_match()
     (ann, al) = (owls.captain, owls.mate)
-    id = bowl(match_id, owls, foxes, game_90)
+    id = bowl(match_id, owls, foxes, 90)
     _ = reject(propose(ann, id, al, 1, game_300).int_at("id"))
     pending = propose(ann, id, al, 1, game_150).int_at("id")
     _ = move_to(foxes.id, al)
@@ -1413,22 +1439,6 @@ test "once the secretary is told that a bowler has moved, their old team can't e
   })
 }
 
-// Some fields of each of a bowler's rows in the standings, after its team's name, sorted.
-fn rows_of(bowler: Person, week: Int, names: Str) -> List<Text> {
-  path = "/standings?week={week}"
-  shown = secretary().get(path)
-  var rows = List<Text>()
-  for team in 0..shown.int_at("teams.size") {
-    for at in 0..shown.int_at("teams.{team}.bowlers.size") {
-      row = "teams.{team}.bowlers.{at}"
-      if shown.int_at("{row}.bowler_id") != bowler.id { continue }
-      rows.push("{shown.text_at("teams.{team}.name")} {fields(path, row, names)}")
-    }
-  }
-
-  rows.sorted()
-}
-
 // Cases 1 to 7 of the ticket on changing teams.
 test "four weeks in which bowlers change teams" {
   with_server(() => {
@@ -1443,8 +1453,8 @@ test "four weeks in which bowlers change teams" {
     }
 
     // 1. A move.
-    first = confirmed(1, owls, foxes, [(ann, [150]), (al, [100])])
-    _ = confirmed(1, foxes, owls, [(bo, [120]), (bea, [110])])
+    first = bowl_night(1, owls, foxes, [(ann, [150]), (al, [100])])
+    _ = bowl_night(1, foxes, owls, [(bo, [120]), (bea, [110])])
     expect move_to(foxes.id, al).status() == 204 and outcome(1) == ("home", 250, 230)
     expect rosters() == ["Owls captain", "Owls mate, Foxes captain, Foxes mate", "Cy"]
     night = al.client.get("/handicaps?week=2")
@@ -1453,8 +1463,8 @@ test "four weeks in which bowlers change teams" {
       == `{"bowler_id":2,"team_id":2,"name":"Owls mate","average":100,"handicap":90}`
 
     // 2. His average follows him.
-    _ = confirmed(2, foxes, cats, [(bo, [120]), (al, [140])])
-    _ = confirmed(2, cats, foxes, [(cy, [200])])
+    _ = bowl_night(2, foxes, cats, [(bo, [120]), (al, [140])])
+    _ = bowl_night(2, cats, foxes, [(cy, [200])])
     expect fields("/matches/2", "result.home.lines.0", "average handicap total") == "100 90 230"
     expect outcome(2) == ("home", 422, 200)
     expect table_as_of(2)[..2] == ["1. Foxes 1-0-1, 2 points, 652", "2. Owls 1-0-0, 2 points, 250"]
@@ -1471,7 +1481,7 @@ test "four weeks in which bowlers change teams" {
     // 4. A sheet that was already sent.
     expect submit(ann, 3, [game(al, 1, game_90)]).text_at("code") == "not_on_team"
     expect submit(ann, 3, [], [absence(al, 1)]).text_at("code") == "not_on_team"
-    third = confirmed(3, owls, foxes, [(ann, [150])])
+    third = bowl_night(3, owls, foxes, [(ann, [150])])
     expect propose(ann, third, al, 1, game_90).text_at("code") == "not_on_team"
     sent = submit(bo, 3, [game(bo, 1, frames_for(120))], [absence(al, 1)]).int_at("id")
     expect move_to(cats.id, al).status() == 204 and confirm(ann, sent).status() == 200
@@ -1493,7 +1503,7 @@ test "four weeks in which bowlers change teams" {
     expect name_captain(foxes.id, bea).status() == 204 and move_to(owls.id, bo).status() == 204
     expect name_captain(owls.id, bo).status() == 204
     bos_owls = TestTeam { ..owls, captain: bo }
-    _ = (confirmed(4, bos_owls, cats, [(bo, [130])]), confirmed(4, cats, bos_owls, [(cy, [200])]))
+    _ = (bowl_night(4, bos_owls, cats, [(bo, [130])]), bowl_night(4, cats, bos_owls, [(cy, [200])]))
     expect outcome(4) == ("home", 202, 200)
 
     // 7. Refusals.
@@ -1509,17 +1519,10 @@ test "four weeks in which bowlers change teams" {
   })
 }
 
-// The Owls meet the Foxes in week 1, for one game.
-fn one_game_match() -> (TestTeam, TestTeam, Int) {
-  (owls, foxes) = (add_team("Owls"), add_team("Foxes"))
-  expect put_settings(1, 200, 90).status() == 204
-  (owls, foxes, add_match(1, owls, foxes, games: 1).int_at("id"))
-}
-
 test "games are sent again, or added by a correction, after their bowler moves and disputes them" {
   is_corrected = each(false, true)
   with_server(() => {
-    (owls, foxes, match_id) = one_game_match()
+    (owls, foxes, match_id) = first_match(games: 1)
     (ann, al, bea) = (owls.captain, owls.mate, foxes.mate)
     theirs = [game(foxes.captain, 1, game_300), game(bea, 1, game_90)]
     expect confirm(ann, submit(foxes.captain, match_id, theirs).int_at("id")).status() == 200
@@ -1547,7 +1550,7 @@ test "games are sent again, or added by a correction, after their bowler moves a
 
 test "a bowler who has left may be named again, but only by that team and for that match" {
   with_server(() => {
-    (owls, foxes, match_id) = one_game_match()
+    (owls, foxes, match_id) = first_match(games: 1)
     (ann, al) = (owls.captain, owls.mate)
     (anns, als) = (game(ann, 1, game_150), game(al, 1, game_150))
     expect submit(ann, match_id, [anns, als]).status() == 201
@@ -1633,7 +1636,7 @@ fn set_up_league(name: Str) -> Customer {
   (ours, theirs) = (add_team(name), add_team("{name} rivals"))
   _ = put_settings(1, 200, 90)
   ids = [1, 2, 3, 4].map(week => add_match(week, ours, theirs).int_at("id"))
-  (sheet_id, _) = (bowl(ids[0], ours, theirs, game_90), bowl(ids[0], theirs, ours, game_150))
+  (sheet_id, _) = (bowl(ids[0], ours, theirs, 90), bowl(ids[0], theirs, ours, 150))
   _ = propose(ours.captain, sheet_id, ours.captain, 1, game_167)
   _ = propose_absence(ours.captain, sheet_id, ours.mate, 1)
   _ = submit(ours.captain, ids[1], [game(ours.mate, 1, game_90)], [absence(ours.mate, 2)])
@@ -1685,8 +1688,8 @@ test "no reply to a stranger, or to a token that has ended, depends on the leagu
     _ = secretary().post("/bowlers/{owls.mate.id}/token", "")
     outsiders = [anonymous(), with_token("stranger", "a guess"), owls.mate.client]
     _ = worlds.secretly(owner: owls.captain.client, outsiders: outsiders, () => {
-      _ = bowl(match_id, foxes, owls, game_150)
-      propose(owls.captain, bowl(match_id, owls, foxes, game_90), owls.captain, 1, game_300)
+      _ = bowl(match_id, foxes, owls, 150)
+      propose(owls.captain, bowl(match_id, owls, foxes, 90), owls.captain, 1, game_300)
     })
 
     for outsider in outsiders {
@@ -1701,7 +1704,7 @@ test "no reply to one bowler depends on another's token" {
   set_time_limit(5m)
   two_worlds.run(with_server, worlds => {
     (owls, foxes, match_id) = first_match()
-    (sheet_id, _) = (bowl(match_id, owls, foxes, game_90), bowl(match_id, foxes, owls, game_150))
+    (sheet_id, _) = (bowl(match_id, owls, foxes, 90), bowl(match_id, foxes, owls, 150))
     _ = worlds.secretly(
       owner: owls.captain.client,
       outsiders: [foxes.captain.client, owls.mate.client],
@@ -1743,7 +1746,7 @@ const members_reads: List<Text> = [
 // Returns the Foxes. The Owls have a confirmed sheet with a correction, and a pending sheet.
 fn leave_work_for_captain() -> TestTeam {
   (owls, foxes, match_id) = first_match()
-  _ = propose(owls.captain, bowl(match_id, owls, foxes, game_90), owls.captain, 1, game_150)
+  _ = propose(owls.captain, bowl(match_id, owls, foxes, 90), owls.captain, 1, game_150)
   _ = submit(owls.captain, add_match(2, owls, foxes).int_at("id"), [])
   foxes
 }
@@ -1850,7 +1853,7 @@ test "whatever a captain has done, the next one can finish the match and correct
   mischief = each(Mischief.all)
   with_server(() => {
     (owls, foxes, match_id) = first_match()
-    theirs = bowl(match_id, foxes, owls, game_150)
+    theirs = bowl(match_id, foxes, owls, 150)
     match mischief {
       :sends_nothing => {}
       :floods_sheets | :floods_sheets_until_disputed => {
@@ -1877,7 +1880,7 @@ const max_body = 262_144
 
 test "a sheet may be as large as the limit, and a larger body gets 413 on the captains' routes" {
   with_server(() => {
-    (owls, _, match_id) = one_game_match()
+    (owls, _, match_id) = first_match(games: 1)
     (ann, al, body) = (owls.captain.client, owls.mate.client, `{"games":[]}`)
     for request in captains_writes {
       too_large = Request { ..request, body: body.pad_end(max_body + 1) }
