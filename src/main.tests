@@ -220,6 +220,12 @@ fn rows_of(bowler: Person, week: Int, names: Str) -> List<Text> {
   rows.sorted()
 }
 
+// Runs the two at once, and returns their results in that order. A test that calls this is run many
+// times, with the server's work on them in other orders.
+fn race<R>(first: concurrent fn() -> R, second: concurrent fn() -> R) -> List<R> {
+  simulate(only: [], () => tasks.map_index(2, i => if i == 0 { first() } else { second() }))
+}
+
 // Sends a statement straight to the database, as a faulty route might.
 fn database_accepts(statement: sql.Statement) -> Bool {
   with db.Pool = db.new_pool(), db.Db = test_db.of_scene() {
@@ -324,8 +330,8 @@ test "a team has one match a week, even if two are added at once" {
     expect add_match(1, owls, owls).status() == 400
     expect add_match(1, owls, TestTeam { ..foxes, id: 99 }).text_at("code") == "no_such_team"
 
-    pairs = [(owls, foxes), (bears, owls)]
-    statuses = tasks.map_index(2, i => add_match(1, pairs[i].0, pairs[i].1).status())
+    statuses =
+      race(() => add_match(1, owls, foxes).status(), () => add_match(1, bears, owls).status())
     expect statuses.sorted() == [201, 409]
 
     id = bears.mate.client.get("/matches").int_at("items.0.id")
@@ -507,10 +513,10 @@ test "games that are swapped during a confirmation aren't confirmed unseen" {
   with_server(() => {
     (owls, foxes, match_id) = first_match()
     seen = submit(owls.captain, match_id, [game(owls.mate, 1, game_90)]).int_at("id")
-    statuses = simulate(only: [], () => tasks.map_index(2, i => {
-      if i == 0 { return confirm(foxes.captain, seen).status() }
-      submit(owls.captain, match_id, [game(owls.mate, 1, game_300)]).status()
-    }))
+    statuses = race(
+      () => confirm(foxes.captain, seen).status(),
+      () => submit(owls.captain, match_id, [game(owls.mate, 1, game_300)]).status(),
+    )
 
     expect statuses == [200, 409] or statuses == [409, 201]
     confirmed = test_db.rows("select id from sheet where status = 'confirmed'")
@@ -573,10 +579,10 @@ test "a sheet that's confirmed as its match is canceled is never lost" {
   with_server(() => {
     (owls, foxes, match_id) = first_match()
     id = submit(owls.captain, match_id, [game(owls.captain, 1, game_90)]).int_at("id")
-    statuses = simulate(only: [], () => tasks.map_index(2, i => {
-      if i == 0 { return confirm(foxes.captain, id).status() }
-      secretary().delete("/matches/{match_id}?discard=true").status()
-    }))
+    statuses = race(
+      () => confirm(foxes.captain, id).status(),
+      () => secretary().delete("/matches/{match_id}?discard=true").status(),
+    )
 
     expect statuses == [200, 409] or statuses == [404, 204]
     expect secretary().get("/handicaps?week=2").json_at("bowlers.0.average")
@@ -589,14 +595,13 @@ test "a sheet that's sent as its match is canceled is either refused or kept" {
   reads_first = each(0..3)
   with_server(() => {
     (owls, _, match_id) = first_match()
-    replies = simulate(only: [], () => tasks.map_index(2, i => {
-      if i == 0 {
-        return submit(owls.captain, match_id, [game(owls.captain, 1, game_90)])
-      }
-
-      for _ in 0..reads_first { _ = secretary().get("/settings") }
-      secretary().delete("/matches/{match_id}")
-    }))
+    replies = race(
+      () => submit(owls.captain, match_id, [game(owls.captain, 1, game_90)]),
+      () => {
+        for _ in 0..reads_first { _ = secretary().get("/settings") }
+        secretary().delete("/matches/{match_id}")
+      },
+    )
 
     if replies[0].status() == 201 {
       expect replies[1].text_at("code") == "has_pending_sheet"
@@ -967,7 +972,7 @@ test "the rules on corrections cover absences" {
     // A game and an absence that are approved at once can't both take the place that's left.
     ids = [crowding[0].int_at("id"), propose(ann, id, al, 1, game_90).int_at("id")]
     expect ann.client.post("/corrections/{ids[0]}/approve", "").status() == 403
-    statuses = simulate(only: [], () => tasks.map_index(2, i => approve(ids[i]).status()))
+    statuses = race(() => approve(ids[0]).status(), () => approve(ids[1]).status())
     expect statuses.sorted() == [200, 409]
     expect secretary().get("/sheets/{id}").int_at("absences.size") == Int(statuses[0] == 200)
   })
@@ -981,7 +986,7 @@ test "of two corrections to one game that are approved at once, one is stale" {
       propose(owls.captain, sheet_id, owls.captain, 1, frames).int_at("id")
     })
 
-    statuses = simulate(only: [], () => tasks.map_index(2, i => approve(ids[i]).status()))
+    statuses = race(() => approve(ids[0]).status(), () => approve(ids[1]).status())
     expect statuses.sorted() == [200, 409]
     expect outcome(match_id).1 == if statuses[0] == 200 { 167 } else { 300 }
   })
@@ -992,10 +997,7 @@ test "a correction that's approved and rejected at once is only one or the other
     (owls, foxes, match_id) = first_match()
     sheet_id = bowl(match_id, owls, foxes, 90)
     id = propose(owls.captain, sheet_id, owls.captain, 1, game_300).int_at("id")
-    statuses = simulate(only: [], () => tasks.map_index(2, i => {
-      if i == 0 { approve(id).status() } else { reject(id).status() }
-    }))
-
+    statuses = race(() => approve(id).status(), () => reject(id).status())
     expect statuses.sorted() == [200, 409]
     status = secretary().get("/corrections/{id}").text_at("status")
     score = secretary().get("/sheets/{sheet_id}").int_at("games.0.score")
@@ -1170,10 +1172,12 @@ test "two numbers that are sent for one week at once are both kept" {
   week = each(1, 2)
   with_server(() => {
     _ = put_settings(1, 200, 90)
-    statuses = simulate(only: [], () => tasks.map_index(2, i => {
-      body = usual_handicaps().put(["absent_penalty", "vacancy_score"][i], 50).finish()
-      secretary().put("/settings/{week}", body).status()
-    }))
+    bodies =
+      ["absent_penalty", "vacancy_score"].map(name => usual_handicaps().put(name, 50).finish())
+    statuses = race(
+      () => secretary().put("/settings/{week}", bodies[0]).status(),
+      () => secretary().put("/settings/{week}", bodies[1]).status(),
+    )
 
     expect statuses == [204, 204] and missing_bowler_settings()[week - 1] == "{week} 50 50 1"
   })
@@ -1410,10 +1414,7 @@ test "a correction that isn't approved doesn't put a bowler on a sheet" {
 test "a bowler who's moved and named captain at once is only one or the other" {
   with_server(() => {
     (owls, foxes) = (add_team("Owls"), add_team("Foxes"))
-    replies = simulate(only: [], () => tasks.map_index(2, i => {
-      if i == 0 { move_to(foxes.id, owls.mate) } else { name_captain(owls.id, owls.mate) }
-    }))
-
+    replies = race(() => move_to(foxes.id, owls.mate), () => name_captain(owls.id, owls.mate))
     if replies[0].status() == 204 {
       expect replies[1].text_at("code") == "not_on_team"
     } else {
@@ -1422,18 +1423,15 @@ test "a bowler who's moved and named captain at once is only one or the other" {
   })
 }
 
+fn saved_games() -> Int { test_db.rows("select id from game").size }
+
 test "once the secretary is told that a bowler has moved, their old team can't enter them" {
   with_server(() => {
     (owls, foxes, match_id) = first_match()
-    seen = simulate(only: [], () => tasks.map_index(2, i => {
-      reply = if i == 0 {
-        submit(owls.captain, match_id, [game(owls.mate, 1, game_90)])
-      } else {
-        move_to(foxes.id, owls.mate)
-      }
-
-      (reply.status(), test_db.rows("select id from game").size)
-    }))
+    seen = race(
+      () => (submit(owls.captain, match_id, [game(owls.mate, 1, game_90)]).status(), saved_games()),
+      () => (move_to(foxes.id, owls.mate).status(), saved_games()),
+    )
 
     expect seen == [(201, 1), (204, 1)] or seen == [(400, 0), (204, 0)]
   })
@@ -1674,8 +1672,7 @@ test "each route refuses strangers, and those whose role is too low" {
 test "nothing can be read without a token" {
   with_server(() => {
     _ = set_up_league("Owls")
-    lists = ["/teams", "/settings", "/matches", "/corrections", "/handicaps?week=1", "/standings"]
-    for path in lists[..] + ["/matches/1", "/sheets/1", "/corrections/1"] {
+    for path in members_reads {
       expect (anonymous().get(path).status(), secretary().get(path).status()) == (401, 200)
     }
   })
@@ -1797,10 +1794,16 @@ test "once the secretary is told that a captain's rights have ended, that captai
   change = each(Change.new_captain, Change.new_token)
   with_server(() => {
     foxes = leave_work_for_captain()
-    seen = simulate(only: [], () => tasks.map_index(2, i => {
-      if i == 0 { _ = request.send(foxes.captain.client) } else { change.make(foxes) }
-      captains_work()
-    }))
+    seen = race(
+      () => {
+        _ = request.send(foxes.captain.client)
+        captains_work()
+      },
+      () => {
+        change.make(foxes)
+        captains_work()
+      },
+    )
 
     expect captains_work() == seen[1]
   })
