@@ -1,246 +1,34 @@
 // These tests run the real server beside an empty database, on a simulated network and clock.
 import json
-import keys { FakeKeys }
 import random { Rng }
 import sql
 import tasks
 import server/access_test { Customer }
 import server/db { Schema }
-import server/scenarios { Reply, TestClient, anonymous, as_user }
+import server/scenarios { Reply, TestClient, anonymous }
 import server/test_db
 import server/two_worlds
+import ./league
 import ./model { Model }
 import ./scoring
-import ./league
+import ./scenes/helpers {
+  Person, TestTeam, absence, add_bowler, add_match, add_team, approve, bowl, bowl_night, confirm,
+  database_accepts, dispute, fields, first_match, frames_for, game, game_150, game_167, game_300,
+  game_90, move_to, name_captain, named, outcome, propose, propose_absence, put_absence_settings,
+  put_settings, race, reject, rosters, rows_of, secretary, submit, table_as_of, usual_handicaps,
+  with_token,
+}
 
 with scenarios
 
-const secretary_token: Str = "the secretary's token for tests"
+pub const secretary_token: Str = "the secretary's token for tests"
 
-// The test database accepts any client, so its password is empty.
-with Keys, KeyChecks =
-  FakeKeys.with_keys([("DATABASE_URL", "".bytes), ("SECRETARY_TOKEN", secretary_token.bytes)])
-
-fn with_server(scene: fn()) { test_db.run(main, database.Migrations.steps, scene) }
-
-fn with_token(name: Str, token: Str) -> TestClient {
-  as_user(name).with_header("authorization", "Bearer {token}")
+// The server runs the steps that come after `steps` as it starts.
+fn with_database(steps: [db.Step], inserts: [Sql], scene: fn()) {
+  test_db.run(main, steps, settings: ["SECRETARY_TOKEN={secretary_token}"], inserts: inserts, scene)
 }
 
-fn secretary() -> TestClient { with_token("secretary", secretary_token) }
-
-fn named(name: Str) -> Text { json.object().put("name", name).finish() }
-
-data Person { id: Int, client: TestClient }
-data TestTeam { id: Int, captain: Person, mate: Person }
-
-fn add_bowler(team_id: Int, name: Str) -> Person {
-  id = secretary().post("/teams/{team_id}/bowlers", named(name)).int_at("id")
-  token = secretary().post("/bowlers/{id}/token", "").text_at("token")
-  Person { id, client: with_token(name, token) }
-}
-
-fn name_captain(team_id: Int, bowler: Person) -> Reply {
-  secretary().put("/teams/{team_id}/captain", json.object().put("bowler_id", bowler.id).finish())
-}
-
-fn move_to(team_id: Int, bowler: Person) -> Reply {
-  secretary().put("/bowlers/{bowler.id}/team", json.object().put("team_id", team_id).finish())
-}
-
-fn add_team(name: Str) -> TestTeam {
-  id = secretary().post("/teams", named(name)).int_at("id")
-  (captain, mate) = (add_bowler(id, "{name} captain"), add_bowler(id, "{name} mate"))
-  expect name_captain(id, captain).status() == 204
-  TestTeam { id, captain, mate }
-}
-
-fn put_settings(from_week: Int, base: Int, percent: Int) -> Reply {
-  body = json.object().put("base", base).put("percent", percent).finish()
-  secretary().put("/settings/{from_week}", body)
-}
-
-// A body of settings at 90 percent of 200, to which a test adds the numbers for missing bowlers.
-fn usual_handicaps() -> json.Writer { json.object().put("base", 200).put("percent", 90) }
-
-fn put_absence_settings(
-  from_week: Int,
-  penalty: Int,
-  vacancy_score: Int,
-  min_bowlers: Int,
-) -> Reply {
-  body = usual_handicaps().put("absent_penalty", penalty).put("vacancy_score", vacancy_score)
-  secretary().put("/settings/{from_week}", body.put("min_bowlers", min_bowlers).finish())
-}
-
-fn add_match(week: Int, home: TestTeam, away: TestTeam, places: Int = 2, games: Int = 2) -> Reply {
-  body = json.object().put("week", week).put("home_id", home.id).put("away_id", away.id)
-  secretary()
-    .post("/matches", body.put("bowlers_per_team", places).put("games_per_bowler", games).finish())
-}
-
-// The frames of four games, whose scores are in their names.
-const game_90: Str = `[[9,0],[9,0],[9,0],[9,0],[9,0],[9,0],[9,0],[9,0],[9,0],[9,0]]`
-const game_150: Str = `[[5,5],[5,5],[5,5],[5,5],[5,5],[5,5],[5,5],[5,5],[5,5],[5,5,5]]`
-const game_167: Str = `[[10],[7,3],[9,0],[10],[0,8],[8,2],[0,6],[10],[10],[10,8,1]]`
-const game_300: Str = `[[10],[10],[10],[10],[10],[10],[10],[10],[10],[10,10,10]]`
-
-// The frames of a game with that score. Any that isn't listed here is some strikes, a frame of
-// gutter balls, and then open frames for the rest, which can't make every score.
-fn frames_for(score: Int) -> Text {
-  match score {
-    90 => return game_90
-    150 => return game_150
-    167 => return game_167
-    200 => return "[{"[10],[5,5],".repeat(4)}[10],[5,5,10]]"
-    300 => return game_300
-    else => {}
-  }
-
-  var frames: List<List<Int>> = List.filled(score / 30 + 1, [10]), rest = score % 30
-  frames.push([0, 0])
-  while frames.size < 10 {
-    frames.push([min(rest, 9), 0])
-    rest -= min(rest, 9)
-  }
-
-  json.encode(frames)
-}
-
-fn game(bowler: Person, number: Int, frames: Str) -> Text {
-  "\{\"bowler_id\":{bowler.id},\"number\":{number},\"frames\":{frames}}"
-}
-
-fn absence(bowler: Person, number: Int) -> Text {
-  json.object().put("bowler_id", bowler.id).put("number", number).finish()
-}
-
-fn submit(by: Person, match_id: Int, entries: List<Text>, absences: List<Text> = []) -> Reply {
-  missed = if absences.is_empty() { "" } else { ",\"absences\":[{absences.join(",")}]" }
-  by.client.post("/matches/{match_id}/sheets", "\{\"games\":[{entries.join(",")}]{missed}}")
-}
-
-fn confirm(by: Person, sheet_id: Int) -> Reply { by.client.post("/sheets/{sheet_id}/confirm", "") }
-
-fn dispute(by: Person, sheet_id: Int) -> Reply { by.client.post("/sheets/{sheet_id}/dispute", "") }
-
-// The team sends a sheet, and its opponents confirm it. Each bowler has their scores from game 1
-// on, with a none for an absence. Returns the sheet's id.
-fn bowl_night(
-  match_id: Int,
-  team: TestTeam,
-  opponents: TestTeam,
-  night: [(Person, List<Int?>)],
-) -> Int {
-  var games = List<Text>(), absences = List<Text>()
-  for (bowler, scores) in night {
-    for at, score in scores {
-      if score is some(pins) {
-        games.push(game(bowler, at + 1, frames_for(pins)))
-      } else {
-        absences.push(absence(bowler, at + 1))
-      }
-    }
-  }
-
-  id = submit(team.captain, match_id, games, absences).int_at("id")
-  expect confirm(opponents.captain, id).status() == 200
-  id
-}
-
-// The same, for a night on which just the team's captain bowls, for one game.
-fn bowl(match_id: Int, team: TestTeam, opponents: TestTeam, score: Int) -> Int {
-  bowl_night(match_id, team, opponents, [(team.captain, [score])])
-}
-
-// `frames` is "null" to strike the game off.
-fn propose(by: Person, sheet_id: Int, bowler: Person, number: Int, frames: Str) -> Reply {
-  body = game(bowler, number, frames).replace("}", `,"reason":"misread"}`)
-  by.client.post("/sheets/{sheet_id}/corrections", body)
-}
-
-fn propose_absence(by: Person, sheet_id: Int, bowler: Person, number: Int) -> Reply {
-  body = absence(bowler, number).replace("}", `,"absent":true,"reason":"was ill"}`)
-  by.client.post("/sheets/{sheet_id}/corrections", body)
-}
-
-fn approve(id: Int) -> Reply { secretary().post("/corrections/{id}/approve", "") }
-
-fn reject(id: Int) -> Reply { secretary().post("/corrections/{id}/reject", "") }
-
-// The winner, and the home and away totals.
-fn outcome(match_id: Int) -> (Text, Int, Int) {
-  shown = secretary().get("/matches/{match_id}")
-  (
-    shown.text_at("result.winner"),
-    shown.int_at("result.home.total"),
-    shown.int_at("result.away.total"),
-  )
-}
-
-// Each row has a team's rank, its name, its wins, ties and losses, its points and its total.
-fn table_as_of(week: Int) -> List<Text> {
-  shown = secretary().get("/standings?week={week}")
-  List.filled_by(shown.int_at("teams.size"), at => {
-    [rank, wins, ties, losses, points, total] = [
-      "rank", "wins", "ties", "losses", "points", "total",
-    ].map(field => shown.int_at("teams.{at}.{field}")) else panic("six fields were read")
-    "{rank}. {shown.text_at("teams.{at}.name")} {wins}-{ties}-{losses}, {points} points, {total}"
-  })
-}
-
-// The values of some fields of the object at `at` in a reply, with spaces between them.
-fn fields(path: Str, at: Str, names: Str) -> Text {
-  shown = secretary().get(path)
-  names.words().map(name => shown.json_at("{at}.{name}")).join(" ")
-}
-
-// The names of each team's bowlers.
-fn rosters() -> List<Text> {
-  shown = secretary().get("/teams")
-  List.filled_by(shown.int_at("teams.size"), team => {
-    size = shown.int_at("teams.{team}.bowlers.size")
-    List.filled_by(size, at => shown.text_at("teams.{team}.bowlers.{at}.name")).join(", ")
-  })
-}
-
-// Some fields of each of a bowler's rows in the standings, after its team's name, sorted.
-fn rows_of(bowler: Person, week: Int, names: Str) -> List<Text> {
-  path = "/standings?week={week}"
-  shown = secretary().get(path)
-  var rows = List<Text>()
-  for team in 0..shown.int_at("teams.size") {
-    for at in 0..shown.int_at("teams.{team}.bowlers.size") {
-      row = "teams.{team}.bowlers.{at}"
-      if shown.int_at("{row}.bowler_id") != bowler.id { continue }
-      rows.push("{shown.text_at("teams.{team}.name")} {fields(path, row, names)}")
-    }
-  }
-
-  rows.sorted()
-}
-
-// Runs the two at once, and returns their results in that order. A test that calls this is run many
-// times, with the server's work on them in other orders.
-fn race<R>(first: concurrent fn() -> R, second: concurrent fn() -> R) -> List<R> {
-  simulate(only: [], () => tasks.map_index(2, i => if i == 0 { first() } else { second() }))
-}
-
-// Sends a statement straight to the database, as a faulty route might.
-fn database_accepts(statement: sql.Statement) -> Bool {
-  with db.Pool = db.new_pool(), db.Db = test_db.of_scene() {
-    db.transaction(tx => tx.must_change(statement)) catch _ { return false }
-  }
-
-  true
-}
-
-// Two teams, who meet in week 1, with handicaps at 90 percent of 200.
-fn first_match(games: Int = 2) -> (TestTeam, TestTeam, Int) {
-  (owls, foxes) = (add_team("Owls"), add_team("Foxes"))
-  expect put_settings(1, 200, 90).status() == 204
-  (owls, foxes, add_match(1, owls, foxes, games: games).int_at("id"))
-}
+pub fn with_server(scene: fn()) { with_database(database.Migrations.steps, [], scene) }
 
 // ## Teams
 
@@ -1257,26 +1045,20 @@ const older_league: List<Sql> = [
 ]
 
 test "a league from before absences keeps its results, but two forfeits are now two losses" {
-  test_db.run(
-    main,
-    database.Migrations.steps[..steps_before_absences],
-    inserts: older_league,
-    () => {
-      expect fields("/settings", "settings.0", "absent_penalty vacancy_score min_bowlers")
-        == "10 0 1"
-      expect secretary().get("/sheets/1").json_at("absences") == "[]"
-      expect [1, 2].map(outcome) == [("away", 90, 180), ("none", 0, 0)]
-      expect table_as_of(2) == ["1. Foxes 1-0-1, 2 points, 180", "2. Owls 0-0-2, 0 points, 90"]
+  with_database(database.Migrations.steps[..steps_before_absences], older_league, () => {
+    expect fields("/settings", "settings.0", "absent_penalty vacancy_score min_bowlers") == "10 0 1"
+    expect secretary().get("/sheets/1").json_at("absences") == "[]"
+    expect [1, 2].map(outcome) == [("away", 90, 180), ("none", 0, 0)]
+    expect table_as_of(2) == ["1. Foxes 1-0-1, 2 points, 180", "2. Owls 0-0-2, 0 points, 90"]
 
-      ann = Person {
-        id: 1,
-        client: with_token("Ann", secretary().post("/bowlers/1/token", "").text_at("token")),
-      }
+    ann = Person {
+      id: 1,
+      client: with_token("Ann", secretary().post("/bowlers/1/token", "").text_at("token")),
+    }
 
-      expect approve(propose_absence(ann, 1, ann, 1).int_at("id")).status() == 200
-      expect outcome(1) == ("away", 0, 180)
-    },
-  )
+    expect approve(propose_absence(ann, 1, ann, 1).int_at("id")).status() == 200
+    expect outcome(1) == ("away", 0, 180)
+  })
 }
 
 // ## Changing teams
@@ -1615,7 +1397,7 @@ const steps_before_moves = 44
 
 // Case 8 of that ticket.
 test "a league from before moves keeps its standings, and its bowlers can move" {
-  test_db.run(main, database.Migrations.steps[..steps_before_moves], inserts: older_league, () => {
+  with_database(database.Migrations.steps[..steps_before_moves], older_league, () => {
     table: List<Text> = ["1. Foxes 1-0-1, 2 points, 180", "2. Owls 0-0-2, 0 points, 90"]
     expect table_as_of(2) == table
 
