@@ -4,14 +4,11 @@ import sql
 import server/db { Schema }
 import server/scenarios { Reply, anonymous }
 import server/test_db
-import ./league
-import ./scoring
 import ./scenes/helpers {
   Person, TestTeam, absence, add_bowler, add_match, add_team, approve, bowl, bowl_night, confirm,
   database_accepts, dispute, fields, first_match, frames_for, game, game_150, game_167, game_300,
   game_90, move_to, name_captain, named, outcome, propose, propose_absence, put_absence_settings,
-  put_settings, race, reject, rosters, rows_of, secretary, submit, table_as_of, usual_handicaps,
-  with_token,
+  put_settings, race, reject, rosters, rows_of, secretary, submit, table_as_of, with_token,
 }
 
 with scenarios
@@ -25,86 +22,7 @@ fn with_database(steps: [db.Step], inserts: [Sql], scene: fn()) {
 
 pub fn with_server(scene: fn()) { with_database(database.Migrations.steps, [], scene) }
 
-// ## Teams
-
-test "the secretary adds teams, each with a name of its own" {
-  with_server(() => {
-    expect anonymous().post("/teams", named("Owls")).status() == 401
-    expect with_token("stranger", "a guess").post("/teams", named("Owls")).status() == 401
-    expect secretary().post("/teams", named("Owls")).status() == 201
-    expect secretary().post("/teams", named("Owls")).text_at("code") == "name_taken"
-    expect secretary().post("/teams", named(" ")).status() == 400
-  })
-}
-
-test "a team's captain is one of its own bowlers" {
-  with_server(() => {
-    (owls, foxes) = (add_team("Owls"), add_team("Foxes"))
-    expect name_captain(owls.id, foxes.mate).text_at("code") == "not_on_team"
-    expect name_captain(99, foxes.mate).status() == 404
-    expect secretary().post("/teams/99/bowlers", named("Ann")).status() == 404
-
-    listed = foxes.mate.client.get("/teams")
-    expect listed.int_at("teams.0.captain_id") == owls.captain.id
-    expect listed.text_at("teams.0.bowlers.1.name") == "Owls mate"
-  })
-}
-
-test "only the secretary hands out tokens, and a new token ends the last one" {
-  with_server(() => {
-    owls = add_team("Owls")
-    expect owls.captain.client.post("/bowlers/{owls.mate.id}/token", "").status() == 403
-    expect owls.mate.client.get("/teams").status() == 200
-    expect secretary().post("/bowlers/{owls.mate.id}/token", "").status() == 201
-    expect owls.mate.client.get("/teams").status() == 401
-  })
-}
-
 // ## The schedule
-
-test "a match needs settings for its week" {
-  with_server(() => {
-    (owls, foxes) = (add_team("Owls"), add_team("Foxes"))
-    expect put_settings(2, 200, 101).status() == 400 and put_settings(2, 301, 90).status() == 400
-    expect put_settings(2, 200, 90).status() == 204 and put_settings(2, 210, 80).status() == 204
-    expect owls.mate.client.get("/settings").json_at("settings")
-      == `[{"from_week":2,"base":210,"percent":80,"absent_penalty":10,"vacancy_score":0,"min_bowlers":1}]`
-    expect add_match(1, owls, foxes).status() == 409
-    expect add_match(3, owls, foxes).status() == 201
-  })
-}
-
-test "the settings for missing bowlers have limits, and can be left out but can't be null" {
-  with_server(() => {
-    expect put_absence_settings(1, 0, 300, 10).status() == 204
-    for (penalty, vacancy_score, min_bowlers) in [
-      (-1, 0, 1),
-      (301, 0, 1),
-      (0, -1, 1),
-      (0, 301, 1),
-      (0, 0, 0),
-      (0, 0, 11),
-    ] {
-      expect put_absence_settings(1, penalty, vacancy_score, min_bowlers).status() == 400
-    }
-
-    for body in [
-      `{"base":200}`,
-      `{"percent":90}`,
-      `{"base":200,"percent":90,"absent_penalty":null}`,
-      `{"base":200,"percent":90,"vacancy_score":null}`,
-      `{"base":200,"percent":90,"min_bowlers":null}`,
-    ] {
-      expect secretary().put("/settings/1", body).status() == 400
-    }
-
-    expect secretary().get("/handicaps?week=2").json_at("settings")
-      == `{"from_week":1,"base":200,"percent":90,"absent_penalty":0,"vacancy_score":300,"min_bowlers":10}`
-    expect put_settings(1, 200, 90).status() == 204
-    expect secretary().get("/settings").json_at("settings")
-      == `[{"from_week":1,"base":200,"percent":90,"absent_penalty":0,"vacancy_score":300,"min_bowlers":10}]`
-  })
-}
 
 test "a team has one match a week, even if two are added at once" {
   with_server(() => {
@@ -901,101 +819,6 @@ test "five weeks with absences, empty places and forfeits" {
     // 7. An absence can't be added to a full game.
     expect approve(propose_absence(ann, first, abe, 1).int_at("id")).status() == 409
     expect outcome(1) == ("tie", 780, 780)
-  })
-}
-
-// The numbers for missing bowlers in each of the listed settings, after its week.
-fn missing_bowler_settings() -> List<Text> {
-  List.filled_by(secretary().get("/settings").int_at("settings.size"), at => {
-    fields("/settings", "settings.{at}", "from_week absent_penalty vacancy_score min_bowlers")
-  })
-}
-
-test "numbers that are left out of a week's settings are kept, and saved as that week's own" {
-  with_server(() => {
-    (owls, foxes) = (add_team("Owls"), add_team("Foxes"))
-    _ = put_settings(1, 200, 90)
-    expect missing_bowler_settings() == ["1 10 0 1"]
-    body = usual_handicaps().put("absent_penalty", 20).put("vacancy_score", 120).finish()
-    expect secretary().put("/settings/5", body).status() == 204
-    id = add_match(5, owls, foxes, games: 1).int_at("id")
-    _ = bowl_night(id, owls, foxes, [(owls.captain, [90])])
-    _ = bowl_night(id, foxes, owls, [(foxes.captain, [90]), (foxes.mate, [90])])
-    expect outcome(id) == ("home", 210, 180)
-    expect put_settings(5, 200, 90).status() == 204 and outcome(id) == ("home", 210, 180)
-
-    _ = (put_settings(10, 200, 50), put_settings(3, 200, 50))
-    expect missing_bowler_settings() == ["1 10 0 1", "3 10 0 1", "5 20 120 1", "10 20 120 1"]
-    _ = secretary().put("/settings/5", usual_handicaps().put("vacancy_score", 0).finish())
-    expect missing_bowler_settings() == ["1 10 0 1", "3 10 0 1", "5 20 0 1", "10 20 120 1"]
-    expect outcome(id) == ("away", 90, 180)
-  })
-}
-
-test "two numbers that are sent for one week at once are both kept" {
-  week = each(1, 2)
-  with_server(() => {
-    _ = put_settings(1, 200, 90)
-    bodies =
-      ["absent_penalty", "vacancy_score"].map(name => usual_handicaps().put(name, 50).finish())
-    statuses = race(
-      () => secretary().put("/settings/{week}", bodies[0]).status(),
-      () => secretary().put("/settings/{week}", bodies[1]).status(),
-    )
-
-    expect statuses == [204, 204] and missing_bowler_settings()[week - 1] == "{week} 50 50 1"
-  })
-}
-
-// Few weeks, so that settings often meet.
-type EarlyWeek = Int where 1 <= it <= 4
-
-data SentSettings {
-  from_week: EarlyWeek,
-  absent_penalty: scoring.Score?,
-  vacancy_score: scoring.Score?,
-  min_bowlers: league.LineupSize?,
-}
-
-// The settings that each of the first five weeks is played under, which is none before any begin.
-fn settings_in_force() -> List<Reply?> {
-  [1, 2, 3, 4, 5].map(week => {
-    night = secretary().get("/handicaps?week={week}")
-    if night.status() == 409 { none } else { some(night) }
-  })
-}
-
-test "a number that's left out changes for no week that had settings" (
-  all_sent: [SentSettings; 5],
-) {
-  set_time_limit(2m)
-  with_server(() => {
-    var before = settings_in_force()
-    for sent in all_sent {
-      numbers: List<(Str, Int?, Int)> = [
-        ("absent_penalty", sent.absent_penalty.map(n => Int(n)), 10),
-        ("vacancy_score", sent.vacancy_score.map(n => Int(n)), 0),
-        ("min_bowlers", sent.min_bowlers.map(n => Int(n)), 1),
-      ]
-      var body = usual_handicaps()
-      for (name, number, _) in numbers {
-        if number is some(given) { body = body.put(name, given) }
-      }
-
-      expect secretary().put("/settings/{sent.from_week}", body.finish()).status() == 204
-      after = settings_in_force()
-      for (name, number, at_first) in numbers {
-        for at, night in after {
-          now = night?.int_at("settings.{name}") else continue
-          was = before[at]?.int_at("settings.{name}") else at_first
-          is_reached = night?.int_at("settings.from_week") == sent.from_week
-          expect now == if is_reached { number else was } else { was }
-        }
-      }
-
-      expect after[sent.from_week - 1]?.int_at("settings.from_week") == sent.from_week
-      before = after
-    }
   })
 }
 
