@@ -1,11 +1,13 @@
-// These tests run the real server beside an empty database, on a simulated network and clock.
+// A scene is a test that runs the real server beside a database, on a simulated network and clock.
+// This file starts the server for them all, and has the scenes about starting it. scenes/ has the
+// others, in a file for each subject, and scenes/helpers.tests has what they share.
 import sql
 import server/db { Schema }
 import server/scenarios { anonymous }
 import server/test_db
 import ./scenes/helpers {
   Person, approve, fields, move_to, name_captain, outcome, propose_absence, rosters, rows_of,
-  secretary, table_as_of, with_token,
+  secretary, sign_in, table_as_of,
 }
 
 with scenarios
@@ -19,10 +21,13 @@ fn with_database(steps: [db.Step], inserts: [Sql], scene: fn()) {
 
 pub fn with_server(scene: fn()) { with_database(database.Migrations.steps, [], scene) }
 
-// ## Absences, empty places and forfeits, week by week
-// These are the cases of the ticket that brought them in.
+// ## Older databases
 
+// A build from before absences had run the steps up to "settings_for_missing_bowlers", and one from
+// before moves those up to "sheet_outlasts_its_authors_move". These are the positions of those two
+// in Migrations.steps, which never change, since new steps go at the end.
 const steps_before_absences = 38
+const steps_before_moves = 44
 
 // The Owls were a bowler short in week 1, and both sheets were empty in week 2.
 const older_league: List<Sql> = [
@@ -50,21 +55,12 @@ test "a league from before absences keeps its results, but two forfeits are now 
     expect [1, 2].map(outcome) == [("away", 90, 180), ("none", 0, 0)]
     expect table_as_of(2) == ["1. Foxes 1-0-1, 2 points, 180", "2. Owls 0-0-2, 0 points, 90"]
 
-    ann = Person {
-      id: 1,
-      client: with_token("Ann", secretary().post("/bowlers/1/token", "").text_at("token")),
-    }
-
+    ann = sign_in(1, "Ann")
     expect approve(propose_absence(ann, 1, ann, 1).int_at("id")).status() == 200
     expect outcome(1) == ("away", 0, 180)
   })
 }
 
-// ## Changing teams
-
-const steps_before_moves = 44
-
-// Case 8 of that ticket.
 test "a league from before moves keeps its standings, and its bowlers can move" {
   with_database(database.Migrations.steps[..steps_before_moves], older_league, () => {
     table: List<Text> = ["1. Foxes 1-0-1, 2 points, 180", "2. Owls 0-0-2, 0 points, 90"]

@@ -8,8 +8,8 @@ import server/two_worlds
 import ../main { with_server }
 import ./helpers {
   Person, TestTeam, absence, add_bowler, add_match, add_team, bowl, dispute, first_match, game,
-  game_150, game_167, game_300, game_90, move_to, name_captain, propose, propose_absence,
-  put_settings, race, secretary, submit, with_token,
+  game_150, game_167, game_300, game_90, issue_token, move_to, name_captain, propose,
+  propose_absence, put_settings, race, secretary, submit, with_token,
 }
 
 with scenarios
@@ -115,7 +115,7 @@ test "no reply to a stranger, or to a token that has ended, depends on the leagu
   set_time_limit(5m)
   two_worlds.run(with_server, worlds => {
     (owls, foxes, match_id) = first_match()
-    _ = secretary().post("/bowlers/{owls.mate.id}/token", "")
+    _ = issue_token(owls.mate.id)
     outsiders = [anonymous(), with_token("stranger", "a guess"), owls.mate.client]
     _ = worlds.secretly(owner: owls.captain.client, outsiders: outsiders, () => {
       _ = bowl(match_id, foxes, owls, 150)
@@ -138,7 +138,7 @@ test "no reply to one bowler depends on another's token" {
     _ = worlds.secretly(
       owner: owls.captain.client,
       outsiders: [foxes.captain.client, owls.mate.client],
-      () => secretary().post("/bowlers/{owls.captain.id}/token", ""),
+      () => issue_token(owls.captain.id),
     )
     for outsider in [foxes.captain, owls.mate] {
       _ = (dispute(outsider, sheet_id), propose(outsider, sheet_id, owls.captain, 1, game_300))
@@ -156,7 +156,7 @@ type Change = nothing | new_token | new_captain
 fn Change.make(self, team: TestTeam) {
   match self {
     :nothing => {}
-    :new_token => expect secretary().post("/bowlers/{team.captain.id}/token", "").status() == 201
+    :new_token => expect issue_token(team.captain.id).status() == 201
     :new_captain => expect name_captain(team.id, team.mate).status() == 204
   }
 }
@@ -196,7 +196,7 @@ test "a token that ends while its request is still arriving confirms nothing" {
       }
 
       scenarios.wait(1s)
-      secretary().post("/bowlers/{foxes.captain.id}/token", "").status()
+      issue_token(foxes.captain.id).status()
     })
 
     expect statuses == [401, 201]

@@ -7,6 +7,8 @@ import server/scenarios { Reply, TestClient, as_user }
 import server/test_db
 import ../main { secretary_token }
 
+// ## People and teams
+
 pub fn with_token(name: Str, token: Str) -> TestClient {
   as_user(name).with_header("authorization", "Bearer {token}")
 }
@@ -18,10 +20,14 @@ pub fn named(name: Str) -> Text { json.object().put("name", name).finish() }
 pub data Person { id: Int, client: TestClient }
 pub data TestTeam { id: Int, captain: Person, mate: Person }
 
+pub fn issue_token(bowler_id: Int) -> Reply { secretary().post("/bowlers/{bowler_id}/token", "") }
+
+pub fn sign_in(id: Int, name: Str) -> Person {
+  Person { id, client: with_token(name, issue_token(id).text_at("token")) }
+}
+
 pub fn add_bowler(team_id: Int, name: Str) -> Person {
-  id = secretary().post("/teams/{team_id}/bowlers", named(name)).int_at("id")
-  token = secretary().post("/bowlers/{id}/token", "").text_at("token")
-  Person { id, client: with_token(name, token) }
+  sign_in(secretary().post("/teams/{team_id}/bowlers", named(name)).int_at("id"), name)
 }
 
 pub fn name_captain(team_id: Int, bowler: Person) -> Reply {
@@ -38,6 +44,8 @@ pub fn add_team(name: Str) -> TestTeam {
   expect name_captain(id, captain).status() == 204
   TestTeam { id, captain, mate }
 }
+
+// ## Settings and matches
 
 pub fn put_settings(from_week: Int, base: Int, percent: Int) -> Reply {
   body = json.object().put("base", base).put("percent", percent).finish()
@@ -68,6 +76,15 @@ pub fn add_match(
   secretary()
     .post("/matches", body.put("bowlers_per_team", places).put("games_per_bowler", games).finish())
 }
+
+// Two teams, who meet in week 1, with handicaps at 90 percent of 200.
+pub fn first_match(games: Int = 2) -> (TestTeam, TestTeam, Int) {
+  (owls, foxes) = (add_team("Owls"), add_team("Foxes"))
+  expect put_settings(1, 200, 90).status() == 204
+  (owls, foxes, add_match(1, owls, foxes, games: games).int_at("id"))
+}
+
+// ## Sheets
 
 // The frames of four games, whose scores are in their names.
 pub const game_90: Str = `[[9,0],[9,0],[9,0],[9,0],[9,0],[9,0],[9,0],[9,0],[9,0],[9,0]]`
@@ -147,6 +164,8 @@ pub fn bowl(match_id: Int, team: TestTeam, opponents: TestTeam, score: Int) -> I
   bowl_night(match_id, team, opponents, [(team.captain, [score])])
 }
 
+// ## Corrections
+
 // `frames` is "null" to strike the game off.
 pub fn propose(by: Person, sheet_id: Int, bowler: Person, number: Int, frames: Str) -> Reply {
   body = game(bowler, number, frames).replace("}", `,"reason":"misread"}`)
@@ -161,6 +180,8 @@ pub fn propose_absence(by: Person, sheet_id: Int, bowler: Person, number: Int) -
 pub fn approve(id: Int) -> Reply { secretary().post("/corrections/{id}/approve", "") }
 
 pub fn reject(id: Int) -> Reply { secretary().post("/corrections/{id}/reject", "") }
+
+// ## Reading what the server shows
 
 // The winner, and the home and away totals.
 pub fn outcome(match_id: Int) -> (Text, Int, Int) {
@@ -214,6 +235,8 @@ pub fn rows_of(bowler: Person, week: Int, names: Str) -> List<Text> {
   rows.sorted()
 }
 
+// ## Races and faulty routes
+
 // Runs the two at once, and returns their results in that order. A test that calls this is run many
 // times, with the server's work on them in other orders.
 pub fn race<R>(first: concurrent fn() -> R, second: concurrent fn() -> R) -> List<R> {
@@ -227,11 +250,4 @@ pub fn database_accepts(statement: sql.Statement) -> Bool {
   }
 
   true
-}
-
-// Two teams, who meet in week 1, with handicaps at 90 percent of 200.
-pub fn first_match(games: Int = 2) -> (TestTeam, TestTeam, Int) {
-  (owls, foxes) = (add_team("Owls"), add_team("Foxes"))
-  expect put_settings(1, 200, 90).status() == 204
-  (owls, foxes, add_match(1, owls, foxes, games: games).int_at("id"))
 }

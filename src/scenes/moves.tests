@@ -116,7 +116,6 @@ test "a bowler may be on both sheets of a match, and both count toward later ave
   })
 }
 
-// Cases 1 to 7 of the ticket on changing teams.
 test "four weeks in which bowlers change teams" {
   with_server(() => {
     (owls, foxes) = (add_team("Owls"), add_team("Foxes"))

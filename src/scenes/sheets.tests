@@ -90,7 +90,6 @@ test "a sheet always shows its absences, by bowler and then number" {
   })
 }
 
-// Case 7 of the ticket on absences.
 test "an absence is refused as a game in its place would be, and nothing is saved" {
   with_server(() => {
     (owls, foxes, match_id) = first_match()

@@ -1,7 +1,7 @@
 // Teams, their captains and their bowlers' tokens.
 import server/scenarios { anonymous }
 import ../main { with_server }
-import ./helpers { add_team, name_captain, named, secretary, with_token }
+import ./helpers { add_team, issue_token, name_captain, named, secretary, with_token }
 
 with scenarios
 
@@ -33,7 +33,7 @@ test "only the secretary hands out tokens, and a new token ends the last one" {
     owls = add_team("Owls")
     expect owls.captain.client.post("/bowlers/{owls.mate.id}/token", "").status() == 403
     expect owls.mate.client.get("/teams").status() == 200
-    expect secretary().post("/bowlers/{owls.mate.id}/token", "").status() == 201
+    expect issue_token(owls.mate.id).status() == 201
     expect owls.mate.client.get("/teams").status() == 401
   })
 }
