@@ -3,9 +3,9 @@ import json
 import server/scenarios
 import ../main { with_server }
 import ./helpers {
-  Person, absence, add_bowler, add_match, add_team, approve, bowl, bowl_night, confirm,
-  database_accepts, first_match, game, game_150, game_167, game_300, game_90, outcome, propose,
-  propose_absence, race, reject, secretary, submit,
+  Person, Played, absence, add_bowler, add_match, add_team, approve, bowl, bowl_night, column,
+  confirm, database_accepts, first_match, game, game_150, game_167, game_300, game_90, outcome,
+  play_move_and_correct, propose, propose_absence, race, reject, secretary, submit,
 }
 
 with scenarios
@@ -60,6 +60,17 @@ test "a correction has either frames or an absent that's true" {
         expect owls.captain.client.post("/sheets/{id}/corrections", body).status()
           == if is_allowed { 201 } else { 400 }
       }
+    }
+  })
+}
+
+test "a reason has 1 to 500 characters" {
+  with_server(() => {
+    Played { owls, sheet_id, .. } = play_move_and_correct()
+    for (length, status) in [(0, 400), (1, 201), (500, 201), (501, 400)] {
+      reply = propose(owls.captain, sheet_id, owls.captain, 1, game_90, reason: "é".repeat(length))
+      expect reply.status() == status
+      if status == 400 { expect reply.text_at("field") == "reason" }
     }
   })
 }
@@ -161,6 +172,28 @@ test "the database itself keeps a confirmed game from changing without approval"
         insert into frame select id, generate_series(1, 10), array[9, 0] from added
         """)
     }
+  })
+}
+
+// ## Listing
+
+test "anyone in the league lists the corrections in order, or just those with one status" {
+  with_server(() => {
+    Played { owls, foxes, cats, sheet_id, .. } = play_move_and_correct()
+    (ann, bo, cy) = (owls.captain, foxes.captain, cats.captain.client)
+    second = propose(bo, sheet_id, ann, 1, game_90).int_at("id")
+    expect reject(second).status() == 200
+    third = propose(bo, sheet_id, ann, 1, "null").int_at("id")
+
+    all = cy.get("/corrections")
+    expect column(all, "id") == ["1", "{second}", "{third}"]
+    expect column(all, "status") == [`"approved"`, `"rejected"`, `"pending"`]
+    expect column(cy.get("/corrections?status=rejected"), "id") == ["{second}"]
+    refusal = cy.get("/corrections?status=lost")
+    expect refusal.status() == 400 and refusal.text_at("field") == "status"
+
+    shown = cy.get("/corrections/{second}")
+    expect (shown.int_at("before.score"), shown.int_at("after.score")) == (150, 90)
   })
 }
 

@@ -3,9 +3,9 @@ import server/scenarios
 import server/test_db
 import ../main { with_server }
 import ./helpers {
-  absence, add_bowler, add_match, add_team, approve, bowl, bowl_night, confirm, dispute,
-  first_match, game, game_150, game_167, game_300, game_90, move_to, name_captain, outcome, propose,
-  propose_absence, race, reject, rows_of, submit,
+  Played, absence, add_bowler, add_match, add_team, approve, bowl, bowl_night, confirm, dispute,
+  first_match, game, game_150, game_167, game_300, game_90, move_to, name_captain, outcome,
+  play_and_move, propose, propose_absence, race, reject, rows_of, submit,
 }
 
 with scenarios
@@ -121,6 +121,21 @@ test "no move stops a team from sending again any sheet that it has sent" (round
 }
 
 // ## In a correction
+
+test "a bowler who has left a confirmed sheet may be named in a correction, but not on a new sheet" {
+  with_server(() => {
+    Played { owls, match_id, sheet_id, .. } = play_and_move()
+    (ann, al) = (owls.captain, owls.mate)
+    for (bowler, status, code) in [(al, 400, "not_on_team"), (ann, 409, "confirmed")] {
+      refusal = submit(ann, match_id, [game(bowler, 1, game_90)])
+      expect refusal.status() == status and refusal.text_at("code") == code
+    }
+
+    asked = propose(ann, sheet_id, al, 1, game_300)
+    expect asked.status() == 201 and approve(asked.int_at("id")).status() == 200
+    expect outcome(match_id) == ("home", 450, 300)
+  })
+}
 
 test "a correction may name a bowler who has left, on a sheet that has or once had them" {
   score: Int? = each(some(100), none)

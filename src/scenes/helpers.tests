@@ -45,6 +45,14 @@ pub fn add_team(name: Str) -> TestTeam {
   TestTeam { id, captain, mate }
 }
 
+// Its only bowler is both its captain and its `mate`.
+pub fn add_team_of_one(name: Str, bowler: Str) -> TestTeam {
+  id = secretary().post("/teams", named(name)).int_at("id")
+  captain = add_bowler(id, bowler)
+  expect name_captain(id, captain).status() == 204
+  TestTeam { id, captain, mate: captain }
+}
+
 // ## Settings and matches
 
 pub fn put_settings(from_week: Int, base: Int, percent: Int) -> Reply {
@@ -77,11 +85,11 @@ pub fn add_match(
     .post("/matches", body.put("bowlers_per_team", places).put("games_per_bowler", games).finish())
 }
 
-// Two teams, who meet in week 1, with handicaps at 90 percent of 200.
-pub fn first_match(games: Int = 2) -> (TestTeam, TestTeam, Int) {
+// Two teams, who meet in the first week that has settings, with handicaps at 90 percent of 200.
+pub fn first_match(week: Int = 1, games: Int = 2) -> (TestTeam, TestTeam, Int) {
   (owls, foxes) = (add_team("Owls"), add_team("Foxes"))
-  expect put_settings(1, 200, 90).status() == 204
-  (owls, foxes, add_match(1, owls, foxes, games: games).int_at("id"))
+  expect put_settings(week, 200, 90).status() == 204
+  (owls, foxes, add_match(week, owls, foxes, games: games).int_at("id"))
 }
 
 // ## Sheets
@@ -167,8 +175,15 @@ pub fn bowl(match_id: Int, team: TestTeam, opponents: TestTeam, score: Int) -> I
 // ## Corrections
 
 // `frames` is "null" to strike the game off.
-pub fn propose(by: Person, sheet_id: Int, bowler: Person, number: Int, frames: Str) -> Reply {
-  body = game(bowler, number, frames).replace("}", `,"reason":"misread"}`)
+pub fn propose(
+  by: Person,
+  sheet_id: Int,
+  bowler: Person,
+  number: Int,
+  frames: Str,
+  reason: Str = "misread",
+) -> Reply {
+  body = game(bowler, number, frames).replace("}", ",\"reason\":{json.quote(reason)}}")
   by.client.post("/sheets/{sheet_id}/corrections", body)
 }
 
@@ -180,6 +195,27 @@ pub fn propose_absence(by: Person, sheet_id: Int, bowler: Person, number: Int) -
 pub fn approve(id: Int) -> Reply { secretary().post("/corrections/{id}/approve", "") }
 
 pub fn reject(id: Int) -> Reply { secretary().post("/corrections/{id}/reject", "") }
+
+// `sheet_id` is that of the Owls' sheet.
+pub data Played { owls: TestTeam, foxes: TestTeam, cats: TestTeam, match_id: Int, sheet_id: Int }
+
+// In week 2 the Owls bowl 150 and 90, and the Foxes 150 each. Then the Owls' mate joins the Cats.
+pub fn play_and_move() -> Played {
+  (owls, foxes, match_id) = first_match(week: 2, games: 1)
+  cats = add_team_of_one("Cats", "Cy")
+  sheet_id = bowl_night(match_id, owls, foxes, [(owls.captain, [150]), (owls.mate, [90])])
+  _ = bowl_night(match_id, foxes, owls, [(foxes.captain, [150]), (foxes.mate, [150])])
+  expect move_to(cats.id, owls.mate).status() == 204
+  Played { owls, foxes, cats, match_id, sheet_id }
+}
+
+// The same, and then that bowler's 90 is corrected to 300, so that the Owls win.
+pub fn play_move_and_correct() -> Played {
+  played = play_and_move()
+  asked = propose(played.owls.captain, played.sheet_id, played.owls.mate, 1, game_300)
+  expect approve(asked.int_at("id")).status() == 200
+  played
+}
 
 // ## Reading what the server shows
 
@@ -208,6 +244,11 @@ pub fn table_as_of(week: Int) -> List<Text> {
 pub fn fields(path: Str, at: Str, names: Str) -> Text {
   shown = secretary().get(path)
   names.words().map(name => shown.json_at("{at}.{name}")).join(" ")
+}
+
+// One field of each item on a page, as JSON.
+pub fn column(page: Reply, name: Str) -> List<Text> {
+  List.filled_by(page.int_at("items.size"), at => page.json_at("items.{at}.{name}"))
 }
 
 // The names of each team's bowlers.

@@ -1,9 +1,9 @@
-// Scheduling a match, and canceling it.
+// Scheduling, listing and canceling matches.
 import server/scenarios
 import ../main { with_server }
 import ./helpers {
-  TestTeam, add_match, add_team, bowl, confirm, dispute, first_match, game, game_90, put_settings,
-  race, secretary, submit,
+  TestTeam, add_match, add_team, bowl, column, confirm, dispute, first_match, game, game_90,
+  put_settings, race, secretary, submit,
 }
 
 with scenarios
@@ -24,6 +24,28 @@ test "a team has one match a week, even if two are added at once" {
     id = bears.mate.client.get("/matches").int_at("items.0.id")
     expect secretary().delete("/matches/{id}").status() == 204
     expect add_match(1, foxes, owls).status() == 201
+  })
+}
+
+// ## Listing
+
+test "matches are listed by week, up to 200 on a page" {
+  with_server(() => {
+    (owls, foxes, _) = first_match(week: 2, games: 1)
+    for week in reverse 3..=206 {
+      expect add_match(week, owls, foxes, games: 1).status() == 201
+    }
+
+    first = secretary().get("/matches")
+    expect column(first, "week") == List.filled_by(200, at => "{at + 2}")
+    last = secretary().get("/matches?after={first.text_at("next").percent_encode()}")
+    expect column(last, "week") == ["202", "203", "204", "205", "206"]
+    expect not last.contains("next")
+
+    expect column(secretary().get("/matches?limit=2"), "week") == ["2", "3"]
+    for query in ["limit=201", "after=junk"] {
+      expect secretary().get("/matches?{query}").status() == 400
+    }
   })
 }
 

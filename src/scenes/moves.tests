@@ -2,9 +2,10 @@
 import server/scenarios { anonymous }
 import ../main { with_server }
 import ./helpers {
-  Person, TestTeam, absence, add_bowler, add_match, add_team, approve, bowl, bowl_night, confirm,
-  database_accepts, dispute, fields, first_match, frames_for, game, game_90, move_to, name_captain,
-  named, outcome, propose, put_settings, race, rosters, rows_of, secretary, submit, table_as_of,
+  Person, TestTeam, absence, add_match, add_team, add_team_of_one, approve, bowl, bowl_night,
+  confirm, database_accepts, dispute, fields, first_match, frames_for, game, game_90, move_to,
+  name_captain, outcome, propose, put_settings, race, rosters, rows_of, secretary, submit,
+  table_as_of,
 }
 
 with scenarios
@@ -120,10 +121,9 @@ test "four weeks in which bowlers change teams" {
   with_server(() => {
     (owls, foxes) = (add_team("Owls"), add_team("Foxes"))
     (ann, al, bo, bea) = (owls.captain, owls.mate, foxes.captain, foxes.mate)
-    cats_id = secretary().post("/teams", named("Cats")).int_at("id")
-    cy = add_bowler(cats_id, "Cy")
-    cats = TestTeam { id: cats_id, captain: cy, mate: cy }
-    _ = (name_captain(cats.id, cy), put_settings(1, 200, 90))
+    cats = add_team_of_one("Cats", "Cy")
+    cy = cats.captain
+    _ = put_settings(1, 200, 90)
     for at, pair in [(owls, foxes), (foxes, cats), (owls, foxes), (owls, cats)] {
       expect add_match(at + 1, pair.0, pair.1, games: 1).int_at("id") == at + 1
     }

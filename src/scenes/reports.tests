@@ -3,8 +3,9 @@ import server/scenarios { anonymous }
 import ../main { with_server }
 import ./helpers {
   absence, add_bowler, add_match, add_team, approve, bowl, bowl_night, confirm, dispute, fields,
-  first_match, frames_for, game, game_150, game_167, game_300, game_90, outcome, propose,
-  propose_absence, put_absence_settings, put_settings, secretary, submit, table_as_of,
+  first_match, frames_for, game, game_150, game_167, game_300, game_90, outcome,
+  play_move_and_correct, propose, propose_absence, put_absence_settings, put_settings, secretary,
+  submit, table_as_of,
 }
 
 with scenarios
@@ -252,5 +253,35 @@ test "the table shows each team's record, and ranks by points and then by total"
       "3. Bears 0-2-0, 2 points, 467",
       "4. Hares 0-2-1, 2 points, 424",
     ]
+  })
+}
+
+// ## The week that's asked for
+
+test "the standings ignore a week that's empty or misspelled, and give the latest" {
+  with_server(() => {
+    _ = play_move_and_correct()
+    latest = secretary().get("/standings")
+    expect latest.text_at("teams.0.name") == "Owls" and latest.int_at("teams.0.points") == 2
+    for path in ["/standings?weak=1", "/standings?week="] {
+      shown = secretary().get(path)
+      expect shown.status() == 200 and shown.body == latest.body
+    }
+
+    expect table_as_of(1).has("1. Owls 0-0-0, 0 points, 0")
+  })
+}
+
+test "handicaps need a week that has settings, and neither report goes past week 520" {
+  with_server(() => {
+    _ = play_move_and_correct()
+    early = secretary().get("/handicaps?week=1")
+    expect early.status() == 409
+    expect early.text_at("error") == "that week has no handicap settings yet"
+
+    for path in ["/handicaps", "/handicaps?week=521", "/standings?week=521"] {
+      refusal = secretary().get(path)
+      expect refusal.status() == 400 and refusal.text_at("field") == "week"
+    }
   })
 }

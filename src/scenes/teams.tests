@@ -15,6 +15,18 @@ test "the secretary adds teams, each with a name of its own" {
   })
 }
 
+test "a team's or a bowler's name has 1 to 100 characters" {
+  with_server(() => {
+    for path in ["/teams", "/teams/{add_team("Owls").id}/bowlers"] {
+      for (length, status) in [(0, 400), (1, 201), (100, 201), (101, 400)] {
+        reply = secretary().post(path, named("é".repeat(length)))
+        expect reply.status() == status
+        if status == 400 { expect reply.text_at("field") == "name" }
+      }
+    }
+  })
+}
+
 test "a team's captain is one of its own bowlers" {
   with_server(() => {
     (owls, foxes) = (add_team("Owls"), add_team("Foxes"))
