@@ -21,6 +21,25 @@ fn with_database(steps: [db.Step], inserts: [Sql], scene: fn()) {
 
 pub fn with_server(scene: fn()) { with_database(database.Migrations.steps, [], scene) }
 
+// ## Starting
+
+test "the server doesn't start without a secretary's token of at least 16 bytes" {
+  variables = each("", "SECRETARY_TOKEN={"x".repeat(15)}")
+  test_db.run(main, database.Migrations.steps, autostart: false, () => {
+    ended = scenarios.run_command(variables)
+    expect ended.exit_code == 2 and ended.stderr.contains("SECRETARY_TOKEN")
+  })
+}
+
+test "a token of 16 bytes is enough to start, and the health check needs none" {
+  test_db.run(
+    main,
+    database.Migrations.steps,
+    settings: ["SECRETARY_TOKEN={"x".repeat(16)}"],
+    () => { expect anonymous().get("/healthz").status() == 200 },
+  )
+}
+
 // ## Older databases
 
 // A build from before absences had run the steps up to "settings_for_missing_bowlers", and one from
