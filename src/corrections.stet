@@ -10,6 +10,7 @@ import server/row
 import server/row_ids { Id }
 import server/verbs { Verbs }
 import ./access { Captain, Corrections, Member, Secretary }
+import ./eligibility
 import ./games { GameView, Slot }
 import ./league { BowlerId, GameCount, GameId, SheetId }
 import ./schedule { Match }
@@ -109,17 +110,14 @@ fn propose(captain: Captain, edit tx: Tx, id: Int, new: NewCorrection) -> Create
   wanted = new.wanted()
   sheet = error.found(tx.find<Sheet>(access.sheets(), id))
   fixture = row.required(tx.find<Match>(access.matches(), sheet.match_id))
-  if not fixture.has_team(captain.team_id) { fail error.forbidden("your team isn't in this match") }
+  fixture.check_captain(captain)
   if sheet.status is not :confirmed {
     fail error.conflict("only a confirmed sheet can be corrected", code: "not_confirmed")
   }
 
   slot = Slot { bowler_id: new.bowler_id, number: new.number }
   slot.check_in(fixture)
-  if not has_been_on(edit tx, sheet.id, slot.bowler_id) {
-    sheets.check_may_name(edit tx, sheet.match_id, sheet.team_id, [slot.bowler_id])
-  }
-
+  eligibility.check_correction(edit tx, sheet, slot.bowler_id)
   check_quota(edit tx, captain, sheet.id)
 
   old_game_id = games.current_in(edit tx, sheet.id, slot)
@@ -139,19 +137,6 @@ fn propose(captain: Captain, edit tx: Tx, id: Int, new: NewCorrection) -> Create
     returning *
     """))
   Created(view(edit tx, correction))
-}
-
-// Whether the sheet has, or once had, a game or absence of the bowler's. One leaves a sheet only by
-// an approved correction. The new game of a pending or rejected correction was never on it.
-fn has_been_on(edit tx: Tx, sheet_id: SheetId, bowler_id: BowlerId) -> Bool {
-  row.required(tx.one<Bool>("""
-    select exists (
-      select 1 from {access.games()}
-      where game.sheet_id = {sheet_id} and game.bowler_id = {bowler_id}
-        and (game.is_current or exists (
-          select 1 from {access.corrections()}
-          where correction.old_game_id = game.id and correction.status = 'approved')))
-    """))
 }
 
 fn check_quota(edit tx: Tx, captain: Captain, sheet_id: SheetId) {

@@ -7,7 +7,7 @@ import server/http { Created }
 import server/owned
 import server/row
 import server/verbs { Verbs }
-import ./access { Member, Secretary }
+import ./access { Captain, Member, Secretary }
 import ./handicaps { Percent, Settings }
 import ./league { GameCount, LineupSize, MatchId, TeamId, Week }
 import ./scoring { Score }
@@ -76,7 +76,11 @@ pub data Match {
 pub Match is Json
 pub Match is Row
 
-pub fn Match.has_team(self, team_id: TeamId) -> Bool { team_id == @home_id or team_id == @away_id }
+pub fn Match.check_captain(self, captain: Captain) {
+  if captain.team_id != @home_id and captain.team_id != @away_id {
+    fail error.forbidden("your team isn't in this match")
+  }
+}
 
 type Paging = owned.Wanted<200>
 

@@ -9,11 +9,11 @@ import server/http { Created }
 import server/row
 import server/verbs { Verbs }
 import ./access { Captain, Member }
+import ./eligibility
 import ./games { GameView, Slot }
 import ./league { BowlerId, GameCount, MatchId, SheetId, TeamId }
 import ./schedule { Match }
 import ./scoring { Frame, Game }
-import ./teams
 
 pub fn add_routes(edit router: http.Router<access.Identity>) {
   router.change("POST /matches/:id/sheets", submit)
@@ -62,7 +62,7 @@ fn NewGame.slot(self) -> Slot { Slot { bowler_id: @bowler_id, number: @number } 
 // stands for the games that the opposing captain read.
 fn submit(captain: Captain, edit tx: Tx, id: Int, new: NewSheet) -> Created<SheetView> {
   fixture = error.found(tx.find<Match>(access.matches(), id))
-  if not fixture.has_team(captain.team_id) { fail error.forbidden("your team isn't in this match") }
+  fixture.check_captain(captain)
   check_lineup(edit tx, fixture, captain.team_id, new.games.map(game => game.slot()) + new.absences)
   bowled = new.games.map(game => (game.slot(), some(game.slot().read_game(game.frames))))
   missed: List<(Slot, Game?)> = new.absences.map(slot => (slot, none))
@@ -79,19 +79,7 @@ fn check_lineup(edit tx: Tx, fixture: Match, team_id: TeamId, slots: [Slot]) {
     fail error.bad_request("a bowler has the same game twice", code: "repeated_game")
   }
 
-  check_may_name(edit tx, fixture.id, team_id, slots.map(slot => slot.bowler_id))
-}
-
-// A team may name its present bowlers, and anyone on its pending, disputed or replaced sheets for
-// the match. So a move can't cost it games that it has already sent.
-pub fn check_may_name(edit tx: Tx, match_id: MatchId, team_id: TeamId, bowler_ids: [BowlerId]) {
-  named = tx.all<BowlerId>("""
-    select distinct game.bowler_id
-    from {access.sheets()} join {access.games()} on game.sheet_id = sheet.id
-    where sheet.match_id = {match_id} and sheet.team_id = {team_id}
-      and sheet.status <> 'confirmed' and game.is_current
-    """)
-  teams.check_on_team(edit tx, team_id, bowler_ids.filter(id => not named.has(id)))
+  eligibility.check_sheet(edit tx, fixture.id, team_id, slots.map(slot => slot.bowler_id))
 }
 
 fn start_sheet(edit tx: Tx, captain: Captain, match_id: MatchId) -> Sheet {

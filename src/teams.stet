@@ -80,7 +80,7 @@ data NewCaptain is Json { bowler_id: BowlerId }
 
 fn name_captain(secretary: Secretary, edit tx: Tx, id: Int, new: NewCaptain) {
   team = error.found(tx.find<Team>(access.teams(), id))
-  check_on_team(edit tx, team.id, [new.bowler_id])
+  if not bowler_ids(edit tx, team.id).has(new.bowler_id) { fail not_on_team(new.bowler_id) }
   tx.must_change(
     "update {access.teams_for(secretary)} set captain_id = {new.bowler_id} where id = {team.id}"
   )
@@ -107,11 +107,13 @@ pub fn check_exists(edit tx: Tx, team_id: TeamId) {
   }
 }
 
-pub fn check_on_team(edit tx: Tx, team_id: TeamId, bowler_ids: [BowlerId]) {
-  own = tx.all<BowlerId>("select id from {access.bowlers()} bowler where team_id = {team_id}")
-  if bowler_ids.first_where(id => not own.has(id)) is some(stranger) {
-    fail error.bad_request("bowler {Int(stranger)} isn't on that team", code: "not_on_team")
-  }
+// The team's present bowlers.
+pub fn bowler_ids(edit tx: Tx, team_id: TeamId) -> List<BowlerId> {
+  tx.all<BowlerId>("select id from {access.bowlers()} bowler where team_id = {team_id}")
+}
+
+pub fn not_on_team(bowler_id: BowlerId) -> error.Error {
+  error.bad_request("bowler {Int(bowler_id)} isn't on that team", code: "not_on_team")
 }
 
 // The bowler's last token stops working.
