@@ -11,3 +11,6 @@ limits src/main.stet
 
   // A token may end after sign-in, so a route can't take a caller who has only been signed in.
   only src/access may use http.SignedIn.admit
+
+  // It may also end while a report waits its turn. The one place that waits checks it again.
+  only src/turns may use slots.run_when_free

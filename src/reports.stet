@@ -1,14 +1,11 @@
 // Results, handicaps and standings, worked out from the games that are confirmed when they're asked
 // for.
-import cores
 import error
 import format
 import json { Json }
-import runtime
 import sql
 import server/db { Tx }
 import server/http
-import server/slots
 import server/verbs { Verbs }
 import ./access { Bowler, Member }
 import ./handicaps { History, Series, Settings, average_of, earlier }
@@ -19,6 +16,7 @@ import ./scoring { Score }
 import ./sheets { Sheet }
 import ./standings { Contribution, Ranked, lines_of, own_lines }
 import ./teams { Team }
+import ./turns
 
 pub fn add_routes(edit router: http.Router<access.Identity>) {
   // These read every earlier week, so their work grows with the league. A request that runs out of
@@ -28,20 +26,6 @@ pub fn add_routes(edit router: http.Router<access.Identity>) {
     group.read("GET /handicaps", list_handicaps)
     group.read("GET /standings", show_standings)
   })
-}
-
-// A report on the whole league holds all of its games in memory, and keeps a core busy. So a crowd
-// takes turns. All at once, it could use up the memory, and they'd all be late together.
-fn in_turn<R>(report: fn() -> R fails error.Error) -> R {
-  slots.run_when_free("reports", () => reports_at_once(), 25s, report)
-    else fail error.unavailable("too many reports are waiting", code: "busy")
-}
-
-// Each gets a core, and all the memory that a request may use. More than four would leave other
-// requests short of connections to the database.
-fn reports_at_once() -> Int {
-  memory = runtime.read(:memory_limit) else Int.max_value()
-  min(cores.count(), memory / http.Config {}.memory).clamp(1, 4)
 }
 
 // The only place where games are read for an average or a result. For a bowler's average, `games`
@@ -116,14 +100,12 @@ Handicap is Json { writes_null = true }
 data HandicapList is Json { week: Week, settings: Settings, bowlers: List<Handicap> }
 
 fn list_handicaps(member: Member, request: http.Request, night: Night) -> HandicapList {
-  in_turn(() => {
-    (settings, bowlers, series) = db.snapshot(tx => {
-      member.check_token(edit tx)
-      read_night(edit tx, night.week)
-    })
-
-    request.compute(() => handicap_list(bowlers, History(series), settings, night.week))
-  })
+  turns.run_report(
+    member,
+    request,
+    tx => read_night(edit tx, night.week),
+    ((settings, bowlers, series)) => handicap_list(bowlers, History(series), settings, night.week),
+  )
 }
 
 fn read_night(edit tx: Tx, week: Week) -> (Settings, List<Bowler>, List<Series>) {
@@ -209,14 +191,8 @@ data Season {
 }
 
 fn show_standings(member: Member, request: http.Request, as_of: AsOf) -> Table {
-  in_turn(() => {
-    season = db.snapshot(tx => {
-      member.check_token(edit tx)
-      read_season(edit tx, as_of.week else league.max_week)
-    })
-
-    request.compute(() => season.table())
-  })
+  through = as_of.week else league.max_week
+  turns.run_report(member, request, tx => read_season(edit tx, through), season => season.table())
 }
 
 fn read_season(edit tx: Tx, through: Week) -> Season {
