@@ -10,6 +10,7 @@ import server/verbs { Verbs }
 import ./access { Captain, Member, Secretary }
 import ./handicaps { Percent, Settings }
 import ./league { GameCount, LineupSize, MatchId, TeamId, Week }
+import ./results { Pairing }
 import ./scoring { Score }
 import ./sheets { Status }
 import ./teams
@@ -80,6 +81,17 @@ pub fn Match.check_captain(self, captain: Captain) {
   if captain.team_id != @home_id and captain.team_id != @away_id {
     fail error.forbidden("your team isn't in this match")
   }
+}
+
+pub fn pairing_of(fixture: Match, all_settings: [Settings]) -> Pairing {
+  claim result.week == fixture.week and result.places == fixture.bowlers_per_team
+  claim result.home_id == fixture.home_id and result.away_id == fixture.away_id
+  claim handicaps.settings_for(all_settings, fixture.week) == result.settings
+
+  Match { week, home_id, away_id, .. } = fixture
+  settings = handicaps.settings_for(all_settings, week)
+    else panic("the database refuses a match in a week that has no settings")
+  Pairing { week, home_id, away_id, places: fixture.bowlers_per_team, settings }
 }
 
 type Paging = owned.Wanted<200>

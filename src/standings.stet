@@ -153,7 +153,7 @@ proof fn fewer_are_ahead(all: [Standing], better: Standing, worse: Standing) {
 }
 
 // ## What the table should say
-// The claims here and in reports.stet compare the code with these.
+// The claims here and in standings_table.stet compare the code with these.
 
 pub spec fn wins_of(decided: [MatchResult], team_id: TeamId) -> Int {
   decided.count(one => one.home.team_id == team_id and one.winner is :home)
