@@ -11,10 +11,10 @@ import server/row_ids { Id }
 import server/verbs { Verbs }
 import ./access { Captain, Corrections, Member, Secretary }
 import ./eligibility
-import ./games { GameView, Slot }
+import ./games { Entry, GameView, Slot }
 import ./league { BowlerId, GameCount, GameId, SheetId }
 import ./schedule { Match }
-import ./scoring { Frame, Game }
+import ./scoring { Frame, Score }
 import ./sheets { Sheet }
 
 pub fn add_routes(edit router: http.Router<access.Identity>) {
@@ -42,22 +42,45 @@ data Correction is Row {
   new_game_id: GameId?,
 }
 
+// The JSON of a game has `score` and `frames`, and that of an absence has `"absent": true`.
+data EntryView {
+  bowler_id: BowlerId,
+  number: GameCount,
+  score: Score? = none,
+  frames: List<Frame>? = none,
+  absent: Bool? = none,
+}
+
+EntryView is Json
+
+fn entry_view(edit tx: Tx, id: GameId?) -> EntryView? {
+  match try games.find(edit tx, try id) {
+    :game(GameView { bowler_id, number, score, frames }) => EntryView {
+      bowler_id,
+      number,
+      score,
+      frames,
+    }
+    :absence(Slot { bowler_id, number }) => EntryView { bowler_id, number, absent: true }
+  }
+}
+
 data CorrectionView {
   id: Id<Corrections>,
   sheet_id: SheetId,
   status: Status,
   reason: Text,
   proposed_by: BowlerId,
-  before: GameView?,
-  after: GameView?,
+  before: EntryView?,
+  after: EntryView?,
 }
 
 CorrectionView is Json { writes_null = true }
 
 fn view(edit tx: Tx, correction: Correction) -> CorrectionView {
   Correction { id, sheet_id, status, reason, proposed_by, .. } = correction
-  before = games.find(edit tx, correction.old_game_id)
-  after = games.find(edit tx, correction.new_game_id)
+  before = entry_view(edit tx, correction.old_game_id)
+  after = entry_view(edit tx, correction.new_game_id)
   CorrectionView { id, sheet_id, status, reason, proposed_by, before, after }
 }
 
@@ -90,6 +113,7 @@ data NewCorrection is Json {
   reason: Reason,
 }
 
+// What the slot should hold. The frames are checked later, after the refusals that come first.
 type Wanted = game(List<Frame>) | absence | struck_off
 
 // Striking off takes a `frames` that's null, so that leaving it out can't do that.
@@ -121,12 +145,13 @@ fn propose(captain: Captain, edit tx: Tx, id: Int, new: NewCorrection) -> Create
   check_quota(edit tx, captain, sheet.id)
 
   old_game_id = games.current_in(edit tx, sheet.id, slot)
-  var new_game_id: GameId? = none
-  if wanted is not :struck_off {
-    game: Game? = if wanted is :game(frames) { slot.read_game(frames) } else { none }
-    new_game_id = games.save(edit tx, captain, sheet.id, [(slot, game)], is_current: false)[0]
-  } else if old_game_id is none {
-    fail error.bad_request("that game isn't on the sheet", code: "no_such_game")
+  new_game_id: GameId? = match wanted {
+    :game(frames) => save_entry(edit tx, captain, sheet.id, slot, :game(slot.read_game(frames)))
+    :absence => save_entry(edit tx, captain, sheet.id, slot, :absence)
+    :struck_off if old_game_id is none => {
+      fail error.bad_request("that game isn't on the sheet", code: "no_such_game")
+    }
+    :struck_off => none
   }
 
   correction = row.required(tx.execute_one<Correction>("""
@@ -137,6 +162,17 @@ fn propose(captain: Captain, edit tx: Tx, id: Int, new: NewCorrection) -> Create
     returning *
     """))
   Created(view(edit tx, correction))
+}
+
+// It isn't on the sheet until the correction is approved.
+fn save_entry(
+  edit tx: Tx,
+  captain: Captain,
+  sheet_id: SheetId,
+  slot: Slot,
+  entry: Entry,
+) -> GameId {
+  games.save(edit tx, captain, sheet_id, [(slot, entry)], is_current: false)[0]
 }
 
 fn check_quota(edit tx: Tx, captain: Captain, sheet_id: SheetId) {

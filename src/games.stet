@@ -1,6 +1,8 @@
 // Saves games and their frames, and reads them back. A game's frames and score never change once
 // they're saved. A correction has a game of its own, which isn't current until it's approved.
-// An absence is saved as a game with no score and no frames.
+//
+// The table holds an absence as a game with no score and no frames. Here it goes in as an `Entry`
+// and comes out as a `SavedEntry`, and in both it's a case of its own.
 import error
 import json { Json }
 import sql { Row }
@@ -35,23 +37,34 @@ pub fn Slot.read_game(self, frames: [Frame]) -> Game {
   }
 }
 
+// What fills a slot.
+pub type Entry = game(Game) | absence
+
+fn Entry.score(self) -> Int? {
+  match self {
+    :game(game) => game.score()
+    :absence => none
+  }
+}
+
+// ## Saving
+
 data FrameRow is Row { game_id: GameId, number: Int, balls: Frame }
 
 data SavedGame is Row { id: GameId, bowler_id: BowlerId, number: GameCount }
 
-// Returns the games' ids, in their order. Each needs a slot of its own, and a none is an absence.
-// The database's rules cost something for each statement, so this sends two, however many there
-// are.
+// Returns the entries' ids, in their order. Each needs a slot of its own. The database's rules cost
+// something for each statement, so this sends two, however many there are.
 pub fn save(
   edit tx: Tx,
   captain: Captain,
   sheet_id: SheetId,
-  games: [(Slot, Game?)],
+  entries: [(Slot, Entry)],
   is_current: Bool,
 ) -> List<GameId> {
-  bowler_ids = games.map(((slot, _)) => Int(slot.bowler_id))
-  numbers: List<Int> = games.map(((slot, _)) => slot.number)
-  scores: List<Int?> = games.map(((_, game)) => game.map(bowled => bowled.score()))
+  bowler_ids = entries.map(((slot, _)) => Int(slot.bowler_id))
+  numbers: List<Int> = entries.map(((slot, _)) => slot.number)
+  scores = entries.map(((_, entry)) => entry.score())
   saved = tx.execute_all<SavedGame>("""
     insert into {access.games_for(captain)} (sheet_id, bowler_id, number, score, is_current)
     select {sheet_id}, sent.bowler_id, sent.number, sent.score, {is_current}
@@ -62,42 +75,44 @@ pub fn save(
 
   by_slot = Map.of(saved, one => (Slot { bowler_id: one.bowler_id, number: one.number }, one.id))
   var ids = List<GameId>(), frames = List<FrameRow>()
-  for (slot, game) in games {
+  for (slot, entry) in entries {
     game_id = by_slot.get(slot) else panic("each game was just saved")
     ids.push(game_id)
-    bowled = game else continue
-    for at, balls in bowled.frames { frames.push(FrameRow { game_id, number: at + 1, balls }) }
+    :game(game) = entry else continue
+    for at, balls in game.frames { frames.push(FrameRow { game_id, number: at + 1, balls }) }
   }
 
   _ = tx.insert_all(access.frames_for(captain), frames)
   ids
 }
 
-// A game has a score and frames, and an absence has `"absent": true` in their place.
-pub data GameView {
-  bowler_id: BowlerId,
-  number: GameCount,
-  score: Score? = none,
-  frames: List<Frame>? = none,
-  absent: Bool? = none,
-}
+// ## Reading
 
+pub data GameView { bowler_id: BowlerId, number: GameCount, score: Score, frames: List<Frame> }
 pub GameView is Json
+
+pub type SavedEntry = game(GameView) | absence(Slot)
 
 data GameRow is Row { id: GameId, bowler_id: BowlerId, number: GameCount, score: Score? }
 
-pub data Contents { games: List<GameView>, absences: List<Slot> }
+pub data Contents { games: List<GameView> = [], absences: List<Slot> = [] }
 
 pub fn on_sheet(edit tx: Tx, sheet_id: SheetId) -> Contents {
   rows = tx.all<GameRow>("""
     select * from {access.games()} where sheet_id = {sheet_id} and is_current
     order by bowler_id, number
     """)
-  missed = rows.filter(game => game.score is none)
-  Contents {
-    games: with_frames(edit tx, rows.filter(game => game.score is not none)),
-    absences: missed.map(game => Slot { bowler_id: game.bowler_id, number: game.number }),
+
+  frames = frames_of(edit tx, rows)
+  var contents = Contents {}
+  for row in rows {
+    match row.entry(frames) {
+      :game(game) => contents.games.push(game)
+      :absence(slot) => contents.absences.push(slot)
+    }
   }
+
+  contents
 }
 
 pub fn current_in(edit tx: Tx, sheet_id: SheetId, slot: Slot) -> GameId? {
@@ -108,25 +123,24 @@ pub fn current_in(edit tx: Tx, sheet_id: SheetId, slot: Slot) -> GameId? {
     """)
 }
 
-pub fn find(edit tx: Tx, id: GameId?) -> GameView? {
-  game = try tx.find<GameRow>(access.games(), try id)
-  if game.score is none {
-    return GameView { bowler_id: game.bowler_id, number: game.number, absent: true }
-  }
-
-  with_frames(edit tx, [game]).first()
+pub fn find(edit tx: Tx, id: GameId) -> SavedEntry? {
+  row = try tx.find<GameRow>(access.games(), id)
+  row.entry(frames_of(edit tx, [row]))
 }
 
-fn with_frames(edit tx: Tx, rows: [GameRow]) -> List<GameView> {
-  ids = rows.map(game => Int(game.id))
-  frames = tx.all<FrameRow>("""
+// Absences have no frames to ask for.
+fn frames_of(edit tx: Tx, rows: [GameRow]) -> List<FrameRow> {
+  ids = rows.filter(row => row.score is not none).map(row => Int(row.id))
+  if ids.is_empty() { return [] }
+  tx.all<FrameRow>("""
     select * from {access.frames()} where game_id = any({ids}) order by game_id, number
     """)
+}
 
-  rows.map(game => GameView {
-    bowler_id: game.bowler_id,
-    number: game.number,
-    score: game.score,
-    frames: frames.filter(frame => frame.game_id == game.id).map(frame => frame.balls),
-  })
+// `frames` may have those of other games too.
+fn GameRow.entry(self, frames: [FrameRow]) -> SavedEntry {
+  GameRow { id, bowler_id, number, .. } = self
+  score = @score else return :absence(Slot { bowler_id, number })
+  own = frames.filter(frame => frame.game_id == id).map(frame => frame.balls)
+  :game(GameView { bowler_id, number, score, frames: own })
 }

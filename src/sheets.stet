@@ -10,10 +10,10 @@ import server/row
 import server/verbs { Verbs }
 import ./access { Captain, Member }
 import ./eligibility
-import ./games { GameView, Slot }
+import ./games { Entry, GameView, Slot }
 import ./league { BowlerId, GameCount, MatchId, SheetId, TeamId }
 import ./schedule { Match }
-import ./scoring { Frame, Game }
+import ./scoring { Frame }
 
 pub fn add_routes(edit router: http.Router<access.Identity>) {
   router.change("POST /matches/:id/sheets", submit)
@@ -64,8 +64,8 @@ fn submit(captain: Captain, edit tx: Tx, id: Int, new: NewSheet) -> Created<Shee
   fixture = error.found(tx.find<Match>(access.matches(), id))
   fixture.check_captain(captain)
   check_lineup(edit tx, fixture, captain.team_id, new.games.map(game => game.slot()) + new.absences)
-  bowled = new.games.map(game => (game.slot(), some(game.slot().read_game(game.frames))))
-  missed: List<(Slot, Game?)> = new.absences.map(slot => (slot, none))
+  bowled = new.games.map(game => (game.slot(), Entry.game(game.slot().read_game(game.frames))))
+  missed = new.absences.map(slot => (slot, Entry.absence))
 
   sheet = start_sheet(edit tx, captain, fixture.id)
   _ = games.save(edit tx, captain, sheet.id, bowled + missed, is_current: true)
