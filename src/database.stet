@@ -1,4 +1,45 @@
 // The tables, and the rules that the database keeps whichever route writes to them.
+//
+// The steps below are a history, and some are undone by later ones, which a comment on each says.
+// These are the named rules that hold today, beside the tables' plain keys and checks.
+//
+// A match
+//   one_match_a_week                     Neither team has another that week.
+//   match_has_settings                   Settings have begun by its week.
+//   match_is_final                       It never changes.
+// A sheet
+//   captain_submits_for_own_match        Its team is in the match, and its captain sends it.
+//   author_is_a_bowler                   Its author is in the league, on any team by now.
+//   sheet_begins_pending                 It's pending at first.
+//   one_live_sheet                       A team has at most one pending or confirmed for a match.
+//   lineup_fits                          No game has more bowlers and absences than places.
+//   sheet_is_answered_once               It changes only while it's pending.
+//   sheet_is_only_answered               A change ends that, and leaves whose sheet it is alone.
+//   opposing_captain_answers             Only the opposing captain confirms or disputes it.
+//   never_own_sheet                      Its author may dispute it, but never confirms it.
+//   pending_sheet_stays                  It isn't deleted while it's pending.
+//   confirmed_sheet_stays                It isn't deleted once it's confirmed.
+// A game, or an absence
+//   game_belongs_to_its_team             The match has that game, and the team may name the bowler.
+//   one_current_game                     A bowler has at most one on a sheet for each game number.
+//   score_fits_frames_if_any             Its ten frames give its score, or it has neither.
+//   game_comes_with_its_sheet            One that's saved as current is on a pending sheet.
+//   sheet_is_sent_whole                  It's also saved in the same transaction as that sheet.
+//   game_or_absence_changes_by_approval  Only an approval adds it later, or takes it off.
+//   game_goes_with_its_sheet             It's deleted only with its sheet.
+// A frame
+//   frame_can_be_bowled                  Its balls follow the ten-pin rules.
+//   frame_is_final                       It never changes.
+//   frame_goes_with_its_game             It's deleted only with its game.
+// A correction
+//   captain_corrects_confirmed_sheet     A captain of the match asks for it, on a confirmed sheet.
+//   old_game_is_as_named                 Its old game has its sheet, bowler and game number.
+//   new_game_is_as_named                 So has its new game.
+//   correction_begins_pending            It's pending at first.
+//   correction_is_decided_once           It changes only while it's pending.
+//   correction_stays_as_asked            Nothing but its status changes.
+//   approval_takes_effect                Approving it makes its change.
+//   correction_is_kept                   It's never deleted.
 import server/db
 import server/db_rules
 import server/idempotency_sql
@@ -6,7 +47,7 @@ import server/idempotency_sql
 pub type Migrations {}
 
 // At startup the server runs any of these that it hasn't run before. To change a table, add a step
-// at the end, and never edit one that has run.
+// at the end, and never edit one that has run. Keep the list above true.
 pub Migrations is db.Schema {
   steps = [
     db.app_id("741f1ea529b150e8"),
@@ -71,6 +112,9 @@ pub Migrations is db.Schema {
       message: "that week has no handicap settings yet",
     ),
     db_rules.on_update("match_is_final", "match", "false"),
+
+    // Two things here no longer hold. `allow_absences` lets a score be null, and
+    // `sheet_outlasts_its_authors_move` drops the key that ties a sheet's author to its team.
     db.step(
       "create_sheet",
       """
@@ -112,6 +156,8 @@ pub Migrations is db.Schema {
       message: "a game has more bowlers than this match allows",
     ),
     db_rules.on_update("frame_is_final", "frame", "false"),
+
+    // This `never_own_sheet` no longer holds. `author_may_only_dispute` redefines it.
     db.step(
       "answer_sheet",
       """
@@ -168,6 +214,8 @@ pub Migrations is db.Schema {
       "game",
       "not new.is_current or (select status from sheet where id = new.sheet_id) = 'pending'",
     ),
+
+    // No longer holds: it's dropped for `game_or_absence_changes_by_approval`.
     db_rules.on_update(
       "game_changes_by_approval",
       "game",
@@ -212,8 +260,7 @@ pub Migrations is db.Schema {
     ),
     db.step("check_saved_frames", "alter table frame validate constraint frame_can_be_bowled"),
 
-    // Other rules keep a score and its frames from changing, so this is checked just once.
-    // `ahead.balls` is a frame's own balls, and then those of the next two frames.
+    // No longer holds: it's dropped for `score_fits_frames_if_any`.
     db_rules.on_insert(
       "score_fits_frames",
       "game",
@@ -313,6 +360,9 @@ pub Migrations is db.Schema {
           select 1 from sheet where sheet.id = new.sheet_id and sheet.xmin = new.xmin)
         """,
     ),
+
+    // No longer holds: it's dropped for `game_belongs_on_its_sheet`, and that in turn for
+    // `game_belongs_to_its_team`.
     db_rules.on_insert(
       "game_fits_its_sheet",
       "game",
@@ -325,6 +375,8 @@ pub Migrations is db.Schema {
             and new.number <= match.games_per_bowler)
         """,
     ),
+
+    // No longer holds: it's dropped, since bowlers may change teams.
     db_rules.on_update("bowler_stays_on_team", "bowler", "new.team_id = old.team_id"),
 
     // The defaults are for the settings that had already been saved.
@@ -341,6 +393,9 @@ pub Migrations is db.Schema {
     // An absence is a row of `game` with no score and no frames, so the rules above about sheets,
     // places and corrections hold for it too. The two that needed a score are replaced, each before
     // it's dropped.
+    //
+    // Other rules keep a score and its frames from changing, so this is checked just once.
+    // `ahead.balls` is a frame's own balls, and then those of the next two frames.
     db_rules.on_insert(
       "score_fits_frames_if_any",
       "game",
@@ -404,8 +459,7 @@ pub Migrations is db.Schema {
       "create index concurrently if not exists game_by_bowler on game (bowler_id)",
     ),
 
-    // A correction may name a bowler who has left, if the sheet has or once had a game of theirs.
-    // That has to be an earlier one, or two games could vouch for each other.
+    // No longer holds: it's dropped for `game_belongs_to_its_team`.
     db_rules.on_insert(
       "game_belongs_on_its_sheet",
       "game",
@@ -426,8 +480,9 @@ pub Migrations is db.Schema {
     ),
     db_rules.drop("game_fits_its_sheet"),
 
-    // That earlier game may be on any of the team's sheets for the match, so a new sheet may name
-    // a bowler who has left too.
+    // A team may name a bowler who has left, if one of its sheets for the match has or once had a
+    // game of theirs. That has to be an earlier one, or two games could vouch for each other.
+    // eligibility.stet decides the same for the routes.
     db_rules.on_insert(
       "game_belongs_to_its_team",
       "game",
@@ -449,7 +504,8 @@ pub Migrations is db.Schema {
     ),
     db_rules.drop("game_belongs_on_its_sheet"),
 
-    // A pending sheet can't go along with its match by accident. It has to be withdrawn first.
+    // A pending sheet can't go along with its match by accident. `cancel_match` discards one by
+    // marking it `replaced` first.
     db_rules.on_delete(
       "pending_sheet_stays",
       "sheet",

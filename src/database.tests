@@ -277,8 +277,8 @@ test "a pending or confirmed sheet can't be erased, by itself or with its match"
     expect write(["delete from match where id = {id}"]) == refusal
   }
 
-  withdraw: sql.Statement = "update sheet set status = 'replaced' where id = 2"
-  expect write([withdraw, "delete from match where id = 2"]) == "saved"
+  discard: sql.Statement = "update sheet set status = 'replaced' where id = 2"
+  expect write([discard, "delete from match where id = 2"]) == "saved"
 }
 
 test "an absence is held to the rules of its sheet, as a game is" {

@@ -22,6 +22,8 @@ pub fn add_routes(edit router: http.Router<access.Identity>) {
   router.change("POST /sheets/:id/dispute", dispute)
 }
 
+// A pending sheet is `replaced` when its team sends another. `cancel_match` also marks one that way
+// to discard it, though nothing replaces it, and erases it in the same transaction.
 pub type Status = pending | replaced | confirmed | disputed
 pub Status is Row
 
