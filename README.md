@@ -1,21 +1,24 @@
 # league
 
-An HTTP service on Postgres that scores a handicap bowling league. Captains submit games frame by frame, along with any absences, the opposing captain confirms them, and the secretary approves corrections. Averages, handicaps, results and standings are never stored. Each request works them out from the confirmed games, so a correction or a late entry reaches every week that it affects.
+This is an HTTP service that scores a handicap bowling league, and keeps its data in Postgres. A handicap is extra points that help weaker bowlers, and it comes from each bowler's average on earlier nights.
 
-## Running it
+The league's secretary enters the teams and schedules the matches. After a match, each captain submits a *sheet*, which has the team's games, frame by frame, and any absences. The games count once the opposing captain confirms the sheet. After that they change only by a correction, which the secretary has to approve. Anyone in the league can see the standings as of any week.
 
-Postgres 14 or later has to be installed. This serves http://127.0.0.1:8080, on a development database:
+Averages, handicaps, results and standings are never stored. Each request works them out from the confirmed games, so a correction or a late entry reaches every week that it affects.
 
-    export SECRETARY_TOKEN=$(openssl rand -hex 16)
-    stet run
+## Trying it
 
-`stet release` writes a build to out/, which runs on the database that DATABASE_URL names. HOST and PORT say where it listens, and HOSTS lists its public names. One database holds one league. A build from before bowlers could change teams won't start on a database that this one has opened, since it would get their results wrong. Stop any that's still serving before anyone is moved.
+You need Stet, Postgres 14 or later, and curl 7.82 or later. This serves http://127.0.0.1:8080, on a development database that Stet starts for you:
 
-In a second shell with the same SECRETARY_TOKEN, this plays a match on a new database, and corrects it:
+```sh
+SECRETARY_TOKEN=just-for-trying-it-out stet run
+```
+
+Once it's listening, paste this into a second shell. It plays a match between two teams of one, and then corrects a game. Its ids are those of a new database, so it works as shown only the first time.
 
 ```sh
 call() { curl -s -w '\n' -H "Authorization: Bearer $1" -X "$2" "127.0.0.1:8080$3" ${4:+--json} ${4:+"$4"}; }
-secretary=$SECRETARY_TOKEN
+secretary=just-for-trying-it-out
 
 call $secretary PUT /settings/1 '{"base": 200, "percent": 90}'
 call $secretary POST /teams '{"name": "Owls"}'
@@ -43,46 +46,82 @@ call $ann GET /matches/1            # Now the Foxes win, 150 to 137.
 call $ann GET '/handicaps?week=2'   # Ann's is 56, and Bo's is 45.
 ```
 
+## Running it for a league
+
+`stet release` writes a build to out/, which reads these environment variables:
+
+- SECRETARY_TOKEN is the secretary's token, and the server won't start unless it has at least 16 bytes. Make one with `openssl rand -hex 16`.
+- DATABASE_URL names the database. One database holds one league, and several copies of the server may share it.
+- HOST and PORT say where it listens, and HOSTS lists its public names.
+
+The server brings an older database up to date as it starts. A build from before bowlers could change teams won't start on a database that this one has opened, since it would get their results wrong. Stop any such build that's still serving before anyone is moved.
+
+Restoring a backup revives any token that was replaced since the backup was made, so the secretary should issue those again.
+
 ## Routes
 
-Every route but `/healthz` needs a bearer token. A *sheet* is one team's games and absences for one match.
+Every route but `GET /healthz` needs a bearer token.
 
-| Who | Route | What it does |
+| Who may call it | Route | What it does |
 |-|-|-|
-| Secretary | `PUT /settings/:from_week` | Sets the handicap's `base` and `percent`, and `absent_penalty`, `vacancy_score` and `min_bowlers`, from that week on. Any of the last three that's left out keeps the value that held for that week |
-| | `POST /teams`, `POST /teams/:id/bowlers` | Adds a team or a bowler |
-| | `PUT /teams/:id/captain` | Names one of the team's bowlers its captain |
-| | `PUT /bowlers/:id/team` | Moves a bowler to the team in `team_id`, at once. A captain gets 409 `is_captain` until another is named |
-| | `POST /bowlers/:id/token` | Issues a bowler's token, and ends their last one |
-| | `POST /matches`, `DELETE /matches/:id` | Schedules a match, or cancels one that has no confirmed sheet. While it has a pending sheet, that gets 409 `has_pending_sheet`, unless you add `?discard=true` |
+| The secretary | `PUT /settings/:from_week` | Sets how handicaps and absences are scored |
+| | `POST /teams` | Adds a team |
+| | `POST /teams/:id/bowlers` | Adds a bowler |
+| | `PUT /teams/:id/captain` | Names a captain |
+| | `PUT /bowlers/:id/team` | Moves a bowler to another team |
+| | `POST /bowlers/:id/token` | Issues a bowler's token |
+| | `POST /matches` | Schedules a match |
+| | `DELETE /matches/:id` | Cancels a match |
 | | `POST /corrections/:id/approve`, `/reject` | Decides a correction |
-| Captain | `POST /matches/:id/sheets` | Submits the team's sheet, in place of a pending or disputed one. Beside `games`, it may have `"absences": [{"bowler_id": 3, "number": 1}]` |
-| Opposing captain | `POST /sheets/:id/confirm`, `/dispute` | Answers a pending sheet |
-| Either captain | `POST /sheets/:id/corrections` | Asks to change or add one game, with `"absent": true` in place of `frames` to make it an absence, or with `"frames": null` to strike either off |
-| Anyone in the league | `GET /standings?week=N` | The table and each bowler's contribution. With no week, the latest |
-| | `GET /handicaps?week=N` | The average and handicap that each bowler brings to that night |
-| | `GET /matches/:id` | A match, its sheets' ids and states, and its result |
-| | `GET /sheets/:id`, `GET /corrections/:id` | Games, frame by frame, and absences |
-| | `GET /teams`, `/settings`, `/matches`, `/corrections?status=pending` | Lists. For the last two, pass a page's `next` as `after` |
+| Either captain of the match | `POST /matches/:id/sheets` | Submits their own team's sheet |
+| | `POST /sheets/:id/corrections` | Asks for a correction |
+| The opposing captain | `POST /sheets/:id/confirm`, `/dispute` | Answers a pending sheet |
+| Anyone in the league | `GET /standings?week=N` | Shows the table, with each bowler's contribution |
+| | `GET /handicaps?week=N` | Shows each bowler's average and handicap for that night |
+| | `GET /matches/:id` | Shows a match, its sheets and its result |
+| | `GET /sheets/:id`, `/corrections/:id` | Shows games, frame by frame, and absences |
+| | `GET /teams`, `/settings`, `/matches`, `/corrections` | Lists them |
 
-A body may have up to 262,144 bytes. A larger one gets 413, unless its caller is refused first.
+**Settings** hold from the week that's named until the next week that has its own. They need the handicap's `base` and `percent`. They may also have `absent_penalty`, `vacancy_score` and `min_bowlers`, and any of those that's left out keeps the value that held for that week.
 
-A write that's sent again with the same `Idempotency-Key` header gets its first reply, unless it issues a token.
+**Captains and tokens.** A team's captain has to be one of its bowlers. Issuing a token ends that bowler's last one.
 
-## Rounding, ties, newcomers and missing bowlers
+**Sheets.** Beside its `games`, a sheet may have `"absences": [{"bowler_id": 3, "number": 1}]`. A captain can send another sheet in place of one that's pending or disputed.
 
-- An average is pins over games, rounded down. A handicap is `percent` of the gap up to `base`, rounded down, and is added to each game. At or above the base it's 0.
+**Corrections.** A correction changes or adds one game on a confirmed sheet. Send `"absent": true` in place of `frames` to make it an absence, or `"frames": null` to strike a game or an absence off.
+
+**Canceling.** A match that has a confirmed sheet can't be canceled. One that has a pending sheet gets 409 `has_pending_sheet`, unless you add `?discard=true`, which erases that sheet.
+
+**Lists.** `/matches` and `/corrections` come in pages. To get the following page, pass a page's `next` as `after`. `/corrections?status=pending` lists just those that are waiting, and `approved` and `rejected` work too.
+
+**Sending a write again.** If a write has an `Idempotency-Key` header, sending it again with the same key gets the first reply, and saves nothing more. A different request with that key gets 409 `key_reused`.
+
+## Limits
+
+- An `Idempotency-Key` is kept for a day, and covers only a write that succeeded. A repeat that comes later, or follows a refusal, is carried out as a new request. A key never covers issuing a token, so each repeat issues another.
+- `/standings` gives the latest table if you name no week. It does the same if `week` is empty or its name is misspelled, and the reply doesn't say which week it's for.
+- A week's settings can be overwritten, but not removed.
+- Teams and bowlers can't be renamed or removed.
+- A request's body may have up to 262,144 bytes. A larger one gets 413, unless its caller is refused first.
+
+## How a match is scored
+
+- Games use ordinary ten-pin scoring.
+- An average is pins over games, rounded down. A handicap is `percent` of the gap from the average up to `base`, rounded down, and is added to each game. At or above the base it's 0.
 - A newcomer has no handicap until they have a confirmed game from an earlier night.
-- An absence scores the bowler's average less `absent_penalty`, but not below 0, plus their handicap. A newcomer's absence and an empty place score `vacancy_score`. None of them scores in a game that fewer than `min_bowlers` of the team bowled. They're shown as a bowler's `absent_games` and `absent_points`, and a team's `vacancy_points`.
-- A match is decided once both sheets are confirmed. A win is 2 points, and equal totals are 1 each.
-- A team that bowled no game has `forfeit` true, and loses whatever the totals. If both forfeit, `winner` is `"none"`, and both lose.
+- An absence scores the bowler's average less `absent_penalty`, but not below 0, plus their handicap. Reports show these as the bowler's `absent_games` and `absent_points`.
+- A place in a game is empty if it has neither a game nor an absence. An empty place, or a newcomer's absence, scores `vacancy_score` and no handicap. Reports show what the empty places scored as the team's `vacancy_points`.
+- Absences and empty places score nothing in a game that fewer than `min_bowlers` of the team bowled.
+- A match is decided once both sheets are confirmed, and the higher total wins. A win is 2 points, and equal totals are 1 each.
+- A team that bowled no game has `forfeit` true. It loses, and its opponent wins even with a total of 0. If both forfeit, `winner` is `"none"`, and both lose.
 - Teams are ranked by points, and then by total with handicaps. Teams that are level on both share a rank.
 
 ## Changing teams
 
+- The secretary moves a bowler by sending a `team_id`, and the move takes effect at once. Moving a captain gets 409 `is_captain` until another is named.
 - A bowler who moves keeps their id, token and average. `/teams` and `/handicaps` list them under the new team alone.
-- Their old team can put them on a new sheet only if they have a game or absence on one of its pending, disputed or replaced sheets for that match.
-- Sheets and corrections that were already sent can still be answered and decided, but nobody ever confirms a sheet that they sent. A correction may still name the bowler if its sheet has or once had a game or absence of theirs, or if one of that team's earlier sheets for the match has.
+- Their old team can put them on a new sheet only if they have a game or absence on one of its pending, disputed or replaced sheets for that match. A correction may name them in that case too, or if the sheet that it corrects has or once had a game or absence of theirs.
+- Sheets and corrections that were already sent can still be answered and decided, but nobody ever confirms a sheet that they sent.
 - What they scored stays with the team that they scored it for. The standings give them a row under their present team, and under any other for which they have a game or absence in a decided match, up to the week asked for. A row covers that team's matches alone, but its `average` covers their games for every team. Rows go by bowler id.
 
 NOTES.md has the finer rules.
@@ -95,51 +134,66 @@ Those two reports take turns. A server works on four at a time, or fewer if it h
 
 Under `stet run` on four cores, that league's standings took about 2 s alone, and its handicaps under 1 s. Twenty requests at once for the standings were all answered in about 14 s, and of 40, about 30 were. The server stayed under 450 MB. With 40 teams of five after 52 weeks, the standings took about 60 ms.
 
-## What's proved and what's tested
+## What's proved and what's only tested
 
-The numbers are those of the rules in NOTES.md.
+The arithmetic is proved, from a game's frames to the standings. The database itself guards what's saved. Picking the right games out of the database is only tested, and so is telling who a caller is. To check it all, run `stet prove --thorough` and then `stet test --thorough --scripts`.
 
-**Proved,** within the limits under "Where the proofs stop":
-- The scorer accepts a game exactly if it can be bowled, and its score is the one that the ball-by-ball rules give (1).
-- A bowler's average for a night comes from just their own games of earlier weeks, in whatever order those come (2). Absences and empty places never change it (8).
+### Proved
+
+The compiler proves these for every input. Those about averages, results and standings take the games that were read from the database as given.
+
+- A game is accepted exactly if it can be bowled, and its score is the one that the ball-by-ball rules give.
+- A bowler's average for a night comes from just their own games of earlier weeks, in whatever order those come. Absences and empty places never change it.
 - A week uses the latest settings that have begun. A handicap is the rounded-down share of the gap, and never puts a lower average ahead of a higher one. Each bowler in a night's list is shown with that average and handicap.
-- Absences and empty places score as described above, from that night's settings and games and the bowler's earlier games (9). An absence never scores below 0. If the bowler has an average, it never scores more than bowling that average would.
-- A team's total in a match is its bowlers' pins, handicaps and absences, plus its empty places. Unless a team forfeits, the higher total wins, at home or away (6).
+- Absences and empty places score as described above, from that night's settings and games and the bowler's earlier games. An absence never scores below 0. If the bowler has an average, it never scores more than bowling that average would.
+- A team's total in a match is its bowlers' pins, handicaps and absences, plus its empty places. Unless a team forfeits, the higher total wins, at home or away.
 - A team forfeits exactly if it bowled no game. Its total is then 0, and it takes a loss. Its opponent wins, unless it forfeits too.
 - The standings list each team once, with the wins, ties, losses, points, total and vacancy points that its results give. Its rank is one more than the number of teams that are ahead on points and then on total, and it's listed below those.
 - Under a team, there's one row for each present bowler, one for each other bowler who has a game or absence in its decided matches, and no more. A row adds up what they scored for that team, and shows their average over all teams.
-- A team's rows and its vacancy points add up to its total (11). This assumes that the league's list of bowlers has each of them once, which the database's keys see to.
-- In working out results, points and totals, it makes no difference which team a bowler is on now (part of 10).
-- Every route but `/healthz` requires a signed-in caller (part of 7). Every route that writes requires the secretary's role, apart from submitting, confirming, disputing and asking for a correction (part of 4).
+- A team's rows and its vacancy points add up to its total. This assumes that the league's list of bowlers has each of them once, which the database's keys see to.
+- In working out results, points and totals, it makes no difference which team a bowler is on now.
+- Every route but `/healthz` requires a signed-in caller. Every route that writes requires the secretary's role, apart from submitting, confirming, disputing and asking for a correction.
 
-**Where the proofs stop.**
-- They take what's read from the database as right. SQL picks the confirmed games, adds up each bowler's games and pins for a night, leaves absences out of those sums, credits them to a team, and picks the matches that were decided by the week asked for. All of that is only tested. So it isn't proved that unconfirmed games never count (2), that a correction reaches every later week (5), or that scores stay with the old team after a move (10).
-- Telling which of a night's games a bowler bowled or missed is only tested. What absences and empty places score depends on it.
-- They don't cover who is calling. That the secretary alone gets the secretary's role is only tested. That captains never confirm their own sheets (3), and can't change a confirmed game (4), is checked by the database.
-- They don't see which week or rows a route passes to the proved code, or the JSON that's read and sent.
-- They don't rule out a request that fails with a panic, except in checking and scoring a game.
+The proofs don't rule out a request that fails with a panic, except in checking and scoring a game.
 
-**Checked by the database** at each commit, whichever route or program writes, and tested:
-- A game has ten frames that can be bowled, its score is the one that they give, and neither changes (1). Scores that were saved before this check was added weren't checked again.
+### Checked by the database
+
+The database checks these at each commit, whichever route or program writes. They're tested, and not proved. The top of src/database.stet lists the rules by name.
+
+- A game has ten frames that can be bowled, its score is the one that they give, and neither changes. Scores that were saved before this check was added weren't checked again.
 - An absence is saved with no score and no frames, and never gains a score. The rules below hold for it as for a game, and nobody has both in one game.
 - A sheet comes from its team's captain, for one of the team's matches. It has only that match's games, and no more bowlers in a game than the match allows. When a game is saved, its bowler is on that team, or one of the team's sheets for that match already has or once had a game of theirs.
-- A sheet's games are saved with it, and none is added or removed while it's pending. Only the opposing captain confirms it, and never the bowler who submitted it (3).
-- A pending or confirmed sheet is never deleted, by itself or with its match (13). Discarding one marks it as replaced first, and it's only tested that this happens just when the secretary asks.
-- A correction comes from a captain of the match, and its old and new games are of the sheet, the bowler and the game number that it names. It's never edited or deleted, and is decided once (4).
-- A confirmed game changes only by an approved correction, and an approval always makes its change (4). The database doesn't know who approved.
+- A sheet's games are saved with it, and none is added or removed while it's pending. Only the opposing captain confirms it, and never the bowler who submitted it.
+- A pending or confirmed sheet is never deleted, by itself or with its match. To discard a pending one, the server marks it as replaced first.
+- A correction comes from a captain of the match, and its old and new games are of the sheet, the bowler and the game number that it names. It's never edited or deleted, and is decided once.
+- A confirmed game changes only by an approved correction, and an approval always makes its change. The database doesn't know who approved.
 - A team has one match a week, and its captain is one of its present bowlers.
 
-**Only tested:**
-- The SQL described above, and that a correction is as if the game had been right all along (2, 5, 8, 9). Twenty-four random seasons are entered in any order, with disputed and replaced sheets, absences, empty places, forfeits, and approved, rejected and stale corrections. In eight of them, bowlers keep changing teams (10, 11). After each sheet, every field of the standings, the handicaps and the matches' results is compared with the plain model in src/model.tests.
-- That a team can send any of its sheets again, after random moves, new captains and disputes (12).
-- That a number which is left out of a week's settings changes for no week, over random requests (14).
-- That the frames which are saved are the ones that were sent, and that a stale correction is refused.
-- That a team's rows go by bowler id.
-- That a database from before absences, or from before moves, opens with the same totals.
-- Telling whose token a request has and what their role is, and which captain may call each of the captains' routes.
-- That a token which has ended, or a captain who has been replaced, can't finish a request that had begun, or get a report that was waiting its turn, and can't hold the secretary off with a flood of requests (7).
-- That too large a body is refused on every route, and saves nothing.
-- That a new captain can finish a match, even if the last one used up their quotas.
-- That no reply to an outsider depends on the league's games (7), and that no reply to one bowler depends on another's token.
-- Requests that race, including a move against a sheet or a new captain, a cancellation against a sheet, and an approval whose reply is lost.
-- That the league under "Large leagues and crowds" gets its reports, and that a crowd never gets 500, even from one core with 512 MB. test/large_league.py does that on the built server. slow/crowds.py has crowds of 20 and 40, and is run by hand.
+### Only tested
+
+**Which games count.** SQL picks the confirmed games, adds up each bowler's games and pins for a night, and leaves absences out of those sums. It also credits them to a team, and picks the matches that were decided by the week asked for. None of that is proved. Nor is telling which of a night's games a bowler bowled or missed, which week and rows a route passes to the proved code, or the JSON that's read and sent. So these are only tested:
+
+- Games that aren't confirmed never count.
+- A correction reaches every later week, as if the game had been right all along.
+- Scores stay with the old team after a move, and a team's rows go by bowler id.
+- Absences and empty places score in the right games.
+
+To test them, twenty-four random seasons are entered in any order, with disputed and replaced sheets, absences, empty places, forfeits, and approved, rejected and stale corrections. In eight of them, bowlers keep changing teams. After each sheet, every field of the standings, the handicaps and the matches' results is compared with the plain model in src/model.tests.
+
+**Who is calling.**
+
+- Each token is taken for its own bowler's, the secretary alone has the secretary's role, and only the right captains can call the captains' routes.
+- A token that has ended can't finish a request that had begun, or get a report that was waiting its turn. A captain who has been replaced can't finish a captain's request. Neither can hold the secretary off with a flood of requests.
+- No reply to an outsider depends on the league's games, and no reply to one bowler depends on another's token.
+
+**Everything else.**
+
+- The frames that are saved are the ones that were sent, and a correction is refused if its game has been corrected since.
+- A pending sheet is discarded only when the secretary asks.
+- A team can send any of its sheets again, after random moves, new captains and disputes.
+- A new captain can finish a match, even if the last one used up their quotas.
+- A number that's left out of a week's settings changes for no week, over random requests.
+- Requests that race end as if one had come first. Those include a move against a sheet or a new captain, and a cancellation against a sheet. An approval whose reply is lost is never half made.
+- An `Idempotency-Key` works as described above. Too large a body is refused on every route, and saves nothing.
+- A database from before absences, or from before moves, opens with the same totals.
+- The league under "Large leagues and crowds" gets its reports, and a crowd never gets 500, even from one core with 512 MB. test/large_league.py tries that on the built server. slow/crowds.py has crowds of 20 and 40, and is run by hand.
